@@ -1,12 +1,16 @@
-// Signing up, logging in and leaving.
+// Signing up, logging in, leaving, and giving people their roles.
+import error
+import json { Json }
 import server/account
-import server/http { Anyone, NoLimit, Request, Response, SignedIn }
+import server/http { Anyone, NoLimit, Request, Response, SignedIn, Staff }
 import server/members
 import server/verbs { Verbs }
+import ./roles { Role }
 import ./state { database }
 
 pub fn add_routes(edit router: http.Router<Text>) {
   router.write("POST /logout", log_out)
+  router.write("PUT /roles", set_role)
 
   // These hash a password, so they get a longer time limit.
   router.with(members.slow, group => {
@@ -40,6 +44,17 @@ fn leave(caller: SignedIn<Text>, request: Request) -> Response {
     tx.allow_when_full()
     state.withdraw(tx.user_id)
     members.remove_account(edit tx, caller.id, members.as_self(), database)
+    http.empty(204)
+  })
+}
+
+data NewRole is Json { name: Text, role: Role }
+
+// `Staff` is the library's word for an admin here.
+fn set_role(admin: Staff<Text>, request: Request, body: NewRole) -> Response {
+  database.write(request, admin, (_, tx) => {
+    member = error.found(tx.members.by_name(body.name))
+    members.set_role(edit tx, member.id, body.role.rank, members.as_staff(admin), database)
     http.empty(204)
   })
 }

@@ -2,6 +2,7 @@
 import json { Json }
 import server/http { Request, Response, SignedIn }
 import server/verbs { Verbs }
+import ./signers { ProfileBody }
 import ./state { database }
 
 pub fn add_routes(edit router: http.Router<Text>) {
@@ -10,11 +11,15 @@ pub fn add_routes(edit router: http.Router<Text>) {
   router.write("DELETE /me/consent", withdraw)
 }
 
-data Me { id: Text, consented_at: Moment? }
+data Me { id: Text, consented_at: Moment?, profile: ProfileBody? }
 Me is Json { writes_null = true }
 
 fn show(caller: SignedIn<Text>, request: Request) -> Me {
-  database.read(request, state => Me { id: caller.id, consented_at: state.consents.get(caller.id) })
+  database.read(request, state => Me {
+    id: caller.id,
+    consented_at: state.consents.get(caller.id),
+    profile: state.profiles.get(caller.id).map(signers.show_profile),
+  })
 }
 
 fn give(caller: SignedIn<Text>, request: Request) -> Response {

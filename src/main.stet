@@ -11,11 +11,14 @@ import server/members
 import server/saved_state
 import ./accounts
 import ./consent
+import ./roles { Role }
+import ./signers
 import ./state { database }
 
 fn add_routes(edit router: http.Router<Text>) {
   accounts.add_routes(edit router)
   consent.add_routes(edit router)
+  signers.add_routes(edit router)
   router.health("/healthz", () => true)
 }
 
@@ -29,14 +32,13 @@ pub fn main() {
   host = settings.host("HOST") else "127.0.0.1"
   port = settings.port("PORT") else 8080
 
-  http_config = http.Config {
-    max_body: 65_536,
-    logged_params: ["id"],  // The log shows each write's :id, so it mustn't be a secret.
-  }
+  http_config = http.Config { max_body: 65_536, staff_role: Role.admin.rank }
 
   // Check the settings first, since opening the data may upgrade it, and that can't be undone.
   http_config.validate(host)
   with saved_state.Store = database.open() {
+    members.add_admin_from_env("ADMIN_NAME", "ADMIN_PASSWORD", database, role: Role.admin.rank)
+
     // Up to four cores serve requests.
     cores.each(config.core_count(port), _ => {
       http.serve(

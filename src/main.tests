@@ -2,13 +2,20 @@
 import server/access_test { Customer }
 import server/request_search
 import server/scenarios
-import ./scenes { log_in, sign_up, with_server }
+import ./scenes { hire_team, log_in, with_server }
 
 // What the server keeps apart is one contributor's data from another's.
 fn set_up_contributor(name: Str) -> Customer {
-  (owner, spare) = (sign_up(name), log_in(name))
-  _ = owner.put("/me/consent", "")
-  Customer { people: [owner], leavers: [(spare, spare.new_request("POST", "/logout", ""))] }
+  team = hire_team(prefix: "{name}-")
+  signer = team.enroll(name)
+  spare = log_in(name)
+  Customer {
+    people: [signer.client],
+    staff: [team.admin, team.editor, team.researcher],
+    staff_only: ["/roles", "/signers/*"],
+    refused: [(team.editor, "/roles")],
+    leavers: [(spare, spare.new_request("POST", "/logout", ""))],
+  }
 }
 
 test "each route keeps contributors apart" with scenarios {

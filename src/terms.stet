@@ -1,0 +1,41 @@
+// The words that researchers describe things with. The service compares them exactly, so each is
+// put in one spelling as it comes in.
+import error
+import unicode
+
+// A gloss, a feature, a community, an age group or a participant code, in its stored spelling.
+pub type Term = Text where 1 <= it.size <= 120
+
+// Case, spacing and the way that an accent was typed make no difference. Returns none for a text
+// that's blank, too long or has a control character.
+pub fn normalize(typed: Str) -> Term? {
+  words = unicode.name_key(typed).char_list().split_where(char => char.is_space())
+  var spelling = ""
+  for word in words {
+    if word.is_empty() { continue }
+    if not spelling.is_empty() { spelling.push(' ') }
+    for char in word {
+      if char.is_unsafe_to_print() { return none }
+      spelling.push_char(char)
+    }
+  }
+
+  Term.of(spelling)
+}
+
+// Reads a request's field, or fails with a 400 that names it.
+pub fn read(field: Str, typed: Str) -> Term {
+  error.check_field(field, normalize(typed), "must be 1 to 120 bytes, without control characters")
+}
+
+expect normalize("  Puerto \t\u{a0}CABEZAS ") == "puerto cabezas"
+expect normalize("Leo\u{301}n") == normalize("LEÓN")
+expect normalize("año") != normalize("ano")
+expect normalize(" \u{a0}") is none
+expect normalize("a\u{0}b") is none
+expect normalize("a".repeat(120)) is not none
+expect normalize("a".repeat(121)) is none
+
+test "a term that the service shows can be typed back in" (typed: Text) {
+  if normalize(typed) is some(term) { expect normalize(term) == term }
+}
