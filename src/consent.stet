@@ -1,14 +1,19 @@
 // The routes by which contributors see and control what's held about them.
+import error
 import json { Json }
 import server/http { Request, Response, SignedIn }
 import server/verbs { Verbs }
+import ./paging { Page, Wanted }
 import ./signers { ProfileBody }
+import ./signs { Form }
 import ./state { database }
 
 pub fn add_routes(edit router: http.Router<Text>) {
   router.read("GET /me", show)
   router.write("PUT /me/consent", give)
   router.write("DELETE /me/consent", withdraw)
+  router.read("GET /me/observations", list_observations)
+  router.write("DELETE /me/observations/:id", withdraw_observation)
 }
 
 data Me { id: Text, consented_at: Moment?, profile: ProfileBody? }
@@ -33,6 +38,34 @@ fn withdraw(caller: SignedIn<Text>, request: Request) -> Response {
   database.write(request, caller, (state, tx) => {
     tx.allow_when_full()
     state.withdraw(tx.user_id)
+    http.empty(204)
+  })
+}
+
+data OwnObservation is Json { id: Text, gloss: Text, form: Form, note: Text, recorded_at: Moment }
+
+fn list_observations(
+  caller: SignedIn<Text>,
+  request: Request,
+  wanted: Wanted,
+) -> Page<OwnObservation> {
+  database.read(request, state => {
+    own = state.observations.all().under(caller.id)
+    paging.of(own.page(wanted.from, wanted.limit, ((_, id), observation) => OwnObservation {
+      id,
+      gloss: observation.sign.gloss,
+      form: observation.sign.form,
+      note: observation.note,
+      recorded_at: observation.recorded_at,
+    }))
+  })
+}
+
+fn withdraw_observation(caller: SignedIn<Text>, request: Request, id: Str) -> Response {
+  database.write(request, caller, (state, tx) => {
+    if not state.observations.has((tx.user_id, id)) { fail error.not_found() }
+    tx.allow_when_full()
+    state.observations.remove((tx.user_id, id))
     http.empty(204)
   })
 }

@@ -1,5 +1,5 @@
 import server/scenarios { day, kill, start, wait }
-import ./scenes { sign_up, with_server }
+import ./scenes { hire_team, sign_up, with_server }
 
 test "consent is given and withdrawn, and survives a crash" with scenarios {
   with_server(() => {
@@ -26,5 +26,25 @@ test "an old session needs the password to delete the account" with scenarios {
     expect ann.delete("/me").status() == 403
     expect ann.call("DELETE", "/me", `{"password":"ann password"}`).status() == 204
     expect ann.get("/me").status() == 401
+  })
+}
+
+test "a signer withdraws one example, or all of them for good" with scenarios {
+  with_server(() => {
+    team = hire_team()
+    (ann, bo) = (team.enroll("ann"), team.enroll("bo"))
+    water = team.record(ann, "agua w chin tap")
+    _ = team.record(ann, "leche s neutral squeeze")
+    _ = team.record(bo, "agua w chin tap")
+
+    expect bo.client.delete("/me/observations/{water.id}").status() == 404
+    expect ann.client.delete("/me/observations/{water.id}").status() == 204
+    left = ann.client.get("/me/observations")
+    expect left.int_at("items.size") == 1 and left.text_at("items.0.gloss") == "leche"
+
+    _ = ann.client.delete("/me/consent")
+    _ = ann.client.put("/me/consent", "")
+    expect ann.client.get("/me/observations").int_at("items.size") == 0
+    expect bo.client.get("/me/observations").int_at("items.size") == 1
   })
 }

@@ -11,6 +11,7 @@ import server/members
 import server/saved_state
 import ./accounts
 import ./consent
+import ./recording
 import ./roles { Role }
 import ./signers
 import ./state { database }
@@ -19,6 +20,7 @@ fn add_routes(edit router: http.Router<Text>) {
   accounts.add_routes(edit router)
   consent.add_routes(edit router)
   signers.add_routes(edit router)
+  recording.add_routes(edit router)
   router.health("/healthz", () => true)
 }
 

@@ -8,6 +8,7 @@ import ./scenes { hire_team, log_in, with_server }
 fn set_up_contributor(name: Str) -> Customer {
   team = hire_team(prefix: "{name}-")
   signer = team.enroll(name)
+  _ = team.record(signer, "agua w chin tap", note: "as {name} signs it")
   spare = log_in(name)
   Customer {
     people: [signer.client],

@@ -49,3 +49,22 @@ pub fn Team.enroll(self, name: Str, community: Str = "managua", age: Str = "1980
   expect note_profile(@researcher, signer.id, "code of {name}", community, age).status() == 204
   signer
 }
+
+// `words` is a handshape, a location and a movement.
+pub fn form_json(words: [Str]) -> json.Writer {
+  json.object().put("handshape", words[0]).put("location", words[1]).put("movement", words[2])
+}
+
+// `sign` is a gloss and then a form, as in "agua w chin tap".
+pub fn observe(by: TestClient, signer: Str, sign: Str, note: Str = "") -> Reply {
+  words = sign.words().list()
+  body = json.object().put("gloss", words[0]).object("form", form_json(words[1..]))
+  by.post("/signers/{signer}/observations", body.put("note", note).finish())
+}
+
+pub data Recorded { id: Text, variant: Text }
+
+pub fn Team.record(self, signer: Signer, sign: Str, note: Str = "") -> Recorded {
+  reply = observe(@researcher, signer.id, sign, note)
+  Recorded { id: reply.text_at("id"), variant: reply.text_at("variant") }
+}

@@ -1,6 +1,7 @@
 // The stored data, and the rules that every change to it has to follow.
 import server/saved_state { Tx }
 import server/store
+import ./observations { Observations }
 import ./roles
 import ./terms { Term }
 
@@ -18,6 +19,7 @@ pub type State {
   // When each contributor consented, by their account's id. A withdrawal removes the row.
   pub consents: store.Table<Text, Moment> = store.Table(),
   pub profiles: store.Table<Text, Profile, store.InMemory, ProfileIndexes> = store.Table(),
+  pub observations: Observations = store.Table(),
 }
 
 pub State is store.Tables
@@ -26,7 +28,12 @@ pub const database = saved_state.Database<State>.new()
 
 // Removes a contributor's consent, and all that was recorded under it.
 pub fn State.withdraw(edit self, signer: Str) {
-  State { consents: _, profiles: _ } = self  // A new table won't compile until it's listed here.
+  claim not @consents.has(signer) and not @profiles.has(signer)
+  claim every id: Text { @observations.row((signer, id)) is none }
+
+  // A new table won't compile until it's listed here.
+  State { consents: _, profiles: _, observations: _ } = self
+  _ = @observations.remove_range(:under(signer))
   @profiles.remove(signer)
   @consents.remove(signer)
 }
@@ -36,20 +43,24 @@ pub State is saved_state.Stored {
 
   // These are checked at every change, and proved for every route, including any added later.
   fn rules(before: State, after: State, edit tx: Tx) {
-    State { consents, profiles } = after  // A new table won't compile until it's listed here.
+    // A new table won't compile until it's listed here.
+    State { consents, profiles, observations: examples } = after
 
     is_own_consent = consents.all_changes(before.consents, (signer, _, _) => signer == tx.user_id)
     kept_own_consent = tx.keeps_rule("only a contributor changes their consent", is_own_consent)
     proved require kept_own_consent
 
-    is_noted_with_consent = profiles.all_changes(before.profiles, (signer, _, profile) => {
+    has_consent = profiles.all_changes(before.profiles, (signer, _, profile) => {
       profile is none or consents.has(signer)
     })
       and consents.all_changes(before.consents, (signer, _, consent) => {
-        consent is not none or not profiles.has(signer)
+        consent is not none or (not profiles.has(signer) and examples.count_under(signer) == 0)
+      })
+      and examples.all_changes(before.observations, ((signer, _), was, example) => {
+        was is not none or example is none or (consents.has(signer) and profiles.has(signer))
       })
 
-    kept_consent = tx.keeps_rule("nothing is held without consent", is_noted_with_consent)
+    kept_consent = tx.keeps_rule("nothing is held without consent", has_consent)
     proved require kept_consent
 
     is_noted_by_staff = profiles.all_changes(before.profiles, (signer, was, profile) => {
@@ -60,5 +71,19 @@ pub State is saved_state.Stored {
     kept_profiles =
       tx.keeps_rule("a researcher notes a profile, and an editor corrects it", is_noted_by_staff)
     proved require kept_profiles
+
+    is_own_withdrawal = examples.all_changes(before.observations, ((signer, _), _, example) => {
+      example is not none or signer == tx.user_id
+    })
+
+    kept_withdrawals = tx.keeps_rule("only its signer withdraws an example", is_own_withdrawal)
+    proved require kept_withdrawals
+
+    is_recorded_by_staff = examples.all_changes(before.observations, (_, _, example) => {
+      example is none or roles.acts_as(tx, :researcher)
+    })
+
+    kept_recording = tx.keeps_rule("only a researcher records an example", is_recorded_by_staff)
+    proved require kept_recording
   }
 }

@@ -1,6 +1,8 @@
 // These tests break each rule in `State.rules` on purpose. The routes never do, so nothing else
 // would notice if a rule were weakened or removed.
+import ./observations { Observation }
 import ./roles { Role }
+import ./signs { Form, Sign }
 
 // Returns the name of the rule that refuses this edit, or none if they all allow it.
 fn refusal(before: State, user_id: Str, role: Role, make_edit: fn(edit State)) -> Text? {
@@ -12,10 +14,16 @@ fn refusal(before: State, user_id: Str, role: Role, make_edit: fn(edit State)) -
 
 fn living_in(community: Term) -> Profile { Profile { code: "p1", community, age_group: "1980s" } }
 
+fn water(handshape: Term, variant: Str) -> Observation {
+  sign = Sign { gloss: "agua", form: Form { handshape, location: "chin", movement: "tap" } }
+  Observation { sign, note: "", recorded_at: Moment.epoch(), variant }
+}
+
 fn with_ann() -> State {
   var state = State {}
   state.consents.put("ann", Moment.epoch())
   state.profiles.put("ann", living_in("managua"))
+  state.observations.put(("ann", "1"), water("w", "v1"))
   state
 }
 
@@ -45,4 +53,32 @@ test "a researcher notes a profile, and an editor corrects it" {
     == rule
   expect refusal(with_ann(), "ed", :editor, state => state.profiles.put("ann", profile)) is none
   expect refusal(with_ann(), "rey", :researcher, state => state.profiles.remove("ann")) == rule
+}
+
+test "an example isn't held without consent" {
+  rule = "nothing is held without consent"
+  add = water("y", "v2")
+  expect refusal(with_ann(), "ed", :editor, state => state.observations.put(("bo", "2"), add))
+    == rule
+  expect refusal(with_ann(), "ann", :contributor, state => {
+    state.consents.remove("ann")
+    state.profiles.remove("ann")
+  }) == rule
+}
+
+test "only its signer withdraws an example" {
+  rule = "only its signer withdraws an example"
+  key: (Text, Text) = ("ann", "1")
+  expect refusal(with_ann(), "ann", :contributor, state => state.observations.remove(key)) is none
+  expect refusal(with_ann(), "bo", :contributor, state => state.observations.remove(key)) == rule
+}
+
+// Returns the rule that keeps someone with this role from adding an example of Ann's.
+fn refusal_to_add(role: Role, example: Observation) -> Text? {
+  refusal(with_ann(), "someone", role, state => state.observations.put(("ann", "2"), example))
+}
+
+test "only a researcher records an example" {
+  expect refusal_to_add(:researcher, water("y", "v2")) is none
+  expect refusal_to_add(:contributor, water("y", "v2")) == "only a researcher records an example"
 }

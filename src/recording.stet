@@ -1,0 +1,55 @@
+// The route by which researchers record observations, each of which is clustered as it arrives.
+import codec
+import error
+import json { Json }
+import server/http { Created, Reply, Request, Response }
+import server/verbs { Verbs }
+import ./observations { Note, Observation }
+import ./roles { Researcher }
+import ./signs { Sign, TypedForm }
+import ./state { database, State }
+import ./terms
+
+pub fn add_routes(edit router: http.Router<Text>) {
+  router.write("POST /signers/:signer/observations", record)
+}
+
+// These keep a withdrawal, or a decision on a variant, small enough to be one change.
+const max_per_signer = 10_000
+pub const max_per_gloss = 2_000
+
+data NewObservation is Json { gloss: Text, form: TypedForm, note: Note = "" }
+
+// This has only ids, since a write's response is stored for retries and would outlast a withdrawal.
+data Recorded is Json { id: Text, variant: Text }
+
+fn record(by: Researcher, request: Request, signer: Str, body: NewObservation) -> Response {
+  sign = Sign { gloss: terms.read("gloss", body.gloss), form: body.form.read() }
+  database.write(request, by.caller, (state, tx) => {
+    roles.permit(tx, :researcher)
+    if not state.consents.has(signer) { fail error.not_found("No such signer has consented.") }
+    if not state.profiles.has(signer) {
+      fail error.conflict("Note the signer's community and age group first.", code: "no_profile")
+    }
+
+    check_room(state, signer, sign.gloss)
+    (id, variant) = (new_id(), observations.variant_of(state.observations, sign) else new_id())
+    observation = Observation { sign, note: body.note, recorded_at: tx.now, variant }
+    state.observations.insert((signer, id), observation)
+    Created(Recorded { id, variant }).respond()
+  })
+}
+
+fn check_room(state: State, signer: Str, gloss: Str) {
+  if state.observations.count_under(signer) >= max_per_signer {
+    fail error.conflict("A signer may have {max_per_signer} observations.", code: "signer_full")
+  }
+
+  if state.observations.count_by(it => it.gloss, gloss) >= max_per_gloss {
+    fail error.conflict("A gloss may have {max_per_gloss} observations.", code: "gloss_full")
+  }
+}
+
+// These ids are published. The store's own show when they were made, which would tell a reader
+// which examples came from one sitting, and so from one signer.
+pub fn new_id() -> Text { codec.hex(Random.bytes(16)) }

@@ -1,0 +1,61 @@
+import server/scenarios
+import ./scenes { consenting, hire_team, observe, with_server }
+
+test "observations of the same sign are clustered, and no others are" with scenarios {
+  with_server(() => {
+    team = hire_team()
+    (ann, bo) = (team.enroll("ann"), team.enroll("bo"))
+    first = team.record(ann, "agua w chin tap")
+    expect team.record(bo, "AGUA W Chin tap").variant == first.variant
+
+    others = ["agua y chin tap", "agua w chest tap", "agua w chin circle", "leche w chin tap"]
+    variants = others.map(sign => team.record(bo, sign).variant)
+    expect Set.of(variants).size == 4 and not variants.has(first.variant)
+  })
+}
+
+test "only a researcher records, and only a consenting signer with a profile" with scenarios {
+  with_server(() => {
+    team = hire_team()
+    (ann, bo) = (team.enroll("ann"), consenting("bo"))
+    expect observe(ann.client, ann.id, "agua w chin tap").status() == 403
+    expect observe(team.researcher, bo.id, "agua w chin tap").text_at("error") == "no_profile"
+
+    _ = ann.client.delete("/me/consent")
+    expect observe(team.researcher, ann.id, "agua w chin tap").status() == 404
+  })
+}
+
+test "a retried observation is saved once" with scenarios {
+  with_server(() => {
+    team = hire_team()
+    ann = team.enroll("ann")
+    retrying = team.researcher.with_header("idempotency-key", "k")
+    for _ in 0..2 {
+      expect observe(retrying, ann.id, "agua w chin tap").status() == 201
+    }
+
+    expect ann.client.get("/me/observations").int_at("items.size") == 1
+  })
+}
+
+fn fill(edit state: State, signer: Str, gloss: terms.Term, count: Int) {
+  sign = Sign { gloss, form: signs.Form { handshape: "w", location: "chin", movement: "tap" } }
+  for _ in 0..count {
+    observation = Observation { sign, note: "", recorded_at: Moment.epoch(), variant: "v" }
+    state.observations.insert((signer, new_id()), observation)
+  }
+}
+
+test "a signer and a gloss each have a quota" {
+  var state = State {}
+  fill(edit state, "ann", "agua", 1_999)
+  expect check_room(state, "bo", "agua") succeeds
+  fill(edit state, "ann", "agua", 1)
+  expect check_room(state, "bo", "agua") fails error.Error { status: 409, .. }
+
+  fill(edit state, "ann", "leche", 7_999)
+  expect check_room(state, "ann", "casa") succeeds
+  fill(edit state, "ann", "leche", 1)
+  expect check_room(state, "ann", "casa") fails error.Error { status: 409, .. }
+}
