@@ -12,6 +12,7 @@ import server/saved_state
 import ./accounts
 import ./consent
 import ./recording
+import ./review
 import ./roles { Role }
 import ./signers
 import ./state { database }
@@ -21,6 +22,7 @@ fn add_routes(edit router: http.Router<Text>) {
   consent.add_routes(edit router)
   signers.add_routes(edit router)
   recording.add_routes(edit router)
+  review.add_routes(edit router)
   router.health("/healthz", () => true)
 }
 

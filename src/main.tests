@@ -8,13 +8,13 @@ import ./scenes { hire_team, log_in, with_server }
 fn set_up_contributor(name: Str) -> Customer {
   team = hire_team(prefix: "{name}-")
   signer = team.enroll(name)
-  _ = team.record(signer, "agua w chin tap", note: "as {name} signs it")
+  team.approve(team.record(signer, "agua w chin tap", note: "as {name} signs it"))
   spare = log_in(name)
   Customer {
     people: [signer.client],
     staff: [team.admin, team.editor, team.researcher],
-    staff_only: ["/roles", "/signers/*"],
-    refused: [(team.editor, "/roles")],
+    staff_only: ["/roles", "/signers/*", "/variants/*"],
+    refused: [(team.editor, "/roles"), (team.researcher, "POST /variants/*")],
     leavers: [(spare, spare.new_request("POST", "/logout", ""))],
   }
 }

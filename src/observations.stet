@@ -1,12 +1,31 @@
 // One signer's example of one sign. Nothing else that's stored has its words: variants and
 // editions are worked out from these rows, so removing one removes it everywhere.
+import json { Json }
 import server/store
 import ./signs { Sign }
 
 pub type Note = Text where it.size <= 1_000
 
-// A variant is the observations that share its id.
-pub data Observation { sign: Sign, note: Note, recorded_at: Moment, variant: Text }
+pub type Review = pending | approved | rejected
+pub Review is Json
+
+// What editors decide about an observation. A variant is the observations that share its id.
+pub data Standing { variant: Text, review: Review }
+
+pub data Observation { sign: Sign, note: Note, recorded_at: Moment, standing: Standing }
+
+pub fn Observation.new(
+  take sign: Sign,
+  take note: Note,
+  recorded_at: Moment,
+  variant: Str,
+) -> Observation {
+  Observation { sign, note, recorded_at, standing: Standing { variant, review: :pending } }
+}
+
+pub fn Observation.place_in_queue(self) -> (Text, Text, Text) {
+  (@standing.review.name, @sign.gloss, @standing.variant)
+}
 
 // The signer's id, and then the observation's.
 pub type ObservationKey = (Text, Text)
@@ -15,13 +34,15 @@ pub data ObservationIndexes {
   sign: store.Index<Sign>,
   gloss: store.Index<Text>,
   variant: store.Index<Text>,
+  review: store.Index<(Text, Text, Text)>,
 }
 
 pub ObservationIndexes is store.Indexes<ObservationKey, Observation> {
   fn add_keys(edit self, _key: ObservationKey, observation: Observation) {
     @sign.add(observation.sign)
     @gloss.add(observation.sign.gloss)
-    @variant.add(observation.variant)
+    @variant.add(observation.standing.variant)
+    @review.add(observation.place_in_queue())
   }
 }
 
@@ -29,5 +50,5 @@ pub type Observations = store.Table<ObservationKey, Observation, store.InMemory,
 
 // Returns the variant that holds this very sign, if it has been observed.
 pub fn variant_of(table: Observations, sign: Sign) -> Text? {
-  table.all_with_key(it => it.sign, sign).limit(1).values().first()?.variant
+  table.all_with_key(it => it.sign, sign).limit(1).values().first()?.standing.variant
 }

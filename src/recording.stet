@@ -1,17 +1,18 @@
-// The route by which researchers record observations, each of which is clustered as it arrives.
+// The routes by which researchers record observations, each of which is clustered as it arrives.
 import codec
 import error
 import json { Json }
 import server/http { Created, Reply, Request, Response }
 import server/verbs { Verbs }
 import ./observations { Note, Observation }
-import ./roles { Researcher }
+import ./roles { Editor, Researcher }
 import ./signs { Sign, TypedForm }
 import ./state { database, State }
 import ./terms
 
 pub fn add_routes(edit router: http.Router<Text>) {
   router.write("POST /signers/:signer/observations", record)
+  router.write("DELETE /signers/:signer/observations/:id", remove)
 }
 
 // These keep a withdrawal, or a decision on a variant, small enough to be one change.
@@ -34,9 +35,19 @@ fn record(by: Researcher, request: Request, signer: Str, body: NewObservation) -
 
     check_room(state, signer, sign.gloss)
     (id, variant) = (new_id(), observations.variant_of(state.observations, sign) else new_id())
-    observation = Observation { sign, note: body.note, recorded_at: tx.now, variant }
-    state.observations.insert((signer, id), observation)
+    state.observations.insert((signer, id), Observation(sign, body.note, tx.now, variant))
     Created(Recorded { id, variant }).respond()
+  })
+}
+
+// This takes an example out of released editions too, as when it was put down to the wrong signer.
+fn remove(by: Editor, request: Request, signer: Str, id: Str) -> Response {
+  database.write(request, by.caller, (state, tx) => {
+    roles.permit(tx, :editor)
+    if not state.observations.has((signer, id)) { fail error.not_found() }
+    tx.allow_when_full()
+    state.observations.remove((signer, id))
+    http.empty(204)
   })
 }
 

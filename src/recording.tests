@@ -39,10 +39,22 @@ test "a retried observation is saved once" with scenarios {
   })
 }
 
+test "an editor removes a mistaken observation" with scenarios {
+  with_server(() => {
+    team = hire_team()
+    ann = team.enroll("ann")
+    path = "/signers/{ann.id}/observations/{team.record(ann, "agua w chin tap").id}"
+    expect team.researcher.delete(path).status() == 403
+    expect team.editor.delete(path).status() == 204
+    expect team.editor.delete(path).status() == 404
+    expect ann.client.get("/me/observations").int_at("items.size") == 0
+  })
+}
+
 fn fill(edit state: State, signer: Str, gloss: terms.Term, count: Int) {
   sign = Sign { gloss, form: signs.Form { handshape: "w", location: "chin", movement: "tap" } }
   for _ in 0..count {
-    observation = Observation { sign, note: "", recorded_at: Moment.epoch(), variant: "v" }
+    observation = Observation(sign, "", Moment.epoch(), "v")
     state.observations.insert((signer, new_id()), observation)
   }
 }

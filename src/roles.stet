@@ -19,7 +19,9 @@ pub type Researcher = verbs.HasRole<Text, 1>
 pub type Editor = verbs.HasRole<Text, 2>
 
 pub fn acts_as(tx: Tx, role: Role) -> Bool {
-  claim result == (tx.role >= role.rank)
+  // The rules and the routes both call this, so only these would notice a mistake in the ranks.
+  claim if role is :researcher { result == (tx.role >= 1) }
+  claim if role is :editor { result == (tx.role >= 2) }
 
   tx.role >= role.rank
 }

@@ -68,3 +68,12 @@ pub fn Team.record(self, signer: Signer, sign: Str, note: Str = "") -> Recorded 
   reply = observe(@researcher, signer.id, sign, note)
   Recorded { id: reply.text_at("id"), variant: reply.text_at("variant") }
 }
+
+pub fn review_as(by: TestClient, variant: Str, review: Str, ids: List<Text>) -> Reply {
+  body = json.object().put("review", review).put("observations", ids)
+  by.post("/variants/{variant}/review", body.finish())
+}
+
+pub fn Team.approve(self, recorded: Recorded) {
+  expect review_as(@editor, recorded.variant, "approved", [recorded.id]).status() == 204
+}

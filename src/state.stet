@@ -1,7 +1,7 @@
 // The stored data, and the rules that every change to it has to follow.
 import server/saved_state { Tx }
 import server/store
-import ./observations { Observations }
+import ./observations { ObservationKey, Observations, Standing }
 import ./roles
 import ./terms { Term }
 
@@ -26,6 +26,16 @@ pub State is store.Tables
 
 pub const database = saved_state.Database<State>.new()
 
+// `signer` has to have an observation. The rules keep a profile for each such signer.
+pub fn State.profile_of(self, signer: Str) -> Profile {
+  @profiles.get(signer) else panic("an observation's signer has a profile")
+}
+
+pub fn State.set_standing(edit self, key: ObservationKey, take standing: Standing) {
+  observation = @observations.get(key) else panic("the caller has just found it")
+  @observations.put(key, observations.Observation { ..observation, standing })
+}
+
 // Removes a contributor's consent, and all that was recorded under it.
 pub fn State.withdraw(edit self, signer: Str) {
   claim not @consents.has(signer) and not @profiles.has(signer)
@@ -45,6 +55,7 @@ pub State is saved_state.Stored {
   fn rules(before: State, after: State, edit tx: Tx) {
     // A new table won't compile until it's listed here.
     State { consents, profiles, observations: examples } = after
+    is_editor = roles.acts_as(tx, :editor)
 
     is_own_consent = consents.all_changes(before.consents, (signer, _, _) => signer == tx.user_id)
     kept_own_consent = tx.keeps_rule("only a contributor changes their consent", is_own_consent)
@@ -73,10 +84,11 @@ pub State is saved_state.Stored {
     proved require kept_profiles
 
     is_own_withdrawal = examples.all_changes(before.observations, ((signer, _), _, example) => {
-      example is not none or signer == tx.user_id
+      example is not none or signer == tx.user_id or is_editor
     })
 
-    kept_withdrawals = tx.keeps_rule("only its signer withdraws an example", is_own_withdrawal)
+    kept_withdrawals =
+      tx.keeps_rule("only its signer or an editor removes an example", is_own_withdrawal)
     proved require kept_withdrawals
 
     is_recorded_by_staff = examples.all_changes(before.observations, (_, _, example) => {
@@ -85,5 +97,12 @@ pub State is saved_state.Stored {
 
     kept_recording = tx.keeps_rule("only a researcher records an example", is_recorded_by_staff)
     proved require kept_recording
+
+    is_reviewed_by_editor = examples.all_changes(before.observations, (_, was, example) => {
+      is_editor or example is none or (was is none and example?.standing.review == :pending)
+    })
+
+    kept_reviews = tx.keeps_rule("only an editor decides on an example", is_reviewed_by_editor)
+    proved require kept_reviews
   }
 }

@@ -16,7 +16,7 @@ fn living_in(community: Term) -> Profile { Profile { code: "p1", community, age_
 
 fn water(handshape: Term, variant: Str) -> Observation {
   sign = Sign { gloss: "agua", form: Form { handshape, location: "chin", movement: "tap" } }
-  Observation { sign, note: "", recorded_at: Moment.epoch(), variant }
+  Observation(sign, "", Moment.epoch(), variant)
 }
 
 fn with_ann() -> State {
@@ -66,11 +66,12 @@ test "an example isn't held without consent" {
   }) == rule
 }
 
-test "only its signer withdraws an example" {
-  rule = "only its signer withdraws an example"
+test "only its signer or an editor removes an example" {
+  rule = "only its signer or an editor removes an example"
   key: (Text, Text) = ("ann", "1")
   expect refusal(with_ann(), "ann", :contributor, state => state.observations.remove(key)) is none
-  expect refusal(with_ann(), "bo", :contributor, state => state.observations.remove(key)) == rule
+  expect refusal(with_ann(), "ed", :editor, state => state.observations.remove(key)) is none
+  expect refusal(with_ann(), "rey", :researcher, state => state.observations.remove(key)) == rule
 }
 
 // Returns the rule that keeps someone with this role from adding an example of Ann's.
@@ -81,4 +82,13 @@ fn refusal_to_add(role: Role, example: Observation) -> Text? {
 test "only a researcher records an example" {
   expect refusal_to_add(:researcher, water("y", "v2")) is none
   expect refusal_to_add(:contributor, water("y", "v2")) == "only a researcher records an example"
+}
+
+test "only an editor decides on an example" {
+  rule = "only an editor decides on an example"
+  key: ObservationKey = ("ann", "1")
+  standing = Standing { variant: "v1", review: :approved }
+  expect refusal(with_ann(), "ed", :editor, state => state.set_standing(key, standing)) is none
+  expect refusal(with_ann(), "rey", :researcher, state => state.set_standing(key, standing)) == rule
+  expect refusal_to_add(:researcher, Observation { ..water("w", "v1"), standing }) == rule
 }

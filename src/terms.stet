@@ -28,6 +28,8 @@ pub fn read(field: Str, typed: Str) -> Term {
   error.check_field(field, normalize(typed), "must be 1 to 120 bytes, without control characters")
 }
 
+pub fn read_optional(field: Str, typed: Text?) -> Term? { read(field, try typed) }
+
 expect normalize("  Puerto \t\u{a0}CABEZAS ") == "puerto cabezas"
 expect normalize("Leo\u{301}n") == normalize("LEÓN")
 expect normalize("año") != normalize("ano")
