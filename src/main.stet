@@ -11,6 +11,7 @@ import server/members
 import server/saved_state
 import ./accounts
 import ./consent
+import ./merging
 import ./recording
 import ./review
 import ./roles { Role }
@@ -23,6 +24,7 @@ fn add_routes(edit router: http.Router<Text>) {
   signers.add_routes(edit router)
   recording.add_routes(edit router)
   review.add_routes(edit router)
+  merging.add_routes(edit router)
   router.health("/healthz", () => true)
 }
 

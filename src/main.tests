@@ -2,13 +2,16 @@
 import server/access_test { Customer }
 import server/request_search
 import server/scenarios
-import ./scenes { hire_team, log_in, with_server }
+import ./scenes { hire_team, log_in, merge_as, split_as, with_server }
 
 // What the server keeps apart is one contributor's data from another's.
 fn set_up_contributor(name: Str) -> Customer {
   team = hire_team(prefix: "{name}-")
   signer = team.enroll(name)
-  team.approve(team.record(signer, "agua w chin tap", note: "as {name} signs it"))
+  tap = team.record(signer, "{name} w chin tap", note: "as {name} signs it")
+  team.approve(tap)
+  _ = merge_as(team.editor, tap.variant, team.record(signer, "{name} w chin circle").variant)
+  _ = split_as(team.editor, tap.variant, "w chin circle")
   spare = log_in(name)
   Customer {
     people: [signer.client],

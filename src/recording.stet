@@ -34,7 +34,8 @@ fn record(by: Researcher, request: Request, signer: Str, body: NewObservation) -
     }
 
     check_room(state, signer, sign.gloss)
-    (id, variant) = (new_id(), observations.variant_of(state.observations, sign) else new_id())
+    id = new_id()
+    variant = observations.variant_of(state.observations, sign) else new_variant(state)
     state.observations.insert((signer, id), Observation(sign, body.note, tx.now, variant))
     Created(Recorded { id, variant }).respond()
   })
@@ -63,4 +64,10 @@ fn check_room(state: State, signer: Str, gloss: Str) {
 
 // These ids are published. The store's own show when they were made, which would tell a reader
 // which examples came from one sitting, and so from one signer.
-pub fn new_id() -> Text { codec.hex(Random.bytes(16)) }
+fn new_id() -> Text { codec.hex(Random.bytes(16)) }
+
+pub fn new_variant(state: State) -> Text {
+  id = new_id()
+  if state.observations.count_by(it => it.variant, id) != 0 { panic("random ids don't repeat") }
+  id
+}

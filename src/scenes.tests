@@ -77,3 +77,12 @@ pub fn review_as(by: TestClient, variant: Str, review: Str, ids: List<Text>) -> 
 pub fn Team.approve(self, recorded: Recorded) {
   expect review_as(@editor, recorded.variant, "approved", [recorded.id]).status() == 204
 }
+
+pub fn merge_as(by: TestClient, variant: Str, absorb: Str) -> Reply {
+  by.post("/variants/{variant}/merge", json.object().put("absorb", absorb).finish())
+}
+
+pub fn split_as(by: TestClient, variant: Str, form: Str) -> Reply {
+  body = json.object().object("form", form_json(form.words().list()))
+  by.post("/variants/{variant}/split", body.finish())
+}

@@ -10,6 +10,28 @@ pub Form is Json, Ordered
 pub data Sign { gloss: Term, form: Form }
 pub Sign is Ordered
 
+pub type Feature = handshape | location | movement
+pub Feature is Json
+
+// Returns the feature that two forms differ in, if there's exactly one.
+pub fn sole_difference(a: Form, b: Form) -> Feature? {
+  claim (result is not none)
+    == (a != b
+      and (a == Form { ..b, handshape: a.handshape }
+        or a == Form { ..b, location: a.location }
+        or a == Form { ..b, movement: a.movement }))
+  claim if result == :handshape { a.handshape != b.handshape }
+  claim if result == :location { a.location != b.location }
+  claim if result == :movement { a.movement != b.movement }
+
+  match (a.handshape == b.handshape, a.location == b.location, a.movement == b.movement) {
+    (false, true, true) => :handshape
+    (true, false, true) => :location
+    (true, true, false) => :movement
+    else => none
+  }
+}
+
 // A form as a request has it.
 pub data TypedForm { handshape: Text, location: Text, movement: Text }
 pub TypedForm is Json

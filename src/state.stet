@@ -104,5 +104,19 @@ pub State is saved_state.Stored {
 
     kept_reviews = tx.keeps_rule("only an editor decides on an example", is_reviewed_by_editor)
     proved require kept_reviews
+
+    // Only an editor moves an example between variants, by the rule above. A new one mustn't do
+    // that job either, by bringing a second sign into a variant.
+    is_clustered = examples.all_changes(before.observations, (_, was, example) => {
+      if was is not none { return true }
+      added = example else return true
+      match observations.variant_of(before.observations, added.sign) {
+        some(variant) => added.standing.variant == variant
+        none => examples.count_by(it => it.variant, added.standing.variant) == 1
+      }
+    })
+
+    kept_variants = tx.keeps_rule("a new example joins only its own sign", is_clustered)
+    proved require kept_variants
   }
 }

@@ -92,3 +92,14 @@ test "only an editor decides on an example" {
   expect refusal(with_ann(), "rey", :researcher, state => state.set_standing(key, standing)) == rule
   expect refusal_to_add(:researcher, Observation { ..water("w", "v1"), standing }) == rule
 }
+
+test "a researcher can't merge variants" {
+  rule = "a new example joins only its own sign"
+  expect refusal_to_add(:researcher, water("w", "v1")) is none
+  expect refusal_to_add(:researcher, water("y", "v1")) == rule
+  expect refusal_to_add(:researcher, water("w", "v2")) == rule
+
+  moved = Standing { variant: "v2", review: :pending }
+  expect refusal(with_ann(), "rey", :researcher, state => state.set_standing(("ann", "1"), moved))
+    == "only an editor decides on an example"
+}

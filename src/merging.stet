@@ -1,0 +1,82 @@
+// The routes that suggest which variants to merge, and by which editors merge and split them.
+import error
+import json { Json }
+import server/http { Created, Reply, Request, Response }
+import server/verbs { Verbs }
+import ./observations { Standing }
+import ./recording
+import ./review { find_variant }
+import ./roles { Editor, Researcher }
+import ./signs { Feature, Form, TypedForm }
+import ./state { database }
+
+pub fn add_routes(edit router: http.Router<Text>) {
+  router.read("GET /variants/:id/similar", suggest)
+  router.write("POST /variants/:id/merge", merge)
+  router.write("POST /variants/:id/split", split)
+}
+
+data Suggestion is Json { variant: Text, form: Form, differs_in: Feature }
+data Suggestions is Json { items: List<Suggestion> }
+
+// Lists the forms of the gloss's other variants that are one feature away from a form of this one.
+fn suggest(_: Researcher, request: Request, id: Str) -> Suggestions {
+  database.read(request, state => {
+    rows = find_variant(state, id)
+    own_forms = Set.of(rows.map(row => row.1.sign.form))
+    var seen = copy own_forms, items = List<Suggestion>()
+    for other in state.observations.all_with_key(it => it.gloss, rows[0].1.sign.gloss).values() {
+      form = other.sign.form
+      if not seen.add(form) { continue }
+      differs_in =
+        own_forms.filter_map(own => signs.sole_difference(own, form)).first() else continue
+      items.push(Suggestion { variant: other.standing.variant, form, differs_in })
+    }
+
+    Suggestions { items: items.sorted_by(item => item.form) }
+  })
+}
+
+data Merge is Json { absorb: Text }
+
+// Each observation keeps its review, so a merge approves nothing for publication.
+fn merge(by: Editor, request: Request, id: Str, body: Merge) -> Response {
+  if body.absorb == id { fail error.bad_request("A variant can't absorb itself.") }
+
+  database.write(request, by.caller, (state, tx) => {
+    roles.permit(tx, :editor)
+    (kept, absorbed) = (find_variant(state, id), find_variant(state, body.absorb))
+    if kept[0].1.sign.gloss != absorbed[0].1.sign.gloss {
+      fail error.conflict("Those variants have different glosses.", code: "different_gloss")
+    }
+
+    for (key, observation) in absorbed {
+      state.set_standing(key, Standing { ..observation.standing, variant: id })
+    }
+
+    http.empty(204)
+  })
+}
+
+data Split is Json { form: TypedForm }
+data NewVariant is Json { id: Text }
+
+// Undoes a merge, by moving all the observations of one form to a new variant.
+fn split(by: Editor, request: Request, id: Str, body: Split) -> Response {
+  form = body.form.read()
+  database.write(request, by.caller, (state, tx) => {
+    roles.permit(tx, :editor)
+    rows = find_variant(state, id)
+    moved = rows.filter(row => row.1.sign.form == form)
+    if moved.is_empty() or moved.size == rows.size {
+      fail error.conflict("The variant has to have that form and another.", code: "cannot_split")
+    }
+
+    variant = recording.new_variant(state)
+    for (key, observation) in moved {
+      state.set_standing(key, Standing { ..observation.standing, variant })
+    }
+
+    Created(NewVariant { id: variant }).respond()
+  })
+}
