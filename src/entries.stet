@@ -1,0 +1,175 @@
+// Works out a dictionary entry from the examples that may be published: which of its variants are
+// established, and which labels have enough signers behind them.
+import json { Json }
+import ./signs { Form }
+
+// How many different signers it takes to establish a variant or a label.
+pub type MinSigners = Int where 3 <= it <= 1_000
+
+// An example, and what's known of its signer. It has no JSON form, so no route can send it.
+pub data Evidence {
+  example: Example,
+  variant: Text,
+  signer: Text,
+  community: Text,
+  age_group: Text,
+}
+
+// Readers get only these three types. An example has no community or age group, since that would
+// be a label with one signer behind it.
+pub data Example { id: Text, form: Form, note: Text }
+
+pub data Variant {
+  id: Text,
+  signers: Int,
+  communities: List<Text>,
+  age_groups: List<Text>,
+  examples: List<Example>,
+}
+
+pub data Entry { gloss: Text, established: List<Variant>, isolated: List<Variant> }
+pub Entry is Json
+
+// In each list, the variants with the most signers come first.
+pub fn entry(gloss: Str, evidence: [Evidence], min_signers: MinSigners) -> Entry {
+  claim every variant in result.established {
+    variant.signers >= min_signers and is_backed(variant, evidence, min_signers)
+  }
+
+  claim every variant in result.isolated {
+    variant.signers < min_signers and is_backed(variant, evidence, min_signers)
+  }
+
+  // No variant is left out.
+  claim every each in evidence {
+    result.established.any(variant => variant.id == each.variant)
+      or result.isolated.any(variant => variant.id == each.variant)
+  }
+
+  ids = Set.of(evidence.map(each => each.variant)).into_list()
+  var variants = List<Variant>()
+  for at, id in ids {
+    invariant every variant in variants { is_backed(variant, evidence, min_signers) }
+    invariant variants.size == at and every i in 0..at { variants[i].id == ids[i] }
+
+    variants.push(describe(id, evidence, min_signers))
+  }
+
+  prove every each in evidence { ids.has(each.variant) }
+  prove every each in evidence { variants.any(variant => variant.id == each.variant) }
+  variants.sort_by(variant => (-variant.signers, variant.id[..]))
+  prove every each in evidence { variants.any(variant => variant.id == each.variant) }
+  Entry {
+    gloss,
+    established: variants.filter(variant => variant.signers >= min_signers),
+    isolated: variants.filter(variant => variant.signers < min_signers),
+  }
+}
+
+fn describe(id: Str, evidence: [Evidence], min_signers: MinSigners) -> Variant {
+  claim result.id == id and is_backed(result, evidence, min_signers)
+
+  own = evidence.filter(each => each.variant == id)
+  Variant {
+    id,
+    signers: count_signers(own),
+    communities: supported_labels(own, :community, min_signers),
+    age_groups: supported_labels(own, :age_group, min_signers),
+    examples: own.map(each => each.example),
+  }
+}
+
+type LabelKind = community | age_group
+
+fn Evidence.label(self, kind: LabelKind) -> Str {
+  match kind {
+    :community => @community
+    :age_group => @age_group
+  }
+}
+
+fn supported_labels(evidence: [Evidence], kind: LabelKind, min_signers: MinSigners) -> List<Text> {
+  claim every label: Text {
+    result.has(label) == (support_for(evidence, kind, label) >= min_signers)
+  }
+
+  noted: List<Text> = evidence.map(each => each.label(kind))
+  prove every label: Text { noted.has(label) or support_for(evidence, kind, label) == 0 } by {
+    if not noted.has(label) { filter_none(evidence, each => each.label(kind) == label) }
+  }
+
+  labels = Set.of(noted).into_list()
+  prove every label: Text { labels.has(label) == noted.has(label) }
+  var supported = List<Text>()
+  for at, candidate in labels {
+    invariant every label: Text {
+      supported.has(label)
+        == (labels[..at].has(label) and support_for(evidence, kind, label) >= min_signers)
+    }
+
+    backing = evidence.filter(each => each.label(kind) == candidate)
+    if count_signers(backing) >= min_signers { supported.push(candidate) }
+  }
+
+  supported.sorted()
+}
+
+fn count_signers(evidence: [Evidence]) -> Size {
+  claim result == signers_in(evidence)
+
+  var signers = Set<Text>()
+  for at, example in evidence {
+    invariant signers.size == signers_in(evidence[..at])
+    invariant every signer: Text {
+      signers.has(signer) == evidence[..at].any(each => each.signer == signer)
+    }
+
+    signers.add(example.signer)
+  }
+
+  signers.size
+}
+
+// ## What the claims mean
+
+// An example adds to the count only if no earlier one is by the same signer.
+spec fn signers_in(evidence: [Evidence]) -> Int {
+  last = evidence.last() else return 0
+  earlier = evidence[..evidence.size - 1]
+  signers_in(earlier) + if earlier.any(each => each.signer == last.signer) { 0 } else { 1 }
+}
+
+// The variant says just what its own evidence supports.
+pub spec fn is_backed(variant: Variant, evidence: [Evidence], min_signers: Int) -> Bool {
+  opaque
+  own = evidence.filter(each => each.variant == variant.id)
+  variant.examples == own.map(each => each.example)
+    and variant.signers == signers_in(own)
+    and (every label: Text {
+      variant.communities.has(label)
+        == (signers_in(own.filter(each => each.community == label)) >= min_signers)
+    })
+    and every label: Text {
+      variant.age_groups.has(label)
+        == (signers_in(own.filter(each => each.age_group == label)) >= min_signers)
+    }
+}
+
+spec fn support_for(evidence: [Evidence], kind: LabelKind, label: Text) -> Int {
+  signers_in(evidence.filter(each => each.label(kind) == label))
+}
+
+// The harm to rule out is that one or two people, recorded many times, pass for a community.
+pub proof fn two_people_count_as_two(evidence: [Evidence], one: Text, other: Text) {
+  require every each in evidence { each.signer == one or each.signer == other }
+  claim signers_in(evidence) <= 2
+  claim signers_in(evidence) <= took_part(evidence, one) + took_part(evidence, other)
+
+  if evidence.size > 0 {
+    two_people_count_as_two(evidence[..evidence.size - 1], one, other)
+  }
+}
+
+spec fn took_part(evidence: [Evidence], signer: Text) -> Int {
+  if evidence.any(each => each.signer == signer) { 1 } else { 0 }
+}
