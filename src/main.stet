@@ -11,6 +11,7 @@ import server/members
 import server/saved_state
 import ./accounts
 import ./consent
+import ./editions
 import ./merging
 import ./recording
 import ./review
@@ -25,6 +26,7 @@ fn add_routes(edit router: http.Router<Text>) {
   recording.add_routes(edit router)
   review.add_routes(edit router)
   merging.add_routes(edit router)
+  editions.add_routes(edit router)
   router.health("/healthz", () => true)
 }
 

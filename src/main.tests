@@ -12,19 +12,20 @@ fn set_up_contributor(name: Str) -> Customer {
   team.approve(tap)
   _ = merge_as(team.editor, tap.variant, team.record(signer, "{name} w chin circle").variant)
   _ = split_as(team.editor, tap.variant, "w chin circle")
+  _ = team.release()
   spare = log_in(name)
   Customer {
     people: [signer.client],
     staff: [team.admin, team.editor, team.researcher],
-    staff_only: ["/roles", "/signers/*", "/variants/*"],
-    refused: [(team.editor, "/roles"), (team.researcher, "POST /variants/*")],
+    staff_only: ["/roles", "/signers/*", "/variants/*", "POST /editions"],
+    refused: [(team.editor, "/roles"), (team.researcher, "POST /variants/* /editions")],
     leavers: [(spare, spare.new_request("POST", "/logout", ""))],
   }
 }
 
 test "each route keeps contributors apart" with scenarios {
   set_time_limit(5m)
-  access_test.run(with_server, set_up_contributor)
+  access_test.run(with_server, set_up_contributor, [:shared("GET /editions/*")])
 }
 
 // This sends thousands of generated requests, and fails if one breaks a rule in state.stet, causes

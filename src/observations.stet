@@ -12,7 +12,17 @@ pub Review is Json
 // What editors decide about an observation. A variant is the observations that share its id.
 pub data Standing { variant: Text, review: Review }
 
-pub data Observation { sign: Sign, note: Note, recorded_at: Moment, standing: Standing }
+// How an observation stood in the editions up to `last_edition` that no earlier Past covers.
+pub data Past { last_edition: Int, standing: Standing }
+
+// `standing` is how it will go into the next edition.
+pub data Observation {
+  sign: Sign,
+  note: Note,
+  recorded_at: Moment,
+  standing: Standing,
+  past: List<Past> = [],
+}
 
 pub fn Observation.new(
   take sign: Sign,
@@ -21,6 +31,26 @@ pub fn Observation.new(
   variant: Str,
 ) -> Observation {
   Observation { sign, note, recorded_at, standing: Standing { variant, review: :pending } }
+}
+
+pub fn Observation.standing_in(self, edition: Int) -> read Standing {
+  @past.first_where(past => edition <= past.last_edition)?.standing else @standing
+}
+
+// `released` is the number of the latest edition, or 0 before the first.
+pub fn Observation.with_standing(self, take standing: Standing, released: Int) -> Observation {
+  claim result.standing == old standing
+  claim result.sign == @sign and result.note == @note
+  claim every edition: Int {
+    if edition <= released { result.standing_in(edition) == @standing_in(edition) }
+  }
+
+  var past = copy @past
+  if not past.any(each => each.last_edition >= released) {
+    past.push(Past { last_edition: released, standing: @standing })
+  }
+
+  Observation { ..self, standing, past }
 }
 
 pub fn Observation.place_in_queue(self) -> (Text, Text, Text) {

@@ -86,3 +86,15 @@ pub fn split_as(by: TestClient, variant: Str, form: Str) -> Reply {
   body = json.object().object("form", form_json(form.words().list()))
   by.post("/variants/{variant}/split", body.finish())
 }
+
+// Records an example and approves it for the next edition.
+pub fn Team.publish(self, signer: Signer, sign: Str) -> Recorded {
+  recorded = @record(signer, sign)
+  @approve(recorded)
+  recorded
+}
+
+// Returns the new edition's number.
+pub fn Team.release(self) -> Int {
+  @editor.post("/editions", `{"title":"Diccionario"}`).int_at("number")
+}

@@ -1,6 +1,7 @@
 // The stored data, and the rules that every change to it has to follow.
 import server/saved_state { Tx }
 import server/store
+import ./entries { MinSigners }
 import ./observations { ObservationKey, Observations, Standing }
 import ./roles
 import ./terms { Term }
@@ -15,11 +16,15 @@ pub ProfileIndexes is store.Indexes<Text, Profile> {
   fn add_keys(edit self, _signer: Text, profile: Profile) { @code.add_unique(profile.code) }
 }
 
+pub type Title = Text where not it.is_blank() and it.size <= 200, "must be 1 to 200 bytes"
+pub data Edition { title: Title, min_signers: MinSigners, released_at: Moment }
+
 pub type State {
   // When each contributor consented, by their account's id. A withdrawal removes the row.
   pub consents: store.Table<Text, Moment> = store.Table(),
   pub profiles: store.Table<Text, Profile, store.InMemory, ProfileIndexes> = store.Table(),
   pub observations: Observations = store.Table(),
+  pub editions: store.Table<Int, Edition> = store.Table(),  // numbered from 1
 }
 
 pub State is store.Tables
@@ -33,7 +38,7 @@ pub fn State.profile_of(self, signer: Str) -> Profile {
 
 pub fn State.set_standing(edit self, key: ObservationKey, take standing: Standing) {
   observation = @observations.get(key) else panic("the caller has just found it")
-  @observations.put(key, observations.Observation { ..observation, standing })
+  @observations.put(key, observation.with_standing(standing, @editions.size()))
 }
 
 // Removes a contributor's consent, and all that was recorded under it.
@@ -42,7 +47,7 @@ pub fn State.withdraw(edit self, signer: Str) {
   claim every id: Text { @observations.row((signer, id)) is none }
 
   // A new table won't compile until it's listed here.
-  State { consents: _, profiles: _, observations: _ } = self
+  State { consents: _, profiles: _, observations: _, editions: _ } = self
   _ = @observations.remove_range(:under(signer))
   @profiles.remove(signer)
   @consents.remove(signer)
@@ -54,7 +59,7 @@ pub State is saved_state.Stored {
   // These are checked at every change, and proved for every route, including any added later.
   fn rules(before: State, after: State, edit tx: Tx) {
     // A new table won't compile until it's listed here.
-    State { consents, profiles, observations: examples } = after
+    State { consents, profiles, observations: examples, editions } = after
     is_editor = roles.acts_as(tx, :editor)
 
     is_own_consent = consents.all_changes(before.consents, (signer, _, _) => signer == tx.user_id)
@@ -118,5 +123,25 @@ pub State is saved_state.Stored {
 
     kept_variants = tx.keeps_rule("a new example joins only its own sign", is_clustered)
     proved require kept_variants
+
+    is_next_edition = editions.all_changes(before.editions, (number, was, _) => {
+      is_editor and was is none and number == before.editions.size() + 1
+    })
+
+    kept_editions =
+      tx.keeps_rule("only an editor adds an edition, and none changes", is_next_edition)
+    proved require kept_editions
+
+    // `with_standing` claims that it leaves the released editions as they were.
+    leaves_the_past = examples.all_changes(before.observations, (_, was, example) => {
+      now = example else return true
+      match was {
+        some(earlier) => now == earlier.with_standing(now.standing, before.editions.size())
+        none => now.standing.review is :pending and now.past.is_empty()
+      }
+    })
+
+    kept_past = tx.keeps_rule("a released edition's examples aren't rewritten", leaves_the_past)
+    proved require kept_past
   }
 }

@@ -103,3 +103,35 @@ test "a researcher can't merge variants" {
   expect refusal(with_ann(), "rey", :researcher, state => state.set_standing(("ann", "1"), moved))
     == "only an editor decides on an example"
 }
+
+fn titled(title: Title) -> Edition {
+  Edition { title, min_signers: 3, released_at: Moment.epoch() }
+}
+
+fn with_edition() -> State {
+  var state = with_ann()
+  state.editions.put(1, titled("First"))
+  state
+}
+
+test "only an editor adds an edition, and none changes" {
+  rule = "only an editor adds an edition, and none changes"
+  (before, next) = (with_edition(), titled("Second"))
+  expect refusal(before, "ed", :editor, state => state.editions.put(2, next)) is none
+  expect refusal(before, "rey", :researcher, state => state.editions.put(2, next)) == rule
+  expect refusal(before, "ed", :editor, state => state.editions.put(each(1, 3), next)) == rule
+  expect refusal(before, "ed", :editor, state => state.editions.remove(1)) == rule
+}
+
+test "a released edition's examples aren't rewritten" {
+  rule = "a released edition's examples aren't rewritten"
+  key: ObservationKey = ("ann", "1")
+  standing = Standing { variant: "v1", review: :approved }
+  backdated = Observation { ..water("w", "v1"), standing }
+  before = with_edition()
+  expect refusal(before, "ed", :editor, state => state.set_standing(key, standing)) is none
+  expect refusal(before, "ed", :editor, state => state.observations.put(key, backdated)) == rule
+  expect refusal(before, "ed", :editor, state => state.observations.put(key, water("y", "v1")))
+    == rule
+  expect refusal_to_add(:editor, backdated) == rule
+}

@@ -1,0 +1,60 @@
+// What readers see of an edition. It's worked out at each request from the observations that are
+// held at that moment, so there's no copy for a withdrawal to miss.
+import ./entries { Entry, Evidence, Example, MinSigners }
+import ./state { State }
+
+// An edition that has been released.
+pub check View { number: Int, min_signers: MinSigners }
+
+pub fn open(state: State, number: Int) -> View? {
+  claim (result is not none) == state.editions.has(number)
+  claim if result is some(view) {
+    view.number == number and state.editions.row(number)?.min_signers == view.min_signers
+  }
+
+  View { number, min_signers: (try state.editions.get(number)).min_signers }
+}
+
+// Returns none if the edition has no example of this gloss.
+pub fn entry(state: State, view: View, gloss: Str) -> Entry? {
+  evidence = evidence_for(state, view.number, gloss)
+  if evidence.is_empty() { none } else { entries.entry(gloss, evidence, view.min_signers) }
+}
+
+fn evidence_for(state: State, edition: Int, gloss: Str) -> List<Evidence> {
+  claim every each in result { is_held_and_approved(state, edition, gloss, each) }
+
+  var evidence = List<Evidence>()
+  for ((signer, id), observation) in state.observations
+      .all_with_key(it => it.gloss, gloss)
+      .to_list() {
+    invariant every each in evidence { is_held_and_approved(state, edition, gloss, each) }
+
+    standing = observation.standing_in(edition)
+    if standing.review is not :approved { continue }
+    profile = state.profile_of(signer)
+    evidence.push(Evidence {
+      example: Example { id, form: observation.sign.form, note: observation.note },
+      variant: standing.variant,
+      signer,
+      community: profile.community,
+      age_group: profile.age_group,
+    })
+  }
+
+  // The table's order would put each signer's examples side by side.
+  evidence.sort_by(each => each.example.id[..])
+  evidence
+}
+
+spec fn is_held_and_approved(state: State, edition: Int, gloss: Str, each: Evidence) -> Bool {
+  observation = state.observations.row((each.signer, each.example.id)) else return false
+  profile = state.profiles.row(each.signer) else return false
+  observation.standing_in(edition).review is :approved
+    and observation.standing_in(edition).variant == each.variant
+    and observation.sign.gloss == gloss
+    and observation.sign.form == each.example.form
+    and observation.note == each.example.note
+    and profile.community == each.community
+    and profile.age_group == each.age_group
+}
