@@ -1,6 +1,7 @@
 // What readers see of an edition. It's worked out at each request from the observations that are
 // held at that moment, so there's no copy for a withdrawal to miss.
 import ./entries { Entry, Evidence, Example, MinSigners }
+import ./signs { Pattern }
 import ./state { State }
 
 // An edition that has been released.
@@ -19,6 +20,16 @@ pub fn open(state: State, number: Int) -> View? {
 pub fn entry(state: State, view: View, gloss: Str) -> Entry? {
   evidence = evidence_for(state, view.number, gloss)
   if evidence.is_empty() { none } else { entries.entry(gloss, evidence, view.min_signers) }
+}
+
+// Returns the first gloss after `after` that the edition shows with a form that matches.
+pub fn next_gloss(state: State, view: View, pattern: Pattern, after: Str) -> Text? {
+  for row in state.observations.all_by(it => it.search).under(pattern).after((pattern, after)) {
+    observation = row.value()
+    if observation.standing_in(view.number).review is :approved { return observation.sign.gloss }
+  }
+
+  none
 }
 
 fn evidence_for(state: State, edition: Int, gloss: Str) -> List<Evidence> {

@@ -5,15 +5,17 @@ import server/http { Anyone, Created, Reply, Request, Response }
 import server/verbs { Verbs }
 import ./dictionary
 import ./entries { MinSigners }
-import ./paging { Page, Wanted }
+import ./paging { Page, PageSize, Wanted }
 import ./roles { Editor }
+import ./search
+import ./signs { Pattern }
 import ./state { database, Edition, State, Title }
 import ./terms
 
 pub fn add_routes(edit router: http.Router<Text>) {
   router.write("POST /editions", release)
   router.read("GET /editions", list)
-  router.read("GET /editions/:number/entries", look_up)
+  router.read("GET /editions/:number/entries", find_entries)
 }
 
 data NewEdition is Json { title: Title, min_signers: MinSigners = 3 }
@@ -41,12 +43,32 @@ fn list(_: Anyone, request: Request, wanted: Wanted) -> Page<Released> {
   })
 }
 
-data Lookup is http.Query { gloss: Text }
+data Filters is http.Query {
+  gloss: Text?,
+  handshape: Text?,
+  location: Text?,
+  movement: Text?,
+  community: Text?,
+  age_group: Text?,
+  from: Text = "",
+  limit: PageSize = 50,
+}
 
-fn look_up(_: Anyone, request: Request, number: Int, query: Lookup) -> Response {
-  gloss = terms.read("gloss", query.gloss)
+fn find_entries(_: Anyone, request: Request, number: Int, filters: Filters) -> Response {
+  query = search.Query {
+    gloss: terms.read_optional("gloss", filters.gloss),
+    pattern: Pattern {
+      handshape: terms.read_optional("handshape", filters.handshape) else "",
+      location: terms.read_optional("location", filters.location) else "",
+      movement: terms.read_optional("movement", filters.movement) else "",
+    },
+    community: terms.read_optional("community", filters.community),
+    age_group: terms.read_optional("age_group", filters.age_group),
+  }
+
+  wanted = Wanted { from: filters.from, limit: filters.limit }
   uncached(database.read(request, state => {
-    error.found(dictionary.entry(state, find_edition(state, number), gloss))
+    search.find_entries(state, find_edition(state, number), query, wanted)
   }))
 }
 

@@ -12,13 +12,13 @@ test "an example is published once it's approved and an edition is released" wit
     water = team.record(ann, "agua w chin tap", note: "At home")
     expect team.release() == 1
     team.approve(water)
-    expect water_in(1).status() == 404 and water_in(2).status() == 404
+    expect water_in(1).json_at("items") == "[]" and water_in(2).status() == 404
 
     unreviewed = team.record(ann, "agua w chin tap")
     expect team.release() == 2
-    expect water_in(1).status() == 404
+    expect water_in(1).json_at("items") == "[]"
     shown = water_in(2)
-    expect shown.text_at("isolated.0.examples.0.note") == "At home"
+    expect shown.text_at("items.0.isolated.0.examples.0.note") == "At home"
     expect shown.header("cache-control").contains("no-store")
     for secret in [unreviewed.id, ann.id, "managua", "1980s"] { expect not shown.contains(secret) }
     expect anonymous().get("/editions").int_at("items.0.number") == 2
@@ -32,25 +32,26 @@ test "a withdrawal takes the example and its labels out of every edition" with s
       ["ann", "bo", "cy"].map(name => team.enroll(name)) + [team.enroll("di", community: "León")]
     examples = signers.map(signer => team.publish(signer, "agua w chin tap"))
     editions = [team.release(), team.release()]
-    expect water_in(1).json_at("established.0.communities") == `["managua"]`
+    expect water_in(1).json_at("items.0.established.0.communities") == `["managua"]`
 
     _ = signers[0].client.delete("/me/observations/{examples[0].id}")
     for edition in editions {
       shown = water_in(edition)
       expect not shown.contains(examples[0].id)
-      expect shown.json_at("established.0.communities") == "[]"
-      expect shown.json_at("established.0.age_groups") == `["1980s"]`
+      expect shown.json_at("items.0.established.0.communities") == "[]"
+      expect shown.json_at("items.0.established.0.age_groups") == `["1980s"]`
     }
 
     _ = signers[1].client.delete("/me/consent")
     for edition in editions {
       shown = water_in(edition)
-      expect shown.int_at("established.size") == 0 and shown.int_at("isolated.0.signers") == 2
-      expect shown.json_at("isolated.0.age_groups") == "[]"
+      expect shown.int_at("items.0.established.size") == 0
+        and shown.int_at("items.0.isolated.0.signers") == 2
+      expect shown.json_at("items.0.isolated.0.age_groups") == "[]"
     }
 
     for signer in signers[2..] { expect signer.client.delete("/me").status() == 204 }
-    for edition in editions { expect water_in(edition).status() == 404 }
+    for edition in editions { expect water_in(edition).json_at("items") == "[]" }
   })
 }
 
@@ -61,16 +62,17 @@ test "a merge, a split or a rejection shows only in later editions" with scenari
     _ = team.publish(team.enroll("bo"), "agua w chin tap")
     circle = team.publish(team.enroll("cy"), "agua w chin circle")
     apart = water_in(team.release())
-    expect apart.int_at("isolated.size") == 2
+    expect apart.int_at("items.0.isolated.size") == 2
 
     _ = merge_as(team.editor, tap.variant, circle.variant)
     merged = water_in(team.release())
-    expect merged.int_at("established.0.signers") == 3 and merged.int_at("isolated.size") == 0
+    expect merged.int_at("items.0.established.0.signers") == 3
+      and merged.int_at("items.0.isolated.size") == 0
 
     _ = split_as(team.editor, tap.variant, "w chin circle")
     _ = review_as(team.editor, tap.variant, "rejected", [tap.id])
     last = water_in(team.release())
-    expect last.int_at("isolated.size") == 2 and not last.contains(tap.id)
+    expect last.int_at("items.0.isolated.size") == 2 and not last.contains(tap.id)
     expect water_in(1).body == apart.body and water_in(2).body == merged.body
   })
 }
@@ -80,9 +82,9 @@ test "a corrected profile stops supporting its old label" with scenarios {
     team = hire_team()
     signers = ["ann", "bo", "cy"].map(name => team.enroll(name))
     for signer in signers { _ = team.publish(signer, "agua w chin tap") }
-    expect water_in(team.release()).int_at("established.0.communities.size") == 1
+    expect water_in(team.release()).int_at("items.0.established.0.communities.size") == 1
     _ = note_profile(team.editor, signers[0].id, "code of ann", "León", "1980s")
-    expect water_in(1).int_at("established.0.communities.size") == 0
+    expect water_in(1).int_at("items.0.established.0.communities.size") == 0
   })
 }
 
@@ -93,7 +95,7 @@ test "an editor may ask for more signers, but not for fewer" with scenarios {
     expect team.researcher.post("/editions", `{"title":"Mine"}`).status() == 403
     expect team.editor.post("/editions", `{"title":"Lax","min_signers":2}`).status() == 400
     expect team.editor.post("/editions", `{"title":"Strict","min_signers":4}`).status() == 201
-    expect water_in(1).int_at("established.size") == 0
-    expect water_in(team.release()).int_at("established.size") == 1
+    expect water_in(1).int_at("items.0.established.size") == 0
+    expect water_in(team.release()).int_at("items.0.established.size") == 1
   })
 }

@@ -2,7 +2,7 @@
 // editions are worked out from these rows, so removing one removes it everywhere.
 import json { Json }
 import server/store
-import ./signs { Sign }
+import ./signs { Form, Pattern, Sign }
 
 pub type Note = Text where it.size <= 1_000
 
@@ -53,6 +53,10 @@ pub fn Observation.with_standing(self, take standing: Standing, released: Int) -
   Observation { ..self, standing, past }
 }
 
+fn Observation.was_ever_approved(self) -> Bool {
+  @standing.review is :approved or @past.any(past => past.standing.review is :approved)
+}
+
 pub fn Observation.place_in_queue(self) -> (Text, Text, Text) {
   (@standing.review.name, @sign.gloss, @standing.variant)
 }
@@ -65,6 +69,8 @@ pub data ObservationIndexes {
   gloss: store.Index<Text>,
   variant: store.Index<Text>,
   review: store.Index<(Text, Text, Text)>,
+  // Each pattern that the form matches, and then the gloss. It has only what an edition may show.
+  search: store.Index<(Pattern, Text)>,
 }
 
 pub ObservationIndexes is store.Indexes<ObservationKey, Observation> {
@@ -73,6 +79,17 @@ pub ObservationIndexes is store.Indexes<ObservationKey, Observation> {
     @gloss.add(observation.sign.gloss)
     @variant.add(observation.standing.variant)
     @review.add(observation.place_in_queue())
+    if not observation.was_ever_approved() { return }
+
+    Sign { gloss, form: Form { handshape, location, movement } } = observation.sign
+    @search.add((Pattern {}, gloss))
+    @search.add((Pattern { handshape }, gloss))
+    @search.add((Pattern { location }, gloss))
+    @search.add((Pattern { movement }, gloss))
+    @search.add((Pattern { handshape, location }, gloss))
+    @search.add((Pattern { handshape, movement }, gloss))
+    @search.add((Pattern { location, movement }, gloss))
+    @search.add((Pattern { handshape, location, movement }, gloss))
   }
 }
 

@@ -32,6 +32,16 @@ pub fn sole_difference(a: Form, b: Form) -> Feature? {
   }
 }
 
+// The forms that have the given features. "" stands for any value, since no term is empty.
+pub data Pattern { handshape: Text = "", location: Text = "", movement: Text = "" }
+pub Pattern is Ordered
+
+pub fn Pattern.matches(self, form: Form) -> Bool {
+  (@handshape == "" or @handshape == form.handshape)
+    and (@location == "" or @location == form.location)
+    and (@movement == "" or @movement == form.movement)
+}
+
 // A form as a request has it.
 pub data TypedForm { handshape: Text, location: Text, movement: Text }
 pub TypedForm is Json

@@ -1,0 +1,64 @@
+// Searching an edition. This sees only published entries, so no search can reveal anything else.
+import ./dictionary { View }
+import ./entries { Entry, Variant }
+import ./paging { Page, Wanted }
+import ./signs { Pattern }
+import ./state { State }
+import ./terms { Term }
+
+pub data Query { gloss: Term?, pattern: Pattern, community: Term?, age_group: Term? }
+
+// A page ends early once this many examples have been read for it, so that one request can't take
+// long or make a huge response.
+const examples_per_page = 5_000
+
+// Returns the entries that have a variant which fits, each with just those variants.
+pub fn find_entries(state: State, view: View, query: Query, wanted: Wanted) -> Page<Entry> {
+  if query.gloss is some(gloss) {
+    entry = dictionary.entry(state, view, gloss) else return Page { items: [], next: none }
+    return Page { items: query.narrow(entry), next: none }
+  }
+
+  collect(state, view, [query.pattern], wanted, entry => query.narrow(entry))
+}
+
+// Goes through the entries that have a form which matches one of the patterns, in the order of
+// their glosses, and gathers what `items_in` finds in each. A cursor is the last gloss that was
+// read.
+fn collect<T: Copy + Owned>(
+  state: State,
+  view: View,
+  patterns: [Pattern],
+  wanted: Wanted,
+  items_in: fn(Entry) -> List<T>,
+) -> Page<T> {
+  var items = List<T>(), last = copy wanted.from, examples_read = 0
+  loop {
+    upcoming = patterns.filter_map(pattern => dictionary.next_gloss(state, view, pattern, last))
+    gloss = upcoming.min() else return Page { items, next: none }
+    if items.size >= wanted.limit or examples_read >= examples_per_page {
+      return Page { items, next: last }
+    }
+
+    entry = dictionary.entry(state, view, gloss) else panic("next_gloss found an example of it")
+    examples_read += count_examples(entry.established) + count_examples(entry.isolated)
+    items.append(items_in(entry))
+    last = gloss
+  }
+}
+
+fn count_examples(variants: [Variant]) -> Int { variants.sum(variant => variant.examples.size) }
+
+// Returns the entry with only the variants that fit, or nothing if none does.
+fn Query.narrow(self, entry: Entry) -> List<Entry> {
+  established = entry.established.filter(variant => @fits(variant))
+  isolated = entry.isolated.filter(variant => @fits(variant))
+  if established.is_empty() and isolated.is_empty() { return [] }
+  [Entry { gloss: entry.gloss, established, isolated }]
+}
+
+fn Query.fits(self, variant: Variant) -> Bool {
+  if @community is some(label) and not variant.communities.has(label) { return false }
+  if @age_group is some(label) and not variant.age_groups.has(label) { return false }
+  variant.examples.any(example => @pattern.matches(example.form))
+}
