@@ -8,7 +8,7 @@ import ./entries { MinSigners }
 import ./paging { Page, PageSize, Wanted }
 import ./roles { Editor }
 import ./search
-import ./signs { Pattern }
+import ./signs { Feature, Pattern, TypedForm }
 import ./state { database, Edition, State, Title }
 import ./terms
 
@@ -16,6 +16,7 @@ pub fn add_routes(edit router: http.Router<Text>) {
   router.write("POST /editions", release)
   router.read("GET /editions", list)
   router.read("GET /editions/:number/entries", find_entries)
+  router.read("GET /editions/:number/pairs", find_pairs)
 }
 
 data NewEdition is Json { title: Title, min_signers: MinSigners = 3 }
@@ -69,6 +70,24 @@ fn find_entries(_: Anyone, request: Request, number: Int, filters: Filters) -> R
   wanted = Wanted { from: filters.from, limit: filters.limit }
   uncached(database.read(request, state => {
     search.find_entries(state, find_edition(state, number), query, wanted)
+  }))
+}
+
+data PairsWith is http.Query {
+  handshape: Text,
+  location: Text,
+  movement: Text,
+  differs_in: Feature?,
+  from: Text = "",
+  limit: PageSize = 50,
+}
+
+fn find_pairs(_: Anyone, request: Request, number: Int, query: PairsWith) -> Response {
+  PairsWith { handshape, location, movement, differs_in, from, limit } = query
+  form = TypedForm { handshape, location, movement }.read()
+  features = Feature.all.filter(feature => differs_in is none or differs_in == feature)
+  uncached(database.read(request, state => {
+    search.find_partners(state, find_edition(state, number), form, features, Wanted { from, limit })
   }))
 }
 

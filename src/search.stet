@@ -1,8 +1,9 @@
 // Searching an edition. This sees only published entries, so no search can reveal anything else.
+import json { Json }
 import ./dictionary { View }
 import ./entries { Entry, Variant }
 import ./paging { Page, Wanted }
-import ./signs { Pattern }
+import ./signs { Feature, Form, Pattern }
 import ./state { State }
 import ./terms { Term }
 
@@ -20,6 +21,54 @@ pub fn find_entries(state: State, view: View, query: Query, wanted: Wanted) -> P
   }
 
   collect(state, view, [query.pattern], wanted, entry => query.narrow(entry))
+}
+
+// A published sign that makes a pair with the form that was asked about.
+pub data Partner {
+  gloss: Text,
+  variant: Text,
+  is_established: Bool,
+  form: Form,
+  differs_in: Feature,
+}
+
+pub Partner is Json
+
+// Returns the signs that differ from `form` in one of `features`, and in nothing else.
+pub fn find_partners(
+  state: State,
+  view: View,
+  form: Form,
+  features: [Feature],
+  wanted: Wanted,
+) -> Page<Partner> {
+  patterns = features.map(feature => form.with_any(feature))
+  collect(state, view, patterns, wanted, entry => {
+    partners_in(entry, form).filter(partner => features.has(partner.differs_in))
+  })
+}
+
+fn partners_in(entry: Entry, form: Form) -> List<Partner> {
+  claim every partner in result {
+    signs.sole_difference(form, partner.form) == partner.differs_in
+  }
+
+  var partners = List<Partner>()
+  for at, variant in entry.established + entry.isolated {
+    is_established = at < entry.established.size
+    for other in Set.of(variant.examples.map(example => example.form)).keys().sorted() {
+      differs_in = signs.sole_difference(form, other) else continue
+      partners.push(Partner {
+        gloss: entry.gloss,
+        variant: variant.id,
+        is_established,
+        form: other,
+        differs_in,
+      })
+    }
+  }
+
+  partners
 }
 
 // Goes through the entries that have a form which matches one of the patterns, in the order of

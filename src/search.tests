@@ -60,3 +60,33 @@ test "a search by label finds only labels that are published" with scenarios {
     expect glosses("community=rivas") == [] and glosses("age_group=2000s") == []
   })
 }
+
+// Returns the first edition's partners of "w chin tap", each as its gloss and the feature.
+fn partners(filters: Str = "") -> List<Text> {
+  page = anonymous().get("/editions/1/pairs?handshape=W&location=chin&movement=tap&{filters}")
+  List.filled_by(page.int_at("items.size"), at => {
+    "{page.text_at("items.{at}.gloss")} {page.text_at("items.{at}.differs_in")}"
+  })
+}
+
+test "signs are paired when they differ in just one feature" with scenarios {
+  with_server(() => {
+    team = hire_team()
+    (ann, bo) = (team.enroll("ann"), team.enroll("bo"))
+    unpaired = ["agua w chin tap", "sed w chin tap", "casa b chest tap", "madre y head pat"]
+    for sign in unpaired[..] + ["agua w chin circle", "madre b chin tap", "madre b chin tap"] {
+      _ = team.publish(ann, sign)
+    }
+
+    _ = team.publish(bo, "vino w cheek tap")
+    _ = team.record(ann, "padre b chin tap")
+    _ = team.release()
+    expect partners() == ["agua movement", "madre handshape", "vino location"]
+    expect partners("differs_in=handshape") == ["madre handshape"]
+    expect partners("limit=1&from=agua") == ["madre handshape"]
+
+    _ = bo.client.delete("/me/consent")
+    expect partners() == ["agua movement", "madre handshape"]
+    expect anonymous().get("/editions/1/pairs?handshape=w&location=chin").status() == 400
+  })
+}

@@ -42,6 +42,19 @@ pub fn Pattern.matches(self, form: Form) -> Bool {
     and (@movement == "" or @movement == form.movement)
 }
 
+// Every form that differs from this one in just that feature matches the pattern.
+pub fn Form.with_any(self, feature: Feature) -> Pattern {
+  claim every other: Form {
+    if sole_difference(self, other) == feature { result.matches(other) }
+  }
+
+  match feature {
+    :handshape => Pattern { location: @location, movement: @movement }
+    :location => Pattern { handshape: @handshape, movement: @movement }
+    :movement => Pattern { handshape: @handshape, location: @location }
+  }
+}
+
 // A form as a request has it.
 pub data TypedForm { handshape: Text, location: Text, movement: Text }
 pub TypedForm is Json
