@@ -1,4 +1,4 @@
-import server/scenarios { day, kill, start, wait }
+import server/scenarios { count_files_containing, day, kill, start, wait }
 import ./scenes { hire_team, sign_up, with_server }
 
 test "consent is given and withdrawn, and survives a crash" with scenarios {
@@ -46,5 +46,20 @@ test "a signer withdraws one example, or all of them for good" with scenarios {
     _ = ann.client.put("/me/consent", "")
     expect ann.client.get("/me/observations").int_at("items.size") == 0
     expect bo.client.get("/me/observations").int_at("items.size") == 1
+  })
+}
+
+test "what's withdrawn is erased from the server's files within a day" with scenarios {
+  with_server(() => {
+    team = hire_team()
+    ann = team.enroll("ann", community: "bluefields")
+    retrying = team.researcher.with_header("idempotency-key", "k")
+    _ = scenes.observe(retrying, ann.id, "tortuga a neutral wiggle", note: "By the lagoon")
+    words = ["bluefields", "tortuga", "By the lagoon"]
+    expect words.all(word => count_files_containing(word) > 0)
+
+    _ = ann.client.delete("/me/consent")
+    wait(day)
+    expect words.all(word => count_files_containing(word) == 0)
   })
 }

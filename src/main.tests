@@ -1,8 +1,10 @@
-// Tests of the whole server, which find each route by themselves.
+// Tests of the whole server: who may see what, races, and failures.
+import tasks
 import server/access_test { Customer }
 import server/request_search
-import server/scenarios
-import ./scenes { hire_team, log_in, merge_as, split_as, with_server }
+import server/scenarios { anonymous }
+import server/two_worlds
+import ./scenes { hire_team, log_in, merge_as, observe, review_as, sign_up, split_as, with_server }
 
 // What the server keeps apart is one contributor's data from another's.
 fn set_up_contributor(name: Str) -> Customer {
@@ -32,4 +34,71 @@ test "each route keeps contributors apart" with scenarios {
 // a panic or gets a 500.
 test "no sequence of requests breaks a rule" (seed: request_search.Seed) with scenarios {
   request_search.run(with_server, seed, set_up_contributor)
+}
+
+// This runs in two worlds, and fails if an outsider is sent anything different by any route.
+test "outsiders can't tell that an unreviewed observation exists" with scenarios {
+  two_worlds.run(with_server, worlds => {
+    team = hire_team()
+    (ann, bo) = (team.enroll("ann"), team.enroll("bo"))
+    _ = team.publish(bo, "agua w chin tap")
+    _ = team.release()
+    _ = worlds.secretly(
+      owner: ann.client,
+      outsiders: [bo.client, anonymous()],
+      () => observe(team.researcher, ann.id, "leche b chin tap"),
+    )
+    worlds.also_get([
+      "/editions/1/entries?limit=1",
+      "/editions/1/pairs?handshape=w&location=chin&movement=tap",
+    ])
+  })
+}
+
+// With `only: []` there are no faults, and just the order of the server's tasks changes.
+test "a withdrawal wins a race with recording, approving and releasing" with scenarios {
+  with_server(() => {
+    team = hire_team()
+    ann = team.enroll("ann")
+    water = team.record(ann, "agua w chin tap")
+    replies = simulate(only: [], () => tasks.map_index(4, task => match task {
+      0 => observe(team.researcher, ann.id, "agua w chin tap")
+      1 => review_as(team.editor, water.variant, "approved", [water.id])
+      2 => team.editor.post("/editions", `{"title":"First"}`)
+      else => ann.client.delete("/me/consent")
+    }))
+
+    expect replies[0].status() is 201 | 404 and replies[1].status() is 204 | 404
+    expect replies[2].status() == 201 and replies[3].status() == 204
+    expect ann.client.get("/me/observations").json_at("items") == "[]"
+    expect anonymous().get("/editions/1/entries").json_at("items") == "[]"
+  })
+}
+
+test "a new sign that's recorded twice at once makes one variant" with scenarios {
+  with_server(() => {
+    team = hire_team()
+    signers = [team.enroll("ann"), team.enroll("bo")]
+    variants = simulate(only: [], () => {
+      tasks.map_index(2, at => team.record(signers[at], "agua w chin tap").variant)
+    })
+
+    expect variants[0] == variants[1]
+  })
+}
+
+// This runs many times, with a crash, a power loss, a full disk or a failed sync at each write.
+test "whatever fails, a withdrawal is whole, and one that was acknowledged stays" with scenarios {
+  with_server(() => {
+    team = hire_team()
+    ann = team.enroll("ann")
+    for gloss in ["agua", "leche"] { _ = team.publish(ann, "{gloss} w chin tap") }
+    _ = team.release()
+    reply = simulate(() => ann.client.delete("/me/consent"))
+
+    still_consents = ann.client.get("/me").json_at("consented_at") != "null"
+    if reply.end is :status(204) { expect not still_consents }
+    expect anonymous().get("/editions/1/entries").int_at("items.size")
+      == if still_consents { 2 } else { 0 }
+  })
 }
