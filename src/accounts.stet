@@ -5,6 +5,7 @@ import server/account
 import server/http { Anyone, NoLimit, Request, Response, SignedIn, Staff }
 import server/members
 import server/verbs { Verbs }
+import ./consent
 import ./roles { Role }
 import ./state { database }
 
@@ -16,7 +17,7 @@ pub fn add_routes(edit router: http.Router<Text>) {
   router.with(members.slow, group => {
     group.write("POST /join", join)
     group.write("POST /login", log_in)
-    group.write("DELETE /me", leave)
+    group.with(consent.time_to_withdraw, inner => inner.write("DELETE /me", leave))
   })
 
   // `leave` has already withdrawn everything. This also clears the member's stored responses.

@@ -8,10 +8,14 @@ import ./signers { ProfileBody }
 import ./signs { Form }
 import ./state { database }
 
+// The largest withdrawal takes about a second, which is all that a change usually gets. A signer
+// mustn't be refused for having given a lot, even on a slow machine.
+pub const time_to_withdraw: http.Options = http.Options { cpu: 20s }
+
 pub fn add_routes(edit router: http.Router<Text>) {
   router.read("GET /me", show)
   router.write("PUT /me/consent", give)
-  router.write("DELETE /me/consent", withdraw)
+  router.with(time_to_withdraw, group => group.write("DELETE /me/consent", withdraw))
   router.read("GET /me/observations", list_observations)
   router.write("DELETE /me/observations/:id", withdraw_observation)
 }

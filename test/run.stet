@@ -1,38 +1,140 @@
-// Checks on the built server that what it saves survives a kill.
+// Runs the built server at its quotas, with the longest texts: one signer's 10,000 observations, in
+// glosses of 2,000 that all have different forms. It then checks that their withdrawal survives a
+// kill.
 import exec
 import json { Json }
 import settings
+import tasks
 import unix
 import web
 
-data Login is Json { name: Text, password: Text }
-data Joined is Json { token: Text }
-data Me is Json { consented_at: Moment? }
+data Joined is Json { id: Text, token: Text }
+data Recorded is Json { id: Text, variant: Text }
+data Listed is Json { items: List<json.Tree>, next: Text? }
+
+const per_gloss = 2_000
+const glosses = 5
+const password = "a long password"
+
+fn check(holds: Bool, what: Str) {
+  if not holds { panic("expected that {what}") }
+}
 
 // Starts the server, and waits until it says that it's ready.
 fn start() -> exec.Child {
   program = settings.program("PROGRAM") else panic("PROGRAM isn't set")
-  options = exec.Start { output: :pipe, error: :inherit, overrides: exec.any_environment() }
+  options = exec.Start {
+    output: :pipe,
+    settings: [
+      exec.EnvVar { name: "ADMIN_NAME", value: "admin" },
+      exec.EnvVar { name: "ADMIN_PASSWORD", value: password },
+    ],
+    overrides: exec.any_environment(),
+  }
+
   :started(server) = exec.start(program, options) else panic("the server didn't start")
   if Exec.stream(server, :output)?.next() is none { panic("the server didn't start") }
   server
 }
 
+fn client(url: Url, member: Joined) -> web.Client {
+  web.Client {
+    site: web.site(url),
+    auth: web.bearer_from_secret(copy member.token, url),
+    timeout: 60s,
+  }
+}
+
+fn send(api: web.Client, method: Str, path: Url, body: Str = "") {
+  _ = api.request(path, web.Request { method, body: :bytes("application/json", body) })
+}
+
+fn longest(term: Str) -> Text { term.pad_start(120, 'x') }
+
+// Records a full gloss, and approves it. The forms differ only in their handshape.
+fn fill_gloss(staff: web.Client, signer: Str, gloss: Int) -> List<Recorded> {
+  batches = tasks.map_index(20, batch => List.filled_by(per_gloss / 20, at => {
+    form = json.object()
+      .put("handshape", longest("{batch}-{at}"))
+      .put("location", longest("chin"))
+      .put("movement", longest("tap"))
+    body = json.object()
+      .put("gloss", longest("{gloss}"))
+      .object("form", form)
+      .put("note", "n".repeat(1_000))
+    recorded = staff.post_json<Recorded>("/signers/{signer}/observations", body.finish())
+    approve(staff, recorded.variant, [recorded.id])
+    recorded
+  }))
+
+  batches.flatten()
+}
+
+fn approve(editor: web.Client, variant: Str, ids: List<Text>) {
+  body = json.object().put("review", "approved").put("observations", ids)
+  send(editor, "POST", "/variants/{variant}/review", body.finish())
+}
+
+// Counts the items on all the pages of a list.
+fn count(api: web.Client, page_at: fn(Str) -> Url) -> Int {
+  var total = 0, from = ""
+  loop {
+    page = api.get_json<Listed>(page_at(from))
+    total += page.items.size
+    from = page.next else return total
+  }
+}
+
 fn main() {
   url = settings.url("URL") else panic("URL isn't set")
-  var api = web.Client { site: web.site(url) }, server = start()
-  login = Login { name: "ann", password: "a long password" }
-  token = api.post_json<Joined>("/join", json.encode(login)).token
-  api.auth = web.bearer_from_secret(copy token, url)
-  _ = api.request("/me/consent", web.Request { method: "PUT" })
+  var server = start()
+  reader = web.Client { site: web.site(url), timeout: 60s }
+  login = json.object().put("name", "admin").put("password", password).finish()
+  admin = reader.post_json<Joined>("/login", login)
+  ann = reader.post_json<Joined>("/join", login.replace("admin", "ann"))
+  staff = client(url, admin)
+  signer = client(url, ann)
 
+  send(signer, "PUT", "/me/consent")
+  send(staff, "PUT", "/signers/{ann.id}", `{"code":"p1","community":"managua","age_group":"1980s"}`)
+  recorded = fill_gloss(staff, ann.id, 0)
+  for gloss in 1..glosses { _ = fill_gloss(staff, ann.id, gloss) }
+  send(staff, "POST", "/editions", `{"title":"Apart"}`)
+
+  kept = recorded[0].variant
+  similar = staff.get_json<Listed>("/variants/{kept}/similar")
+  check(similar.items.size == per_gloss - 1, "every other form is suggested")
+  for other in recorded[1..] {
+    send(
+      staff,
+      "POST",
+      "/variants/{kept}/merge",
+      json.object().put("absorb", other.variant).finish(),
+    )
+  }
+
+  approve(staff, kept, recorded.map(each => each.id))
+  _ = staff.get("/variants/{kept}")
+  send(staff, "POST", "/editions", `{"title":"Merged"}`)
+
+  (location, movement) = (longest("chin"), longest("tap"))
+  for edition in 1..=2 {
+    entries = count(reader, from => "/editions/{edition}/entries?from={from}")
+    check(entries == glosses, "every gloss is published")
+    pairs = count(
+      reader,
+      from => "/editions/{edition}/pairs?handshape=b&location={location}&movement={movement}&from={from}",
+    )
+    check(pairs == glosses * per_gloss, "every sign is paired")
+  }
+
+  send(signer, "DELETE", "/me/consent")
   _ = exec.stop(server, :kill, 0s)
   server = start()
-  if api.get_json<Me>("/me").consented_at is none { panic("the consent is lost") }
+  check(reader.get_json<Listed>("/editions").items.size == 2, "the editions are kept")
+  check(count(reader, from => "/editions/1/entries?from={from}") == 0, "the examples are gone")
 
   // On Windows, :term is a kill.
   stopped = exec.stop(server, :term, 10s)
-  if stopped is not :exited(0) and Process.system() is not :windows {
-    panic("the server didn't stop cleanly")
-  }
+  check(stopped is :exited(0) or Process.system() is :windows, "the server stops cleanly")
 }
