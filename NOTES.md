@@ -13,3 +13,17 @@
 5. Nothing is published until an editor has approved it and released an edition, and later work doesn't rewrite a released edition.
 6. Two signs are linked only if they differ in exactly one of handshape, location and movement.
 7. Readers aren't told who signed an example, or that signer's community or age group.
+
+## Other rules
+- Glosses, features, communities, age groups and participant codes are free text of 1 to 120 bytes. They're stored in lower case with single spaces, so a notation mustn't rely on case. Accents count.
+- Only observations with the same gloss and form are clustered. Only variants of the same gloss can be merged, and a merged variant takes later observations of any of its forms.
+- A variant's signers and labels count only the examples that are approved in that edition, across all of its forms.
+- A signer has one community and one age group, so use groups that people don't age out of, such as a decade of birth. Only an editor may correct a profile, and that recalculates the labels in every edition.
+- An observation can't be edited. An editor removes or rejects it, and a researcher records it again.
+- An observation's note, of up to 1,000 bytes, is published as written. The editor has to see that it doesn't identify anyone.
+- A decision that names an observation which has since been withdrawn or moved is refused whole, with 409.
+- Consenting again brings nothing back. Withdrawing one example doesn't stop a researcher from recording that sign anew.
+- A withdrawal can't reach the operator's backups, or what a reader has already saved.
+- A pair's signs may have the same gloss, and may be isolated examples. Each partner says whether it's established.
+- Entries and pairs are in the byte order of their glosses, so "ñu" comes after "zorro". A page of pairs never splits a gloss, so it may run over its `limit`.
+- A signer may have 10,000 observations, and a gloss 2,000. One more gets 409.

@@ -17,7 +17,7 @@ pub fn add_routes(edit router: http.Router<Text>) {
 
 // These keep a withdrawal, or a decision on a variant, small enough to be one change.
 const max_per_signer = 10_000
-pub const max_per_gloss = 2_000
+const max_per_gloss = 2_000
 
 data NewObservation is Json { gloss: Text, form: TypedForm, note: Note = "" }
 
