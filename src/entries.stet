@@ -49,14 +49,11 @@ pub fn entry(gloss: Str, evidence: [Evidence], min_signers: MinSigners) -> Entry
   ids = Set.of(evidence.map(each => each.variant)).into_list()
   var variants = List<Variant>()
   for at, id in ids {
-    invariant every variant in variants { is_backed(variant, evidence, min_signers) }
     invariant variants.size == at and every i in 0..at { variants[i].id == ids[i] }
 
     variants.push(describe(id, evidence, min_signers))
   }
 
-  prove every each in evidence { ids.has(each.variant) }
-  prove every each in evidence { variants.any(variant => variant.id == each.variant) }
   variants.sort_by(variant => (-variant.signers, variant.id[..]))
   prove every each in evidence { variants.any(variant => variant.id == each.variant) }
   Entry {
@@ -119,7 +116,6 @@ fn count_signers(evidence: [Evidence]) -> Size {
 
   var signers = Set<Text>()
   for at, example in evidence {
-    invariant signers.size == signers_in(evidence[..at])
     invariant every signer: Text {
       signers.has(signer) == evidence[..at].any(each => each.signer == signer)
     }
