@@ -34,6 +34,9 @@ pub fn Observation.new(
 }
 
 pub fn Observation.standing_in(self, edition: Int) -> read Standing {
+  // So an observation that no editor has touched is pending in every edition.
+  claim if @past.all(past => past.last_edition < edition) { result == @standing }
+
   @past.first_where(past => edition <= past.last_edition)?.standing else @standing
 }
 
@@ -97,5 +100,12 @@ pub type Observations = store.Table<ObservationKey, Observation, store.InMemory,
 
 // Returns the variant that holds this very sign, if it has been observed.
 pub fn variant_of(table: Observations, sign: Sign) -> Text? {
+  // The rule on clustering calls this too, so only this claim would notice a mistake in it.
+  claim if result is some(variant) {
+    any key: ObservationKey {
+      table.row(key) is some(row) and row.sign == sign and row.standing.variant == variant
+    }
+  }
+
   table.all_with_key(it => it.sign, sign).limit(1).values().first()?.standing.variant
 }
