@@ -3,7 +3,6 @@ import error
 import json { Json }
 import server/http { Created, Reply, Request, Response }
 import server/verbs { Verbs }
-import ./observations { Standing }
 import ./recording
 import ./review { find_variant }
 import ./roles { Editor, Researcher }
@@ -50,10 +49,7 @@ fn merge(by: Editor, request: Request, id: Str, body: Merge) -> Response {
       fail error.conflict("Those variants have different glosses.", code: "different_gloss")
     }
 
-    for (key, observation) in absorbed {
-      state.set_standing(key, Standing { ..observation.standing, variant: id })
-    }
-
+    state.move_to(id, absorbed.map(row => row.0))
     http.empty(204)
   })
 }
@@ -73,10 +69,7 @@ fn split(by: Editor, request: Request, id: Str, body: Split) -> Response {
     }
 
     variant = recording.new_variant(state)
-    for (key, observation) in moved {
-      state.set_standing(key, Standing { ..observation.standing, variant })
-    }
-
+    state.move_to(variant, moved.map(row => row.0))
     Created(NewVariant { id: variant }).respond()
   })
 }

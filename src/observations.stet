@@ -100,12 +100,40 @@ pub type Observations = store.Table<ObservationKey, Observation, store.InMemory,
 
 // Returns the variant that holds this very sign, if it has been observed.
 pub fn variant_of(table: Observations, sign: Sign) -> Text? {
-  // The rule on clustering calls this too, so only this claim would notice a mistake in it.
+  // The rule on clustering calls this too, so only these claims would notice a mistake in it.
   claim if result is some(variant) {
     any key: ObservationKey {
       table.row(key) is some(row) and row.sign == sign and row.standing.variant == variant
     }
   }
 
+  claim if result is none {
+    every key: ObservationKey { table.row(key)?.sign != sign }
+  }
+
   table.all_with_key(it => it.sign, sign).limit(1).values().first()?.standing.variant
+}
+
+// All the observations of one sign are in one variant, so its signers are counted together.
+pub spec fn keeps_signs_together(table: Observations) -> Bool {
+  every one: ObservationKey {
+    every other: ObservationKey {
+      if table.row(one) is some(a) and table.row(other) is some(b) and a.sign == b.sign {
+        a.standing.variant == b.standing.variant
+      }
+    }
+  }
+}
+
+// All the observations in one variant have one gloss.
+pub spec fn keeps_glosses_apart(table: Observations) -> Bool {
+  every one: ObservationKey {
+    every other: ObservationKey {
+      if table.row(one) is some(a)
+          and table.row(other) is some(b)
+          and a.sign.gloss != b.sign.gloss {
+        a.standing.variant != b.standing.variant
+      }
+    }
+  }
 }

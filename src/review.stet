@@ -22,6 +22,20 @@ pub fn add_routes(edit router: http.Router<Text>) {
 
 // A variant lasts only as long as one of its observations does, so this is never empty.
 pub fn find_variant(state: State, id: Str) -> List<(ObservationKey, Observation)> {
+  claim if succeeds {
+    result.size > 0 and every (key, row) in result {
+      state.observations.row(key) == row and row.standing.variant == id
+    }
+  }
+
+  claim if succeeds {
+    every key: ObservationKey {
+      if state.observations.row(key) is some(row) and row.standing.variant == id {
+        result.any(found => found.0 == key)
+      }
+    }
+  }
+
   rows = state.observations.all_with_key(it => it.variant, id).to_list()
   if rows.is_empty() { fail error.not_found("There's no such variant.") }
   rows

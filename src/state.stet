@@ -41,6 +41,42 @@ pub fn State.set_standing(edit self, key: ObservationKey, take standing: Standin
   @observations.put(key, observation.with_standing(standing, @editions.size()))
 }
 
+// Moves these observations to `variant`. Each keeps its review.
+pub fn State.move_to(edit self, variant: Str, keys: [ObservationKey]) {
+  claim every key: ObservationKey {
+    @observations.row(key)?.sign == (old self).observations.row(key)?.sign
+  }
+
+  claim every key: ObservationKey {
+    if @observations.row(key) is some(row) {
+      if keys.has(key) {
+        row.standing.variant == variant
+      } else {
+        (old self).observations.row(key) == row
+      }
+    }
+  }
+
+  for done, moved in keys {
+    invariant every key: ObservationKey {
+      @observations.row(key)?.sign == (old self).observations.row(key)?.sign
+    }
+
+    invariant every key: ObservationKey {
+      if @observations.row(key) is some(row) {
+        if keys[..done].has(key) {
+          row.standing.variant == variant
+        } else {
+          (old self).observations.row(key) == row
+        }
+      }
+    }
+
+    observation = @observations.get(moved) else panic("the caller has just found it")
+    @set_standing(moved, Standing { ..observation.standing, variant })
+  }
+}
+
 // Removes a contributor's consent, and all that was recorded under it.
 pub fn State.withdraw(edit self, signer: Str) {
   claim not @consents.has(signer) and not @profiles.has(signer)
@@ -143,5 +179,21 @@ pub State is saved_state.Stored {
 
     kept_past = tx.keeps_rule("a released edition's examples aren't rewritten", leaves_the_past)
     proved require kept_past
+
+    // Checking these would mean reading rows that didn't change, so they're only proved.
+    if not tx.skips_proof {
+      proved require if observations.keeps_signs_together(before.observations) {
+        observations.keeps_signs_together(examples)
+      }
+
+      proved require if observations.keeps_glosses_apart(before.observations) {
+        observations.keeps_glosses_apart(examples)
+      }
+    }
   }
+}
+
+pub proof fn a_new_store_is_valid() {
+  claim observations.keeps_signs_together(State {}.observations)
+  claim observations.keeps_glosses_apart(State {}.observations)
 }
