@@ -189,11 +189,55 @@ pub State is saved_state.Stored {
       proved require if observations.keeps_glosses_apart(before.observations) {
         observations.keeps_glosses_apart(examples)
       }
+
+      proved require if before.holds_only_consented() { after.holds_only_consented() }
+      proved require if before.numbers_editions() { after.numbers_editions() }
+      proved require if before.numbers_editions() { after.keeps_editions_of(before) }
+    }
+  }
+}
+
+// ## What the proofs of whole states mean
+
+// Each observation's signer has a profile, and each signer with a profile consents.
+pub spec fn State.holds_only_consented(self) -> Bool {
+  (every key: ObservationKey {
+    @observations.row(key) is none or @profiles.row(key.0) is not none
+  })
+    and every signer: Text {
+      @profiles.row(signer) is none or @consents.row(signer) is not none
+    }
+}
+
+// So the table's size is the latest edition's number.
+spec fn State.numbers_editions(self) -> Bool {
+  every number: Int {
+    (@editions.row(number) is not none) == (1 <= number <= @editions.size())
+  }
+}
+
+// The harm to rule out is that an edition which is out shows an example that it didn't show before,
+// shows one differently, or drops one that's still held.
+spec fn State.keeps_editions_of(self, before: State) -> Bool {
+  every number: Int {
+    if before.editions.row(number) is some(edition) {
+      @editions.row(number) == edition and every key: ObservationKey {
+        if @observations.row(key) is some(now) {
+          if before.observations.row(key) is some(was) {
+            now.standing_in(number) == was.standing_in(number)
+              and now.sign == was.sign
+              and now.note == was.note
+          } else {
+            now.standing_in(number).review is :pending
+          }
+        }
+      }
     }
   }
 }
 
 pub proof fn a_new_store_is_valid() {
+  claim State {}.holds_only_consented() and State {}.numbers_editions()
   claim observations.keeps_signs_together(State {}.observations)
   claim observations.keeps_glosses_apart(State {}.observations)
 }
