@@ -69,7 +69,7 @@ fn find_entries(_: Anyone, request: Request, number: Int, filters: Filters) -> R
 
   wanted = Wanted { from: filters.from, limit: filters.limit }
   uncached(database.read(request, state => {
-    search.find_entries(state, find_edition(state, number), query, wanted)
+    search.find_entries(find_edition(state, number), query, wanted)
   }))
 }
 
@@ -87,7 +87,7 @@ fn find_pairs(_: Anyone, request: Request, number: Int, query: PairsWith) -> Res
   form = TypedForm { handshape, location, movement }.read()
   features = Feature.all.filter(feature => differs_in is none or differs_in == feature)
   uncached(database.read(request, state => {
-    search.find_partners(state, find_edition(state, number), form, features, Wanted { from, limit })
+    search.find_partners(find_edition(state, number), form, features, Wanted { from, limit })
   }))
 }
 

@@ -4,7 +4,6 @@ import ./dictionary { View }
 import ./entries { Entry, Variant }
 import ./paging { Page, Wanted }
 import ./signs { Feature, Form, Pattern }
-import ./state { State }
 import ./terms { Term }
 
 pub data Query { gloss: Term?, pattern: Pattern, community: Term?, age_group: Term? }
@@ -14,13 +13,13 @@ pub data Query { gloss: Term?, pattern: Pattern, community: Term?, age_group: Te
 const examples_per_page = 5_000
 
 // Returns the entries that have a variant which fits, each with just those variants.
-pub fn find_entries(state: State, view: View, query: Query, wanted: Wanted) -> Page<Entry> {
+pub fn find_entries(view: View, query: Query, wanted: Wanted) -> Page<Entry> {
   if query.gloss is some(gloss) {
-    entry = dictionary.entry(state, view, gloss) else return Page { items: [], next: none }
+    entry = view.entry(gloss) else return Page { items: [], next: none }
     return Page { items: query.narrow(entry), next: none }
   }
 
-  collect(state, view, [query.pattern], wanted, entry => query.narrow(entry))
+  collect(view, [query.pattern], wanted, entry => query.narrow(entry))
 }
 
 // A published sign that makes a pair with the form that was asked about.
@@ -35,15 +34,9 @@ pub data Partner {
 pub Partner is Json
 
 // Returns the signs that differ from `form` in one of `features`, and in nothing else.
-pub fn find_partners(
-  state: State,
-  view: View,
-  form: Form,
-  features: [Feature],
-  wanted: Wanted,
-) -> Page<Partner> {
+pub fn find_partners(view: View, form: Form, features: [Feature], wanted: Wanted) -> Page<Partner> {
   patterns = features.map(feature => form.with_any(feature))
-  collect(state, view, patterns, wanted, entry => {
+  collect(view, patterns, wanted, entry => {
     partners_in(entry, form).filter(partner => features.has(partner.differs_in))
   })
 }
@@ -75,7 +68,6 @@ fn partners_in(entry: Entry, form: Form) -> List<Partner> {
 // their glosses, and gathers what `items_in` finds in each. A cursor is the last gloss that was
 // read.
 fn collect<T: Copy + Owned>(
-  state: State,
   view: View,
   patterns: [Pattern],
   wanted: Wanted,
@@ -83,13 +75,13 @@ fn collect<T: Copy + Owned>(
 ) -> Page<T> {
   var items = List<T>(), last = copy wanted.from, examples_read = 0
   loop {
-    upcoming = patterns.filter_map(pattern => dictionary.next_gloss(state, view, pattern, last))
+    upcoming = patterns.filter_map(pattern => view.next_gloss(pattern, last))
     gloss = upcoming.min() else return Page { items, next: none }
     if items.size >= wanted.limit or examples_read >= examples_per_page {
       return Page { items, next: last }
     }
 
-    entry = dictionary.entry(state, view, gloss) else panic("next_gloss found an example of it")
+    entry = view.entry(gloss) else panic("next_gloss found an example of it")
     examples_read += count_examples(entry.established) + count_examples(entry.isolated)
     items.append(items_in(entry))
     last = gloss
