@@ -1,6 +1,9 @@
 // What readers see of an edition. It's worked out at each request from the observations that are
 // held at that moment, so there's no copy for a withdrawal to miss.
+part proofs/dictionary
+
 import ./entries { Entry, Evidence, Example, MinSigners, Variant }
+import ./observations { ObservationKey }
 import ./signs { Pattern }
 import ./state { Profile, State }
 
@@ -18,8 +21,25 @@ pub fn open(state: State, number: Int) -> View? {
 
 // Returns none if the edition has no example of this gloss.
 pub fn View.entry(self, gloss: Str) -> Entry? {
+  claim if result is some(entry) { entry.gloss == gloss and @is_true(entry) }
+  claim every key: ObservationKey {
+    if @published(key, gloss) is some(shown) {
+      result is some(entry) and entry.lists(shown.variant)
+    }
+  }
+
   evidence = @evidence_for(gloss)
-  if evidence.is_empty() { none } else { entries.entry(gloss, evidence, @min_signers) }
+  if evidence.is_empty() { return none }
+  entry = entries.entry(gloss, evidence, @min_signers)
+  prove every variant in entry.established { @is_true_variant(gloss, variant) } by {
+    backed_is_true(self, gloss, evidence, variant)
+  }
+
+  prove every variant in entry.isolated { @is_true_variant(gloss, variant) } by {
+    backed_is_true(self, gloss, evidence, variant)
+  }
+
+  entry
 }
 
 // Returns the first gloss after `after` that the edition shows with a form that matches.
@@ -33,13 +53,16 @@ pub fn View.next_gloss(self, pattern: Pattern, after: Str) -> Text? {
 }
 
 fn View.evidence_for(self, gloss: Str) -> List<Evidence> {
-  claim every each in result { @is_held_and_approved(gloss, each) }
+  claim @is_all_evidence(gloss, result)
 
+  rows = @state.observations.all_with_key(it => it.gloss, gloss).to_list()
   var evidence = List<Evidence>()
-  for ((signer, id), observation) in @state.observations
-      .all_with_key(it => it.gloss, gloss)
-      .to_list() {
+  for at, ((signer, id), observation) in rows {
     invariant every each in evidence { @is_held_and_approved(gloss, each) }
+    invariant every (key, _) in rows[..at] {
+      @published(key, gloss) is none
+        or evidence.any(each => each.signer == key.0 and each.example.id == key.1)
+    }
 
     standing = observation.standing_in(@number)
     if standing.review is not :approved { continue }
@@ -58,14 +81,130 @@ fn View.evidence_for(self, gloss: Str) -> List<Evidence> {
   evidence
 }
 
+// ## What the claims mean
+
+pub data Published { variant: Text, example: Example }
+
+// How the edition has to show this observation. It's none unless the observation is still held, is
+// of this gloss and was approved for this edition.
+pub spec fn View.published(self, key: ObservationKey, gloss: Str) -> Published? {
+  observation = @state.observations.row(key) else return none
+  standing = observation.standing_in(@number)
+  if standing.review is not :approved or observation.sign.gloss != gloss { return none }
+  Published {
+    variant: standing.variant,
+    example: Example { id: key.1, form: observation.sign.form, note: observation.note },
+  }
+}
+
+spec fn View.has_signed(self, signer: Text, gloss: Str, variant: Str) -> Bool {
+  any id: Text {
+    @published((signer, id), gloss) is some(shown) and shown.variant == variant
+  }
+}
+
+// The profiles of the people who have a published example of this variant, one for each person.
+pub spec fn View.supporters(self, gloss: Str, variant: Str) -> [(Text, Profile)] {
+  @state.profiles.entries().filter(row => @has_signed(row.0, gloss, variant))
+}
+
+pub spec fn View.is_enough(self, signers: Int) -> Bool {
+  @state.editions.row(@number) is some(edition) and signers >= edition.min_signers
+}
+
+// The variant has all of its published examples and no others, and says just what their signers
+// support.
+pub spec fn View.is_true_variant(self, gloss: Str, variant: Variant) -> Bool {
+  opaque
+  people = @supporters(gloss, variant.id)
+  variant.examples.size > 0
+    and (every example: Example {
+      variant.examples.has(example) == any signer: Text {
+        @published((signer, example.id), gloss) == Published { variant: variant.id, example }
+      }
+    })
+    and variant.signers == people.size
+    and (every label: Text {
+      variant.communities.has(label) == @is_enough(people.count(row => row.1.community == label))
+    })
+    and every label: Text {
+      variant.age_groups.has(label) == @is_enough(people.count(row => row.1.age_group == label))
+    }
+}
+
+pub spec fn View.is_true(self, entry: Entry) -> Bool {
+  (every variant in entry.established {
+    @is_true_variant(entry.gloss, variant) and @is_enough(variant.signers)
+  })
+    and every variant in entry.isolated {
+      @is_true_variant(entry.gloss, variant) and not @is_enough(variant.signers)
+    }
+}
+
 spec fn View.is_held_and_approved(self, gloss: Str, each: Evidence) -> Bool {
-  observation = @state.observations.row((each.signer, each.example.id)) else return false
   profile = @state.profiles.row(each.signer) else return false
-  observation.standing_in(@number).review is :approved
-    and observation.standing_in(@number).variant == each.variant
-    and observation.sign.gloss == gloss
-    and observation.sign.form == each.example.form
-    and observation.note == each.example.note
+  @published((each.signer, each.example.id), gloss)
+      == Published { variant: each.variant, example: each.example }
     and profile.community == each.community
     and profile.age_group == each.age_group
+}
+
+spec fn View.is_all_evidence(self, gloss: Str, evidence: [Evidence]) -> Bool {
+  (every each in evidence { @is_held_and_approved(gloss, each) }) and every key: ObservationKey {
+    @published(key, gloss) is none
+      or evidence.any(each => each.signer == key.0 and each.example.id == key.1)
+  }
+}
+
+// The harm to rule out is a label, or the word "established", that rests on fewer than three people
+// who consent today, whatever threshold an edition has.
+pub proof fn three_people_consent(view: View, entry: Entry, variant: Variant) {
+  require view.state.holds_only_consented(), view.is_true(entry)
+  require entry.established.has(variant) or entry.isolated.has(variant)
+  claim if entry.established.has(variant) { view.has_three(entry.gloss, variant.id, _ => true) }
+  claim every label in variant.communities {
+    view.has_three(entry.gloss, variant.id, profile => profile.community == label)
+  }
+
+  claim every label in variant.age_groups {
+    view.has_three(entry.gloss, variant.id, profile => profile.age_group == label)
+  }
+
+  prove view.is_true_variant(entry.gloss, variant)
+
+  three_of(view, entry.gloss, variant.id, _ => true)
+  prove every label in variant.communities {
+    view.has_three(entry.gloss, variant.id, profile => profile.community == label)
+  } by {
+    three_of(view, entry.gloss, variant.id, profile => profile.community == label)
+  }
+
+  prove every label in variant.age_groups {
+    view.has_three(entry.gloss, variant.id, profile => profile.age_group == label)
+  } by {
+    three_of(view, entry.gloss, variant.id, profile => profile.age_group == label)
+  }
+}
+
+spec fn View.has_three(self, gloss: Str, variant: Str, fits: fn(Profile) -> Bool) -> Bool {
+  any a: Text {
+    @backs(a, gloss, variant, fits) and any b: Text {
+      @backs(b, gloss, variant, fits) and any c: Text {
+        @backs(c, gloss, variant, fits) and a != b and a != c and b != c
+      }
+    }
+  }
+}
+
+spec fn View.backs(
+  self,
+  signer: Text,
+  gloss: Str,
+  variant: Str,
+  fits: fn(Profile) -> Bool,
+) -> Bool {
+  @state.consents.row(signer) is not none
+    and @state.profiles.row(signer) is some(profile)
+    and fits(profile)
+    and @has_signed(signer, gloss, variant)
 }

@@ -32,6 +32,7 @@ pub Entry is Json
 
 // In each list, the variants with the most signers come first.
 pub fn entry(gloss: Str, evidence: [Evidence], min_signers: MinSigners) -> Entry {
+  claim result.gloss == gloss
   claim every variant in result.established {
     variant.signers >= min_signers and is_backed(variant, evidence, min_signers)
   }
@@ -41,10 +42,7 @@ pub fn entry(gloss: Str, evidence: [Evidence], min_signers: MinSigners) -> Entry
   }
 
   // No variant is left out.
-  claim every each in evidence {
-    result.established.any(variant => variant.id == each.variant)
-      or result.isolated.any(variant => variant.id == each.variant)
-  }
+  claim every each in evidence { result.lists(each.variant) }
 
   ids = Set.of(evidence.map(each => each.variant)).into_list()
   var variants = List<Variant>()
@@ -64,6 +62,7 @@ pub fn entry(gloss: Str, evidence: [Evidence], min_signers: MinSigners) -> Entry
 }
 
 fn describe(id: Str, evidence: [Evidence], min_signers: MinSigners) -> Variant {
+  proved require evidence.any(each => each.variant == id)
   claim result.id == id and is_backed(result, evidence, min_signers)
 
   own = evidence.filter(each => each.variant == id)
@@ -128,8 +127,12 @@ fn count_signers(evidence: [Evidence]) -> Size {
 
 // ## What the claims mean
 
+pub spec fn Entry.lists(self, id: Str) -> Bool {
+  @established.any(variant => variant.id == id) or @isolated.any(variant => variant.id == id)
+}
+
 // An example adds to the count only if no earlier one is by the same signer.
-spec fn signers_in(evidence: [Evidence]) -> Int {
+pub spec fn signers_in(evidence: [Evidence]) -> Int {
   last = evidence.last() else return 0
   earlier = evidence[..evidence.size - 1]
   signers_in(earlier) + if earlier.any(each => each.signer == last.signer) { 0 } else { 1 }
@@ -139,7 +142,8 @@ spec fn signers_in(evidence: [Evidence]) -> Int {
 pub spec fn is_backed(variant: Variant, evidence: [Evidence], min_signers: Int) -> Bool {
   opaque
   own = evidence.filter(each => each.variant == variant.id)
-  variant.examples == own.map(each => each.example)
+  own.size > 0
+    and variant.examples == own.map(each => each.example)
     and variant.signers == signers_in(own)
     and (every label: Text {
       variant.communities.has(label)
@@ -168,4 +172,23 @@ pub proof fn two_people_count_as_two(evidence: [Evidence], one: Text, other: Tex
 
 spec fn took_part(evidence: [Evidence], signer: Text) -> Int {
   if evidence.any(each => each.signer == signer) { 1 } else { 0 }
+}
+
+pub proof fn counts_people(evidence: [Evidence], people: [Text]) {
+  require people.all_distinct(person => person)
+  require every each in evidence { people.has(each.signer) }
+  claim signers_in(evidence) == people.count(person => evidence.any(each => each.signer == person))
+
+  if evidence.last() is some(last) {
+    earlier = evidence[..evidence.size - 1]
+    counts_people(earlier, people)
+    if people.find(last.signer) is some(at) {
+      count_differs_at(
+        people,
+        at,
+        person => earlier.any(each => each.signer == person),
+        person => evidence.any(each => each.signer == person),
+      )
+    }
+  }
 }

@@ -1,0 +1,81 @@
+// The lemmas that take an entry's claims from its list of evidence to the stored tables.
+part of dictionary
+
+proof fn backed_is_true(view: View, gloss: Str, evidence: [Evidence], variant: Variant) {
+  require view.is_all_evidence(gloss, evidence)
+  require entries.is_backed(variant, evidence, view.min_signers)
+  claim view.is_true_variant(gloss, variant)
+
+  own = evidence.filter(each => each.variant == variant.id)
+  roll = view.state.profiles.entries()
+  people = view.supporters(gloss, variant.id)
+  prove every signer: Text {
+    view.has_signed(signer, gloss, variant.id) == own.any(each => each.signer == signer)
+  }
+
+  prove roll.all_distinct(row => row.0)
+  prove people.all_distinct(row => row.0)
+  prove every each in own { people.any(row => row.0 == each.signer) }
+  prove variant.signers == people.size by { counts_profiles(own, people, _ => true) }
+  prove every label: Text {
+    entries.signers_in(own.filter(each => each.community == label))
+      == people.count(row => row.1.community == label)
+  } by {
+    counts_profiles(
+      own.filter(each => each.community == label),
+      people,
+      row => row.1.community == label,
+    )
+  }
+
+  prove every label: Text {
+    entries.signers_in(own.filter(each => each.age_group == label))
+      == people.count(row => row.1.age_group == label)
+  } by {
+    counts_profiles(
+      own.filter(each => each.age_group == label),
+      people,
+      row => row.1.age_group == label,
+    )
+  }
+
+  prove every example: Example {
+    variant.examples.has(example) == any signer: Text {
+      view.published((signer, example.id), gloss) == Published { variant: variant.id, example }
+    }
+  }
+}
+
+proof fn counts_profiles(
+  evidence: [Evidence],
+  people: [(Text, Profile)],
+  counts: fn((Text, Profile)) -> Bool,
+) {
+  require people.all_distinct(row => row.0)
+  require every each in evidence { people.any(row => row.0 == each.signer) }
+  require every row in people { counts(row) == evidence.any(each => each.signer == row.0) }
+  claim entries.signers_in(evidence) == people.count(counts)
+
+  entries.counts_people(evidence, people.map(row => row.0))
+}
+
+proof fn three_of(view: View, gloss: Str, variant: Str, fits: fn(Profile) -> Bool) {
+  require view.state.holds_only_consented()
+  claim if view.supporters(gloss, variant).count(row => fits(row.1)) >= 3 {
+    view.has_three(gloss, variant, fits)
+  }
+
+  prove view.state.profiles.entries().all_distinct(row => row.0)
+  prove view.supporters(gloss, variant).all_distinct(row => row.0)
+
+  people = view.supporters(gloss, variant).filter(row => fits(row.1))
+  prove every row in people { view.backs(row.0, gloss, variant, fits) }
+  prove people.all_distinct(row => row.0)
+  if people.size >= 3 {
+    (a, b, c) = (people[0].0, people[1].0, people[2].0)
+    prove a != b and a != c and b != c
+    prove view.backs(a, gloss, variant, fits)
+      and view.backs(b, gloss, variant, fits)
+      and view.backs(c, gloss, variant, fits)
+  }
+}
