@@ -56,6 +56,12 @@ data Filters is http.Query {
 }
 
 fn find_entries(_: Anyone, request: Request, number: Int, filters: Filters) -> Response {
+  // The reply is just what the search found, in the edition that the path names.
+  claim before search.find_entries(view, _, _) { view.number == number }
+  claim if succeeds {
+    any search.find_entries(_, _, _) returned page { identical(result, uncached(page)) }
+  }
+
   query = search.Query {
     gloss: terms.read_optional("gloss", filters.gloss),
     pattern: Pattern {
@@ -83,6 +89,11 @@ data PairsWith is http.Query {
 }
 
 fn find_pairs(_: Anyone, request: Request, number: Int, query: PairsWith) -> Response {
+  claim before search.find_partners(view, _, _, _) { view.number == number }
+  claim if succeeds {
+    any search.find_partners(_, _, _, _) returned page { identical(result, uncached(page)) }
+  }
+
   PairsWith { handshape, location, movement, differs_in, from, limit } = query
   form = TypedForm { handshape, location, movement }.read()
   features = Feature.all.filter(feature => differs_in is none or differs_in == feature)
