@@ -48,6 +48,8 @@ pub fn Observation.with_standing(self, take standing: Standing, released: Int) -
     if edition <= released { result.standing_in(edition) == @standing_in(edition) }
   }
 
+  claim every past in result.past { past.last_edition == released or @past.has(past) }
+
   var past = copy @past
   if not past.any(each => each.last_edition >= released) {
     past.push(Past { last_edition: released, standing: @standing })

@@ -193,6 +193,7 @@ pub State is saved_state.Stored {
       proved require if before.holds_only_consented() { after.holds_only_consented() }
       proved require if before.numbers_editions() { after.numbers_editions() }
       proved require if before.numbers_editions() { after.keeps_editions_of(before) }
+      proved require if before.numbers_editions() { after.releases_latest_since(before) }
     }
   }
 }
@@ -209,10 +210,26 @@ pub spec fn State.holds_only_consented(self) -> Bool {
     }
 }
 
-// So the table's size is the latest edition's number.
+// The table's size is the latest edition's number, and no observation's past is about a later one.
 spec fn State.numbers_editions(self) -> Bool {
-  every number: Int {
+  (every number: Int {
     (@editions.row(number) is not none) == (1 <= number <= @editions.size())
+  })
+    and every key: ObservationKey {
+      if @observations.row(key) is some(row) {
+        every past in row.past { past.last_edition <= @editions.size() }
+      }
+    }
+}
+
+// A new edition has each observation as the editors last left it, and not as it once was.
+spec fn State.releases_latest_since(self, before: State) -> Bool {
+  every number: Int {
+    if before.editions.row(number) is none and @editions.row(number) is not none {
+      every key: ObservationKey {
+        if @observations.row(key) is some(row) { row.standing_in(number) == row.standing }
+      }
+    }
   }
 }
 
