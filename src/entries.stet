@@ -1,5 +1,7 @@
 // Works out a dictionary entry from the examples that may be published: which of its variants are
 // established, and which labels have enough signers behind them.
+part proofs/entries
+
 import json { Json }
 import ./signs { Form }
 
@@ -44,16 +46,18 @@ pub fn entry(gloss: Str, evidence: [Evidence], min_signers: MinSigners) -> Entry
   // No variant is left out.
   claim every each in evidence { result.lists(each.variant) }
 
-  ids = Set.of(evidence.map(each => each.variant)).into_list()
-  var variants = List<Variant>()
-  for at, id in ids {
-    invariant variants.size == at and every i in 0..at { variants[i].id == ids[i] }
-
-    variants.push(describe(id, evidence, min_signers))
-  }
-
-  variants.sort_by(variant => (-variant.signers, variant.id[..]))
+  variants = describe_all(variant_ids(evidence), evidence, min_signers)
   prove every each in evidence { variants.any(variant => variant.id == each.variant) }
+  arrange(gloss, variants, min_signers)
+}
+
+fn variant_ids(evidence: [Evidence]) -> List<Text> {
+  Set.of(evidence.map(each => each.variant)).into_list()
+}
+
+// This isn't given the evidence, so the order can't tell a reader anything about a signer.
+fn arrange(gloss: Str, take variants: List<Variant>, min_signers: MinSigners) -> Entry {
+  variants.sort_by(variant => (-variant.signers, variant.id[..]))
   Entry {
     gloss,
     established: variants.filter(variant => variant.signers >= min_signers),
@@ -61,9 +65,23 @@ pub fn entry(gloss: Str, evidence: [Evidence], min_signers: MinSigners) -> Entry
   }
 }
 
+fn describe_all(ids: [Text], evidence: [Evidence], min_signers: MinSigners) -> List<Variant> {
+  proved require every id in ids { evidence.any(each => each.variant == id) }
+  claim result.size == ids.size
+  claim every i, variant in result {
+    variant.id == ids[i]
+      and is_backed(variant, evidence, min_signers)
+      and is_ascending(variant.communities)
+      and is_ascending(variant.age_groups)
+  }
+
+  ids.map(id => describe(id, evidence, min_signers))
+}
+
 fn describe(id: Str, evidence: [Evidence], min_signers: MinSigners) -> Variant {
   proved require evidence.any(each => each.variant == id)
   claim result.id == id and is_backed(result, evidence, min_signers)
+  claim is_ascending(result.communities) and is_ascending(result.age_groups)
 
   own = evidence.filter(each => each.variant == id)
   Variant {
@@ -89,6 +107,8 @@ fn supported_labels(evidence: [Evidence], kind: LabelKind, min_signers: MinSigne
     result.has(label) == (support_for(evidence, kind, label) >= min_signers)
   }
 
+  claim is_ascending(result)
+
   noted: List<Text> = evidence.map(each => each.label(kind))
   prove every label: Text { noted.has(label) or support_for(evidence, kind, label) == 0 } by {
     if not noted.has(label) { filter_none(evidence, each => each.label(kind) == label) }
@@ -102,6 +122,8 @@ fn supported_labels(evidence: [Evidence], kind: LabelKind, min_signers: MinSigne
       supported.has(label)
         == (labels[..at].has(label) and support_for(evidence, kind, label) >= min_signers)
     }
+
+    invariant supported.all_distinct(label => label)
 
     backing = evidence.filter(each => each.label(kind) == candidate)
     if count_signers(backing) >= min_signers { supported.push(candidate) }
@@ -174,21 +196,48 @@ spec fn took_part(evidence: [Evidence], signer: Text) -> Int {
   if evidence.any(each => each.signer == signer) { 1 } else { 0 }
 }
 
-pub proof fn counts_people(evidence: [Evidence], people: [Text]) {
-  require people.all_distinct(person => person)
-  require every each in evidence { people.has(each.signer) }
-  claim signers_in(evidence) == people.count(person => evidence.any(each => each.signer == person))
+spec fn is_ascending(texts: [Text]) -> Bool { texts.strictly_sorted((a, b) => a < b) }
 
-  if evidence.last() is some(last) {
-    earlier = evidence[..evidence.size - 1]
-    counts_people(earlier, people)
-    if people.find(last.signer) is some(at) {
-      count_differs_at(
-        people,
-        at,
-        person => earlier.any(each => each.signer == person),
-        person => evidence.any(each => each.signer == person),
-      )
+// The two lists have the same examples, and each variant has as many signers and the same labels.
+// They may differ in any other way in who signed each example, and in those people's profiles.
+pub spec fn look_alike(one: [Evidence], other: [Evidence], min_signers: Int) -> Bool {
+  one.size == other.size
+    and (every i in 0..one.size {
+      one[i].example == other[i].example and one[i].variant == other[i].variant
+    })
+    and every id: Text {
+      a = one.filter(each => each.variant == id)
+      b = other.filter(each => each.variant == id)
+      signers_in(a) == signers_in(b)
+        and (every label: Text {
+          (signers_in(a.filter(each => each.community == label)) >= min_signers)
+            == (signers_in(b.filter(each => each.community == label)) >= min_signers)
+        })
+        and every label: Text {
+          (signers_in(a.filter(each => each.age_group == label)) >= min_signers)
+            == (signers_in(b.filter(each => each.age_group == label)) >= min_signers)
+        }
     }
+}
+
+pub proof fn entry_hides_signers(
+  gloss: Str,
+  one: [Evidence],
+  other: [Evidence],
+  min_signers: MinSigners,
+) {
+  require look_alike(one, other, min_signers)
+  claim entry(gloss, one, min_signers) == entry(gloss, other, min_signers)
+
+  prove one.map(each => each.variant) == other.map(each => each.variant)
+
+  ids = variant_ids(one)
+  prove ids == variant_ids(other)
+  a = describe_all(ids, one, min_signers)
+  b = describe_all(ids, other, min_signers)
+  prove every i in 0..ids.size { a[i] == b[i] } by {
+    same_variant(a[i], b[i], one, other, min_signers)
   }
+
+  prove a == b
 }
