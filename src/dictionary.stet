@@ -1,6 +1,6 @@
 // What readers see of an edition. It's worked out at each request from the observations that are
 // held at that moment, so there's no copy for a withdrawal to miss.
-part proofs/dictionary
+part privacy, proofs/dictionary
 
 import ./entries { Entry, Evidence, Example, MinSigners, Variant }
 import ./observations { ObservationKey }
@@ -53,15 +53,21 @@ pub fn View.next_gloss(self, pattern: Pattern, after: Str) -> Text? {
 }
 
 fn View.evidence_for(self, gloss: Str) -> List<Evidence> {
-  claim @is_all_evidence(gloss, result)
+  claim @is_all_evidence(gloss, result) and is_in_id_order(result)
 
   rows = @state.observations.all_with_key(it => it.gloss, gloss).to_list()
+  prove rows.all_distinct(row => row.0)
   var evidence = List<Evidence>()
   for at, ((signer, id), observation) in rows {
     invariant every each in evidence { @is_held_and_approved(gloss, each) }
     invariant every (key, _) in rows[..at] {
       @published(key, gloss) is none
         or evidence.any(each => each.signer == key.0 and each.example.id == key.1)
+    }
+
+    invariant evidence.all_distinct(each => (each.signer, each.example.id))
+    invariant every each in evidence {
+      rows[..at].any(row => row.0.0 == each.signer and row.0.1 == each.example.id)
     }
 
     standing = observation.standing_in(@number)
@@ -77,7 +83,9 @@ fn View.evidence_for(self, gloss: Str) -> List<Evidence> {
   }
 
   // The table's order would put each signer's examples side by side.
+  spec unsorted = evidence
   evidence.sort_by(each => each.example.id[..])
+  proof permutation_distinct(unsorted, evidence, each => (each.signer, each.example.id))
   evidence
 }
 
@@ -112,23 +120,30 @@ pub spec fn View.is_enough(self, signers: Int) -> Bool {
   @state.editions.row(@number) is some(edition) and signers >= edition.min_signers
 }
 
+spec fn View.has_community(self, gloss: Str, variant: Str, label: Text) -> Bool {
+  @is_enough(@supporters(gloss, variant).count(row => row.1.community == label))
+}
+
+spec fn View.has_age_group(self, gloss: Str, variant: Str, label: Text) -> Bool {
+  @is_enough(@supporters(gloss, variant).count(row => row.1.age_group == label))
+}
+
 // The variant has all of its published examples and no others, and says just what their signers
 // support.
 pub spec fn View.is_true_variant(self, gloss: Str, variant: Variant) -> Bool {
   opaque
-  people = @supporters(gloss, variant.id)
   variant.examples.size > 0
     and (every example: Example {
       variant.examples.has(example) == any signer: Text {
         @published((signer, example.id), gloss) == Published { variant: variant.id, example }
       }
     })
-    and variant.signers == people.size
+    and variant.signers == @supporters(gloss, variant.id).size
     and (every label: Text {
-      variant.communities.has(label) == @is_enough(people.count(row => row.1.community == label))
+      variant.communities.has(label) == @has_community(gloss, variant.id, label)
     })
     and every label: Text {
-      variant.age_groups.has(label) == @is_enough(people.count(row => row.1.age_group == label))
+      variant.age_groups.has(label) == @has_age_group(gloss, variant.id, label)
     }
 }
 
@@ -154,6 +169,11 @@ spec fn View.is_all_evidence(self, gloss: Str, evidence: [Evidence]) -> Bool {
     @published(key, gloss) is none
       or evidence.any(each => each.signer == key.0 and each.example.id == key.1)
   }
+}
+
+spec fn is_in_id_order(evidence: [Evidence]) -> Bool {
+  evidence.all_distinct(each => (each.signer, each.example.id))
+    and evidence.sorted((a, b) => a.example.id < b.example.id)
 }
 
 // The harm to rule out is a label, or the word "established", that rests on fewer than three people

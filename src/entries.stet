@@ -206,17 +206,23 @@ pub spec fn look_alike(one: [Evidence], other: [Evidence], min_signers: Int) -> 
       one[i].example == other[i].example and one[i].variant == other[i].variant
     })
     and every id: Text {
-      a = one.filter(each => each.variant == id)
-      b = other.filter(each => each.variant == id)
-      signers_in(a) == signers_in(b)
-        and (every label: Text {
-          (signers_in(a.filter(each => each.community == label)) >= min_signers)
-            == (signers_in(b.filter(each => each.community == label)) >= min_signers)
-        })
-        and every label: Text {
-          (signers_in(a.filter(each => each.age_group == label)) >= min_signers)
-            == (signers_in(b.filter(each => each.age_group == label)) >= min_signers)
-        }
+      same_support(
+        one.filter(each => each.variant == id),
+        other.filter(each => each.variant == id),
+        min_signers,
+      )
+    }
+}
+
+pub spec fn same_support(a: [Evidence], b: [Evidence], min_signers: Int) -> Bool {
+  signers_in(a) == signers_in(b)
+    and (every label: Text {
+      (signers_in(a.filter(each => each.community == label)) >= min_signers)
+        == (signers_in(b.filter(each => each.community == label)) >= min_signers)
+    })
+    and every label: Text {
+      (signers_in(a.filter(each => each.age_group == label)) >= min_signers)
+        == (signers_in(b.filter(each => each.age_group == label)) >= min_signers)
     }
 }
 

@@ -7,16 +7,41 @@ proof fn backed_is_true(view: View, gloss: Str, evidence: [Evidence], variant: V
   claim view.is_true_variant(gloss, variant)
 
   own = evidence.filter(each => each.variant == variant.id)
+  counts_agree(view, gloss, evidence, variant.id)
+  prove every example: Example {
+    variant.examples.has(example) == any signer: Text {
+      view.published((signer, example.id), gloss) == Published { variant: variant.id, example }
+    }
+  }
+}
+
+proof fn counts_agree(view: View, gloss: Str, evidence: [Evidence], id: Text) {
+  require view.is_all_evidence(gloss, evidence)
+  claim entries.signers_in(evidence.filter(each => each.variant == id))
+    == view.supporters(gloss, id).size
+  claim every label: Text {
+    entries.signers_in(
+      evidence.filter(each => each.variant == id).filter(each => each.community == label)
+    ) == view.supporters(gloss, id).count(row => row.1.community == label)
+  }
+
+  claim every label: Text {
+    entries.signers_in(
+      evidence.filter(each => each.variant == id).filter(each => each.age_group == label)
+    ) == view.supporters(gloss, id).count(row => row.1.age_group == label)
+  }
+
+  own = evidence.filter(each => each.variant == id)
   roll = view.state.profiles.entries()
-  people = view.supporters(gloss, variant.id)
+  people = view.supporters(gloss, id)
   prove every signer: Text {
-    view.has_signed(signer, gloss, variant.id) == own.any(each => each.signer == signer)
+    view.has_signed(signer, gloss, id) == own.any(each => each.signer == signer)
   }
 
   prove roll.all_distinct(row => row.0)
   prove people.all_distinct(row => row.0)
   prove every each in own { people.any(row => row.0 == each.signer) }
-  prove variant.signers == people.size by { counts_profiles(own, people, _ => true) }
+  prove entries.signers_in(own) == people.size by { counts_profiles(own, people, _ => true) }
   prove every label: Text {
     entries.signers_in(own.filter(each => each.community == label))
       == people.count(row => row.1.community == label)
@@ -37,12 +62,6 @@ proof fn backed_is_true(view: View, gloss: Str, evidence: [Evidence], variant: V
       people,
       row => row.1.age_group == label,
     )
-  }
-
-  prove every example: Example {
-    variant.examples.has(example) == any signer: Text {
-      view.published((signer, example.id), gloss) == Published { variant: variant.id, example }
-    }
   }
 }
 

@@ -1,0 +1,96 @@
+// Proves that an entry depends on nothing but what it's meant to publish. Nothing calls this code.
+part of dictionary
+
+// The two stores may differ in anything else, so an entry tells nothing more of who signed, of
+// their profiles, or of what's unpublished.
+pub proof fn entry_hides_the_rest(one: View, other: View, gloss: Str) {
+  require one.has_distinct_ids(), other.has_distinct_ids(), one.publishes_as(other, gloss)
+  claim if one.entry(gloss) returns first and other.entry(gloss) returns second { first == second }
+
+  if one.evidence_for(gloss) returns a and other.evidence_for(gloss) returns b {
+    evidence_looks_alike(one, other, gloss, a, b)
+    entries.entry_hides_signers(gloss, a, b, one.min_signers)
+  }
+}
+
+// The editions publish the same examples of the gloss, and each variant has as many signers and the
+// same labels.
+spec fn View.publishes_as(self, other: View, gloss: Str) -> Bool {
+  @min_signers == other.min_signers
+    and (every shown: Published { @shows(gloss, shown) == other.shows(gloss, shown) })
+    and (every id: Text {
+      @supporters(gloss, id).size == other.supporters(gloss, id).size
+    })
+    and every id: Text {
+      every label: Text {
+        @has_community(gloss, id, label) == other.has_community(gloss, id, label)
+          and @has_age_group(gloss, id, label) == other.has_age_group(gloss, id, label)
+      }
+    }
+}
+
+spec fn View.shows(self, gloss: Str, shown: Published) -> Bool {
+  any signer: Text { @published((signer, shown.example.id), gloss) == shown }
+}
+
+// Ids are drawn at random, so no two signers' observations have the same one.
+spec fn View.has_distinct_ids(self) -> Bool {
+  every one: ObservationKey {
+    every other: ObservationKey {
+      if @state.observations.row(one) is not none
+          and @state.observations.row(other) is not none
+          and one.1 == other.1 {
+        one.0 == other.0
+      }
+    }
+  }
+}
+
+// ## Lemmas
+
+proof fn listed_in_order(view: View, gloss: Str, evidence: [Evidence]) {
+  require view.has_distinct_ids(), view.is_all_evidence(gloss, evidence)
+  require is_in_id_order(evidence)
+  claim as_published(evidence).strictly_sorted((a, b) => a.example.id < b.example.id)
+  claim every shown: Published {
+    as_published(evidence).has(shown) == view.shows(gloss, shown)
+  }
+
+  prove every each in evidence {
+    view.state.observations.row((each.signer, each.example.id)) is not none
+  }
+
+  prove evidence.all_distinct(each => each.example.id)
+}
+
+spec fn as_published(evidence: [Evidence]) -> [Published] {
+  evidence.map(each => Published { variant: each.variant, example: each.example })
+}
+
+proof fn evidence_looks_alike(one: View, other: View, gloss: Str, a: [Evidence], b: [Evidence]) {
+  require one.has_distinct_ids(), other.has_distinct_ids(), one.publishes_as(other, gloss)
+  require one.is_all_evidence(gloss, a), is_in_id_order(a)
+  require other.is_all_evidence(gloss, b), is_in_id_order(b)
+  claim entries.look_alike(a, b, one.min_signers)
+
+  listed_in_order(one, gloss, a)
+  listed_in_order(other, gloss, b)
+  same_members_sorted(as_published(a), as_published(b), (x, y) => x.example.id < y.example.id)
+  prove a.size == b.size
+  prove every i in 0..a.size {
+    as_published(a)[i] == as_published(b)[i]
+      and a[i].example == b[i].example
+      and a[i].variant == b[i].variant
+  }
+
+  prove every id: Text {
+    entries.same_support(
+      a.filter(each => each.variant == id),
+      b.filter(each => each.variant == id),
+      one.min_signers,
+    )
+  } by {
+    counts_agree(one, gloss, a, id)
+    counts_agree(other, gloss, b, id)
+  }
+}
