@@ -3,41 +3,77 @@
 import json { Json }
 import server/scenarios { anonymous, kill, start }
 import ./scenes {
-  Signer, Team, hire_team, merge_as, note_profile, review_as, split_as, with_server,
+  Signer, Team, consenting, hire_team, merge_as, note_profile, review_as, split_as, with_server,
 }
 
 type Person = ann | bo | cy | di | eva
+type Community = managua | rivas
+type Age = seventies | nineties
+
+// These are in the order of their bytes, which is the order of an edition's entries.
+table Gloss | word: Str {
+  water     | "agua"
+  fox       | "zorro"
+  gnu       | "ñu"
+}
+
+type Handshape = w | b
+type Location = chin | chest
 type Motion = tap | circle
+data Form { handshape: Handshape, location: Location, movement: Motion }
+data Sign { gloss: Gloss, form: Form }
+
 type Pick = Int where 0 <= it < 12
+type Threshold = Int where 3 <= it <= 5
 
 type Step =
-  | record(Person, Motion)
+  | record(Person, Sign)
+  | record_again(Person, Pick)  // a sign that someone has made already
   | approve(Pick)
   | reject(Pick)
   | merge(Pick, Pick)
   | split(Pick)
-  | release
+  | release(Threshold)
+  | correct(Person, Profile)
+  | remove(Pick)
   | withdraw_one(Pick)
   | withdraw_all(Person)
+  | delete_account(Person)
   | crash
 
 type Steps = List<Step> where it.size <= 16
 
-fn community_of(person: Person) -> Text {
-  if person is :eva { "rivas" } else { "managua" }
-}
-
-fn age_of(person: Person) -> Text {
-  if person is :ann | :bo { "1970s" } else { "1990s" }
-}
-
-data Row { id: Text, person: Person, motion: Motion, variant: Text, is_approved: Bool = false }
+data Profile { community: Community, age: Age }
+data Row { id: Text, person: Person, sign: Sign, variant: Text, is_approved: Bool = false }
+data Edition { threshold: Int, rows: List<Row> }
 
 type World {
   team: Team,
   signers: List<Signer>,
+  profiles: List<Profile>,
   rows: List<Row> = [],
-  editions: List<List<Row>> = [],
+  editions: List<Edition> = [],
+}
+
+fn Form.words(self) -> Text { "{@handshape} {@location} {@movement}" }
+
+fn World.new() -> World {
+  profiles = Person.all.map(person => Profile {
+    community: if person is :eva { :rivas } else { :managua },
+    age: if person is :ann | :bo { :seventies } else { :nineties },
+  })
+
+  signers = Person.all.map(person => consenting(person.name))
+  world = World { team: hire_team(), signers, profiles }
+  for person in Person.all { world.note(world.team.researcher, person) }
+  world
+}
+
+// Sends the server the profile that the model has.
+fn World.note(self, by: scenarios.TestClient, person: Person) {
+  Profile { community, age } = @profiles[Int(person)]
+  id = @signers[Int(person)].id
+  expect note_profile(by, id, person.name, community.name, age.name).status() == 204
 }
 
 fn World.pick(self, pick: Pick) -> Row? {
@@ -46,7 +82,15 @@ fn World.pick(self, pick: Pick) -> Row? {
 
 fn World.forget(edit self, is_gone: fn(Row) -> Bool) {
   @rows.retain(row => not is_gone(row))
-  for edit edition in @editions { edition.retain(row => not is_gone(row)) }
+  for edit edition in @editions { edition.rows.retain(row => not is_gone(row)) }
+}
+
+fn World.record(edit self, person: Person, sign: Sign) {
+  words = "{sign.gloss.word} {sign.form.words()}"
+  recorded = @team.record(@signers[Int(person)], words, note: "Signed as {words}")
+  expect @rows.all(row => row.sign != sign or row.variant == recorded.variant)
+  expect @rows.any(row => row.sign == sign) or @rows.all(row => row.variant != recorded.variant)
+  @rows.push(Row { id: recorded.id, person, sign, variant: recorded.variant })
 }
 
 fn World.decide(edit self, pick: Pick, is_approved: Bool) {
@@ -58,35 +102,51 @@ fn World.decide(edit self, pick: Pick, is_approved: Bool) {
   }
 }
 
+fn World.merge(edit self, kept: Row, absorbed: Row) {
+  status = merge_as(@team.editor, kept.variant, absorbed.variant).status()
+  if kept.sign.gloss != absorbed.sign.gloss {
+    expect status == 409
+    return
+  }
+
+  expect status == if kept.variant == absorbed.variant { 400 } else { 204 }
+  for edit row in @rows {
+    if row.variant == absorbed.variant { row.variant = kept.variant }
+  }
+}
+
+fn World.split(edit self, picked: Row) {
+  reply = split_as(@team.editor, picked.variant, picked.sign.form.words())
+  is_merged = @rows.any(row => row.variant == picked.variant and row.sign != picked.sign)
+  expect reply.status() == if is_merged { 201 } else { 409 }
+  for edit row in @rows {
+    if is_merged and row.sign == picked.sign { row.variant = reply.text_at("id") }
+  }
+}
+
 fn World.take_step(edit self, step: Step) {
   match step {
-    :record(person, motion) => {
-      recorded = @team.record(@signers[Int(person)], "agua w chin {motion}")
-      expect @rows.all(row => row.motion != motion or row.variant == recorded.variant)
-      expect @rows.any(row => row.motion == motion)
-        or @rows.all(row => row.variant != recorded.variant)
-      @rows.push(Row { id: recorded.id, person, motion, variant: recorded.variant })
-    }
+    :record(person, sign) => @record(person, sign)
+    :record_again(person, pick) => if @pick(pick) is some(picked) { @record(person, picked.sign) }
     :approve(pick) => @decide(pick, true)
     :reject(pick) => @decide(pick, false)
     :merge(first, second) => if @pick(first) is some(kept) and @pick(second) is some(absorbed) {
-      status = merge_as(@team.editor, kept.variant, absorbed.variant).status()
-      expect status == if kept.variant == absorbed.variant { 400 } else { 204 }
-      for edit row in @rows {
-        if row.variant == absorbed.variant { row.variant = kept.variant }
-      }
+      @merge(kept, absorbed)
     }
-    :split(pick) => if @pick(pick) is some(picked) {
-      reply = split_as(@team.editor, picked.variant, "w chin {picked.motion}")
-      is_merged = @rows.any(row => row.variant == picked.variant and row.motion != picked.motion)
-      expect reply.status() == if is_merged { 201 } else { 409 }
-      for edit row in @rows {
-        if is_merged and row.motion == picked.motion { row.variant = reply.text_at("id") }
-      }
+    :split(pick) => if @pick(pick) is some(picked) { @split(picked) }
+    :release(threshold) => {
+      @editions.push(Edition { threshold, rows: @rows.filter(row => row.is_approved) })
+      body = json.object().put("title", "Diccionario").put("min_signers", threshold).finish()
+      expect @team.editor.post("/editions", body).int_at("number") == @editions.size
     }
-    :release => {
-      @editions.push(@rows.filter(row => row.is_approved))
-      expect @team.release() == @editions.size
+    :correct(person, profile) => {
+      @profiles[Int(person)] = profile
+      @note(@team.editor, person)
+    }
+    :remove(pick) => if @pick(pick) is some(picked) {
+      signer = @signers[Int(picked.person)].id
+      expect @team.editor.delete("/signers/{signer}/observations/{picked.id}").status() == 204
+      @forget(row => row.id == picked.id)
     }
     :withdraw_one(pick) => if @pick(pick) is some(picked) {
       client = @signers[Int(picked.person)].client
@@ -95,16 +155,17 @@ fn World.take_step(edit self, step: Step) {
     }
     // They consent again at once, which mustn't bring anything back.
     :withdraw_all(person) => {
-      signer = @signers[Int(person)]
-      expect signer.client.delete("/me/consent").status() == 204
-      _ = signer.client.put("/me/consent", "")
-      _ = note_profile(
-        @team.researcher,
-        signer.id,
-        person.name,
-        community_of(person),
-        age_of(person),
-      )
+      client = @signers[Int(person)].client
+      expect client.delete("/me/consent").status() == 204
+      expect client.put("/me/consent", "").status() == 204
+      @note(@team.researcher, person)
+      @forget(row => row.person == person)
+    }
+    // Nor must joining again with the same name and participant code.
+    :delete_account(person) => {
+      expect @signers[Int(person)].client.delete("/me").status() == 204
+      @signers[Int(person)] = consenting(person.name)
+      @note(@team.researcher, person)
       @forget(row => row.person == person)
     }
     :crash => {
@@ -114,7 +175,11 @@ fn World.take_step(edit self, step: Step) {
   }
 }
 
-data SentExample { id: Text }
+// ## What readers should get
+
+// Replies are read strictly, so a field that isn't listed here fails the test.
+data SentForm { handshape: Text, location: Text, movement: Text }
+data SentExample { id: Text, form: SentForm, note: Text }
 
 data SentVariant {
   id: Text,
@@ -124,52 +189,76 @@ data SentVariant {
   examples: List<SentExample>,
 }
 
-data SentEntry { established: List<SentVariant>, isolated: List<SentVariant> }
-data SentPage is Json { items: List<SentEntry> }
+data SentEntry is Json { gloss: Text, established: List<SentVariant>, isolated: List<SentVariant> }
+data SentPage<T> { items: List<T>, next: Text? }
+SentPage<T: Json> is Json
 
-fn expected_variant(id: Str, edition: [Row]) -> SentVariant {
-  rows = edition.filter(row => row.variant == id)
+fn Form.sent(self) -> SentForm {
+  SentForm { handshape: @handshape.name, location: @location.name, movement: @movement.name }
+}
+
+fn World.expected_variant(self, edition: Edition, id: Str) -> SentVariant {
+  rows = edition.rows.filter(row => row.variant == id).sorted_by(row => row.id[..])
   people = Person.all.filter(person => rows.any(row => row.person == person))
-  communities: List<Text> = ["managua", "rivas"]
-  ages: List<Text> = ["1970s", "1990s"]
+  profiles = people.map(person => @profiles[Int(person)])
+  communities = Community.all.filter(community => {
+    profiles.count(profile => profile.community == community) >= edition.threshold
+  })
+
+  ages = Age.all.filter(age => profiles.count(profile => profile.age == age) >= edition.threshold)
   SentVariant {
     id,
     signers: people.size,
-    communities: communities.filter(name => people.count(each => community_of(each) == name) >= 3),
-    age_groups: ages.filter(name => people.count(each => age_of(each) == name) >= 3),
-    examples: rows.map(row => row.id).sorted().map(each => SentExample { id: each }),
+    communities: communities.map(community => "{community}"),
+    age_groups: ages.map(age => "{age}"),
+    examples: rows.map(row => SentExample {
+      id: row.id,
+      form: row.sign.form.sent(),
+      note: "Signed as {row.sign.gloss.word} {row.sign.form.words()}",
+    }),
   }
+}
+
+fn World.expected_entries(self, edition: Edition) -> List<SentEntry> {
+  Gloss.all.filter_map(gloss => {
+    rows = edition.rows.filter(row => row.sign.gloss == gloss)
+    if rows.is_empty() { return none }
+    ids = Set.of(rows.map(row => row.variant)).keys().sorted()
+    variants = ids.map(id => @expected_variant(edition, id)).sorted_by(variant => -variant.signers)
+    SentEntry {
+      gloss: gloss.word,
+      established: variants.filter(variant => variant.signers >= edition.threshold),
+      isolated: variants.filter(variant => variant.signers < edition.threshold),
+    }
+  })
 }
 
 fn World.compare(self) {
   for at, edition in @editions {
-    ids = Set.of(edition.map(row => row.variant)).keys().sorted()
-    variants = ids.map(id => expected_variant(id, edition)).sorted_by(variant => -variant.signers)
-    expected = SentEntry {
-      established: variants.filter(variant => variant.signers >= 3),
-      isolated: variants.filter(variant => variant.signers < 3),
-    }
-
-    sent = json.decode<SentPage>(anonymous().get("/editions/{at + 1}/entries").body).items
-    expect if edition.is_empty() { sent.is_empty() } else { sent == [expected] }
+    reply = anonymous().get("/editions/{at + 1}/entries")
+    expect json.decode_strict<SentPage<SentEntry>>(reply.body).items == @expected_entries(edition)
   }
 }
 
-test "every edition agrees with a plain model" (motions: [Motion; 5], steps: Steps) with scenarios {
+test "every edition agrees with a plain model" (
+  motions: [Motion; 5],
+  others: [(Person, Sign); 4],
+  steps: Steps,
+) with scenarios {
   set_time_limit(5m)
   with_server(() => {
-    team = hire_team()
-    signers =
-      Person.all.map(person => team.enroll(person.name, community_of(person), age_of(person)))
-    var world = World { team, signers }
+    var world = World()
 
     // Starting from a published entry puts its labels within a step or two of their limit.
     for at, person in Person.all {
-      world.take_step(:record(person, motions[at]))
-      world.take_step(:approve(at))
+      form = Form { handshape: :w, location: :chin, movement: motions[at] }
+      world.record(person, Sign { gloss: :water, form })
     }
 
-    for step in [Step.release][..] + steps + [Step.release] {
+    for (person, sign) in others { world.record(person, sign) }
+    for at in 0..world.rows.size { world.decide(at, true) }
+
+    for step in [Step.release(3), Step.release(4)][..] + steps + [Step.release(3)] {
       world.take_step(step)
       world.compare()
     }
