@@ -233,10 +233,159 @@ fn World.expected_entries(self, edition: Edition) -> List<SentEntry> {
   })
 }
 
-fn World.compare(self) {
-  for at, edition in @editions {
-    reply = anonymous().get("/editions/{at + 1}/entries")
-    expect json.decode_strict<SentPage<SentEntry>>(reply.body).items == @expected_entries(edition)
+// ## Searches and pairs
+
+data Search {
+  gloss: Gloss? = none,
+  handshape: Handshape? = none,
+  location: Location? = none,
+  movement: Motion? = none,
+  community: Community? = none,
+  age: Age? = none,
+}
+
+fn Search.query(self) -> Text {
+  var query = ""
+  if @gloss is some(gloss) { query.add("gloss={gloss.word.percent_encode()}&") }
+  if @handshape is some(handshape) { query.add("handshape={handshape}&") }
+  if @location is some(location) { query.add("location={location}&") }
+  if @movement is some(movement) { query.add("movement={movement}&") }
+  if @community is some(community) { query.add("community={community}&") }
+  if @age is some(age) { query.add("age_group={age}&") }
+  query
+}
+
+fn Search.finds(self, variant: SentVariant) -> Bool {
+  if @community is some(community) and not variant.communities.has(community.name) { return false }
+  if @age is some(age) and not variant.age_groups.has(age.name) { return false }
+  variant.examples.any(
+    example => example.form == SentForm {
+      handshape: @handshape?.name else example.form.handshape,
+      location: @location?.name else example.form.location,
+      movement: @movement?.name else example.form.movement,
+    }
+  )
+}
+
+// Follows a list's cursors to its end, and returns each page's items.
+fn pages<T: Json + Copy + Owned>(path: Str, limit: Int) -> List<List<T>> {
+  var found = List<List<T>>(), from = ""
+  loop {
+    reply = anonymous().get("{path}limit={limit}&from={from.percent_encode()}")
+    expect reply.header("cache-control").contains("no-store")
+    page = json.decode_strict<SentPage<T>>(reply.body)
+    found.push(page.items)
+    from = page.next else return found
+    expect found.size < Gloss.all.size
+  }
+}
+
+fn World.compare_search(self, number: Int, search: Search, limit: Int) {
+  expected = @expected_entries(@editions[number - 1]).filter_map(entry => {
+    if search.gloss is some(gloss) and gloss.word != entry.gloss { return none }
+    established = entry.established.filter(variant => search.finds(variant))
+    isolated = entry.isolated.filter(variant => search.finds(variant))
+    if established.size + isolated.size == 0 { return none }
+    SentEntry { gloss: entry.gloss, established, isolated }
+  })
+
+  sent = pages<SentEntry>("/editions/{number}/entries?{search.query()}", limit)
+  expect sent.flatten() == expected
+  expect sent.all(page => page.size <= limit)
+}
+
+data SentPartner is Json {
+  gloss: Text,
+  variant: Text,
+  is_established: Bool,
+  form: SentForm,
+  differs_in: Text,
+}
+
+fn differences(a: Form, b: Form) -> List<Text> {
+  var features = List<Text>()
+  if a.handshape != b.handshape { features.push("handshape") }
+  if a.location != b.location { features.push("location") }
+  if a.movement != b.movement { features.push("movement") }
+  features
+}
+
+// `feature` is "" to ask for all three.
+fn World.compare_pairs(self, number: Int, form: Form, feature: Str, limit: Int) {
+  edition = @editions[number - 1]
+  var expected = Set<SentPartner>()
+  for row in edition.rows {
+    [differs_in] = differences(form, row.sign.form) else continue
+    if feature != "" and feature != differs_in { continue }
+    expected.add(SentPartner {
+      gloss: row.sign.gloss.word,
+      variant: row.variant,
+      is_established: @expected_variant(edition, row.variant).signers >= edition.threshold,
+      form: row.sign.form.sent(),
+      differs_in,
+    })
+  }
+
+  query = "handshape={form.handshape}&location={form.location}&movement={form.movement}"
+  sent = pages<SentPartner>("/editions/{number}/pairs?{query}&differs_in={feature}&", limit)
+  partners = sent.flatten()
+  expect Set.of(partners) == expected and partners.size == expected.size
+  expect partners.map(partner => partner.gloss).is_sorted()
+
+  // No gloss is split between pages, and only a page's last gloss may run over its limit.
+  for gloss in Gloss.all {
+    expect sent.count(page => page.any(partner => partner.gloss == gloss.word)) <= 1
+  }
+
+  expect sent.all(page => page.count(partner => partner.gloss != page.last()?.gloss) < limit)
+}
+
+// Drawn searches would seldom find anything, so this tries every combination of features, every
+// combination of a gloss and labels, and the pairs of every form.
+fn World.compare_all_searches(self, number: Int, limit: Int) {
+  for handshape in any_or(Handshape.all) {
+    for location in any_or(Location.all) {
+      for movement in any_or(Motion.all) {
+        @compare_search(number, Search { handshape, location, movement }, limit)
+      }
+    }
+  }
+
+  for gloss in any_or(Gloss.all) {
+    for community in any_or(Community.all) {
+      for age in any_or(Age.all) {
+        @compare_search(number, Search { gloss, community, age }, limit)
+      }
+    }
+  }
+
+  for handshape in Handshape.all {
+    for location in Location.all {
+      for movement in Motion.all {
+        for feature in ["", "handshape", "location", "movement"] {
+          @compare_pairs(number, Form { handshape, location, movement }, feature, limit)
+        }
+      }
+    }
+  }
+}
+
+fn any_or<T: Copy + Owned>(values: [T]) -> List<T?> {
+  var choices: List<T?> = [none]
+  for value in values { choices.push(value) }
+  choices
+}
+
+type Limit = Int where 1 <= it <= 3
+
+// What a reader asks of every edition after each step.
+data Reader { search: Search, form: Form, limit: Limit }
+
+fn World.compare(self, reader: Reader) {
+  for number in 1..=@editions.size {
+    @compare_search(number, Search {}, limit: 50)
+    @compare_search(number, reader.search, reader.limit)
+    @compare_pairs(number, reader.form, "", reader.limit)
   }
 }
 
@@ -244,6 +393,7 @@ test "every edition agrees with a plain model" (
   motions: [Motion; 5],
   others: [(Person, Sign); 4],
   steps: Steps,
+  reader: Reader,
 ) with scenarios {
   set_time_limit(5m)
   with_server(() => {
@@ -260,7 +410,9 @@ test "every edition agrees with a plain model" (
 
     for step in [Step.release(3), Step.release(4)][..] + steps + [Step.release(3)] {
       world.take_step(step)
-      world.compare()
+      world.compare(reader)
     }
+
+    for number in [1, world.editions.size] { world.compare_all_searches(number, reader.limit) }
   })
 }
