@@ -4,7 +4,10 @@ import server/access_test { Customer }
 import server/request_search
 import server/scenarios { anonymous }
 import server/two_worlds
-import ./scenes { hire_team, log_in, merge_as, observe, review_as, sign_up, split_as, with_server }
+import ./scenes {
+  consenting, hire_team, log_in, merge_as, note_profile, observe, review_as, sign_up, split_as,
+  with_server,
+}
 
 // What the server keeps apart is one contributor's data from another's.
 fn set_up_contributor(name: Str) -> Customer {
@@ -72,6 +75,37 @@ test "a withdrawal wins a race with recording, approving and releasing" with sce
     expect replies[2].status() == 201 and replies[3].status() == 204
     expect ann.client.get("/me/observations").json_at("items") == "[]"
     expect anonymous().get("/editions/1/entries").json_at("items") == "[]"
+  })
+}
+
+// Nobody could withdraw a consent that outlived its account.
+test "deleting an account wins a race with consenting again and being recorded" with scenarios {
+  with_server(() => {
+    team = hire_team()
+    ann = team.enroll("ann")
+    replies = simulate(only: [], () => tasks.map_index(4, task => match task {
+      0 => ann.client.delete("/me")
+      1 => ann.client.put("/me/consent", "")
+      2 => note_profile(team.researcher, ann.id, "code of ann", "managua", "1980s")
+      else => observe(team.researcher, ann.id, "agua w chin tap")
+    }))
+
+    expect replies[0].status() == 204 and replies[1].status() is 204 | 401
+    expect replies[2].status() is 204 | 404 and replies[3].status() is 201 | 404
+    expect team.researcher.get("/signers").json_at("items") == "[]"
+    expect team.researcher.get("/variants").json_at("items") == "[]"
+  })
+}
+
+test "two accounts that are given one participant code at once don't both get it" with scenarios {
+  with_server(() => {
+    team = hire_team()
+    accounts = [consenting("ann"), consenting("anita")]
+    statuses = simulate(only: [], () => tasks.map_index(2, at => {
+      note_profile(team.researcher, accounts[at].id, "p1", "managua", "1980s").status()
+    }))
+
+    expect statuses.sorted() == [204, 409]
   })
 }
 
