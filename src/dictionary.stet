@@ -31,10 +31,13 @@ pub fn View.entry(self, gloss: Str) -> Entry? {
   evidence = @evidence_for(gloss)
   if evidence.is_empty() { return none }
   entry = entries.entry(gloss, evidence, @min_signers)
+
+  // The evidence mirrors the tables, so a variant that it backs is true to them.
   prove every variant in entry.established { @is_true_variant(gloss, variant) } by {
     backed_is_true(self, gloss, evidence, variant)
   }
 
+  // The same goes for the isolated ones.
   prove every variant in entry.isolated { @is_true_variant(gloss, variant) } by {
     backed_is_true(self, gloss, evidence, variant)
   }

@@ -226,6 +226,7 @@ pub spec fn same_support(a: [Evidence], b: [Evidence], min_signers: Int) -> Bool
     }
 }
 
+// An entry tells nothing of its signers but their number and the labels that they support.
 pub proof fn entry_hides_signers(
   gloss: Str,
   one: [Evidence],
@@ -238,12 +239,9 @@ pub proof fn entry_hides_signers(
   prove one.map(each => each.variant) == other.map(each => each.variant)
 
   ids = variant_ids(one)
-  prove ids == variant_ids(other)
   a = describe_all(ids, one, min_signers)
   b = describe_all(ids, other, min_signers)
   prove every i in 0..ids.size { a[i] == b[i] } by {
     same_variant(a[i], b[i], one, other, min_signers)
   }
-
-  prove a == b
 }

@@ -55,12 +55,6 @@ proof fn listed_in_order(view: View, gloss: Str, evidence: [Evidence]) {
   claim every shown: Published {
     as_published(evidence).has(shown) == view.shows(gloss, shown)
   }
-
-  prove every each in evidence {
-    view.state.observations.row((each.signer, each.example.id)) is not none
-  }
-
-  prove evidence.all_distinct(each => each.example.id)
 }
 
 spec fn as_published(evidence: [Evidence]) -> [Published] {

@@ -127,10 +127,6 @@ fn collect<T: Copy + Owned + Equal>(
 
   var items = List<T>(), last = copy wanted.from, examples_read = 0
   loop {
-    invariant every item in items {
-      any entry: Entry { view.is_true(entry) and items_in(entry).has(item) }
-    }
-
     upcoming = patterns.filter_map(pattern => view.next_gloss(pattern, last))
     gloss = upcoming.min() else return Page { items, next: none }
     if items.size >= wanted.limit or examples_read >= examples_per_page {

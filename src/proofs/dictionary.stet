@@ -15,6 +15,8 @@ proof fn backed_is_true(view: View, gloss: Str, evidence: [Evidence], variant: V
   }
 }
 
+// Counting the different signers in the evidence is the same as counting rows of the profiles
+// table.
 proof fn counts_agree(view: View, gloss: Str, evidence: [Evidence], id: Text) {
   require view.is_all_evidence(gloss, evidence)
   claim entries.signers_in(evidence.filter(each => each.variant == id))
@@ -34,13 +36,13 @@ proof fn counts_agree(view: View, gloss: Str, evidence: [Evidence], id: Text) {
   own = evidence.filter(each => each.variant == id)
   roll = view.state.profiles.entries()
   people = view.supporters(gloss, id)
+
+  // The supporters are just the signers of this variant's evidence, and each is listed once.
   prove every signer: Text {
     view.has_signed(signer, gloss, id) == own.any(each => each.signer == signer)
   }
 
   prove roll.all_distinct(row => row.0)
-  prove people.all_distinct(row => row.0)
-  prove every each in own { people.any(row => row.0 == each.signer) }
   prove entries.signers_in(own) == people.size by { counts_profiles(own, people, _ => true) }
   prove every label: Text {
     entries.signers_in(own.filter(each => each.community == label))

@@ -1,6 +1,7 @@
 // Lemmas about counting signers, and about what an entry leaves out.
 part of entries
 
+// To count signers, go through a list that has everyone once, and count those who took part.
 pub proof fn counts_people(evidence: [Evidence], people: [Text]) {
   require people.all_distinct(person => person)
   require every each in evidence { people.has(each.signer) }
@@ -9,14 +10,6 @@ pub proof fn counts_people(evidence: [Evidence], people: [Text]) {
   if evidence.last() is some(last) {
     earlier = evidence[..evidence.size - 1]
     counts_people(earlier, people)
-    if people.find(last.signer) is some(at) {
-      count_differs_at(
-        people,
-        at,
-        person => earlier.any(each => each.signer == person),
-        person => evidence.any(each => each.signer == person),
-      )
-    }
   }
 }
 

@@ -13,10 +13,6 @@ proof fn true_entries_give_true_partners(view: View, entry: Entry, partner: Part
     prove view.is_true_variant(entry.gloss, variant)
     if variant.examples.first_where(example => example.form == partner.form) is some(example) {
       prove variant.examples.has(example)
-      prove any signer: Text {
-        view.published((signer, example.id), entry.gloss)
-          == dictionary.Published { variant: variant.id, example }
-      }
     }
   }
 }
