@@ -68,19 +68,31 @@ Each role includes those above it. A *form* is `{handshape, location, movement}`
 A list is `{items, next}`. Apart from `similar`, it takes `limit` (50, up to 200), and `from`, which is the last page's `next`. Go on until `next` is null, since a search's page may be short or empty before then. An error is `{error, message}`. To retry a write safely, send an `idempotency-key` header.
 
 ## What's proved
-These hold for every route's changes, and are also checked as each is saved. The proofs trust the server library's sign-in and store.
+The proofs trust the server library's sign-in, store and JSON. They're about requests that finish, and don't rule out a panic.
+
+**Each change.** These hold for every route, and are also checked as each change is saved (`State.rules` in src/state.stet).
 - Only a contributor changes their own consent. No profile or observation is added without consent, and none is left when it's withdrawn.
 - Only an editor approves an observation, moves one to another variant or releases an edition. A new observation joins a variant only if that has the very same sign.
 - No change alters which variant an observation had in a released edition, or whether it was approved there, other than by removing it.
 
-These hold for the functions that work out what readers see:
-- Each example that goes into an entry is an observation that's still held and was approved for that edition, with its signer's community and age group.
-- Among those examples, a variant is established, and has a label, exactly when enough different signers support it. Two people never count as more than two.
-- Two forms make a pair exactly when they differ in one feature.
+**The whole store.** These are true of a new store, and every route keeps them true. Nothing checks them as the server runs, so they don't cover data that was edited by other means.
+- All the observations of one sign are in one variant, and a variant has one gloss. That's about the variants as they stand now, which go into the next edition.
+- Every observation's signer has a profile, and consents.
+- A new edition has each observation as the editors last left it. After that its threshold never changes, it gains no example, and those that are still held keep their sign, note and variant.
+
+**What readers get.** The routes for entries and pairs send just what the search found, in the edition that the path names. Of that (src/dictionary.stet and src/search.stet):
+- Each variant has exactly those of its examples that are still held and were approved for that edition.
+- Its `signers` is the number of different people who signed them. It's established, and has a label, exactly when at least that edition's own `min_signers` of them support that. So three different people who consent today stand behind each label and each established variant.
+- Each variant that a search returns fits the search. Looking up a gloss, with no label, misses no variant that has a published example with the features asked for.
+- Each partner is the sign of a held, approved example, and differs from the form in just the feature that it names. Its `is_established` is true exactly when its variant has enough signers. No pair is missed within an entry that's read.
+
+**What an entry hides.** Take two stores whose editions have the same threshold and publish the same examples of a gloss, with the same counts of signers and the same labels. They give the very same entry, in the same order, so it tells nothing more of who signed, of their profiles or of what's unpublished (src/privacy.stet). This assumes that no two observations drew the same random id. It covers one entry, and not pages, refusals or timing. NOTES.md says what the counts and labels themselves give away.
 
 ## What's only tested
-- That an entry has all of its approved examples, that searches find all the entries and pairs that they should, and that the routes send what those functions work out. A plain model checks every edition's entry over generated steps.
-- Who may read what, and that readers aren't sent a signer's identity or profile.
+- That a route reads its query correctly, that a search without a gloss or for pairs reaches every entry that it should, and that pages come in order and repeat nothing. A plain model (src/model.tests) checks every edition's entries, searches, pages and pairs over generated steps, with three glosses and thresholds of 3 to 5.
+- That no route's reply, cursor or refusal tells a reader or another contributor who signed an example, or that signer's profile. src/privacy.tests compares servers that differ only in that. Timing isn't tested.
+- Who may read what, and that a valid request is accepted and does what it asks.
+- That no two accounts share a participant code, which the store checks at each change.
 - That a withdrawal survives crashes and races, and is erased from the server's files within a day.
 - The spelling of terms, the merge suggestions and the quotas. test/run.stet runs the built server at those quotas.
 
