@@ -1,5 +1,9 @@
+import tasks
 import server/scenarios { anonymous }
+import ./observations { Observation, Review, Standing }
 import ./scenes { hire_team, merge_as, with_server }
+import ./signs { Sign }
+import ./state { Edition, Profile, State }
 
 // Returns the glosses that a search of the first edition finds, from all of its pages.
 fn glosses(query: Str) -> List<Text> {
@@ -89,4 +93,54 @@ test "signs are paired when they differ in just one feature" with scenarios {
     expect partners() == ["agua movement", "madre handshape"]
     expect anonymous().get("/editions/1/pairs?handshape=w&location=chin").status() == 400
   })
+}
+
+// ## How much work a search takes
+
+fn with_ann() -> State {
+  var state = State {}
+  state.profiles.put("ann", Profile { code: "p1", community: "managua", age_group: "1980s" })
+  state
+}
+
+// Approves an example of `form` in each of `count` glosses, which begin with `prefix`.
+fn State.approve_many(edit self, prefix: Str, count: Int, form: Form) {
+  for at in 0..count {
+    gloss: Term = "{prefix}{at}"
+    @observations.insert(
+      ("ann", gloss),
+      Observation(Sign { gloss, form }, "", Moment.epoch(), gloss),
+    )
+    @set_standing(("ann", gloss), Standing { variant: gloss, review: :approved })
+  }
+}
+
+fn State.release(edit self) -> Int {
+  number = @editions.size() + 1
+  @editions.insert(number, Edition {
+    title: "Diccionario",
+    min_signers: 3,
+    released_at: Moment.epoch(),
+  })
+
+  number
+}
+
+const asked = Form { handshape: "w", location: "chin", movement: "tap" }
+
+// A test counts CPU time in steps, so this doesn't depend on the machine.
+const one_pass = tasks.Limits { cpu: :total(50ms) }
+
+test "finding an old edition's pairs stays quick once the dictionary has grown" {
+  var state = with_ann()
+  state.approve_many("a", 200, Form { ..asked, movement: "circle" })
+  first = state.release()
+  state.approve_many("z", 2_000, Form { ..asked, handshape: "b" })
+
+  found = tasks.isolated(limits: one_pass, () => {
+    view = dictionary.open(state, first) else panic("it was released")
+    find_partners(view, asked, Feature.all, Wanted { limit: 200 }).items.size
+  })
+
+  expect found == 200
 }
