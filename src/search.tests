@@ -128,7 +128,8 @@ fn State.release(edit self) -> Int {
 
 const asked = Form { handshape: "w", location: "chin", movement: "tap" }
 
-// A test counts CPU time in steps, so this doesn't depend on the machine.
+// A test counts CPU time in steps, so this doesn't depend on the machine. It's plenty for one pass
+// through these stores, and too little for a pass for each gloss.
 const one_pass = tasks.Limits { cpu: :total(50ms) }
 
 test "finding an old edition's pairs stays quick once the dictionary has grown" {
@@ -143,4 +144,50 @@ test "finding an old edition's pairs stays quick once the dictionary has grown" 
   })
 
   expect found == 200
+}
+
+// Why an edition doesn't show an example that the store holds.
+type Absence = approved_later | rejected_earlier
+
+fn changed_in(feature: Feature?) -> Form {
+  match feature {
+    some(:handshape) => Form { ..asked, handshape: "b" }
+    some(:location) => Form { ..asked, location: "chest" }
+    some(:movement) => Form { ..asked, movement: "circle" }
+    none => asked
+  }
+}
+
+// The edition's glosses begin with "m", so what it lacks is before them, among them or after them.
+test "no search goes over what its edition lacks again for each gloss" {
+  set_time_limit(5m)
+  features: List<Feature?> = [none, some(:handshape), some(:location), some(:movement)]
+  (shown, absent) = (changed_in(each(features)), changed_in(each(features)))
+  (absence, prefix) = (each(Absence.all), each("a", "m5-", "z"))
+
+  var state = with_ann()
+  state.approve_many(prefix, if absence is :rejected_earlier { 2_000 } else { 0 }, absent)
+  _ = state.release()
+  for key in state.observations.all().keys() {
+    state.set_standing(key, Standing { variant: key.1, review: :rejected })
+  }
+
+  state.approve_many("m", 200, shown)
+  number = state.release()
+  state.approve_many(prefix, if absence is :approved_later { 2_000 } else { 0 }, absent)
+
+  view = dictionary.open(state, number) else panic("it was released")
+  wanted = Wanted { limit: 200 }
+  pairs = tasks.isolated(limits: one_pass, () => find_partners(view, asked, Feature.all, wanted))
+  expect pairs.items.size == if shown == asked { 0 } else { 200 }
+
+  for pattern in [Pattern {}, Pattern { handshape: shown.handshape }] {
+    query = Query { gloss: none, pattern, community: none, age_group: none }
+    expect tasks.isolated(limits: one_pass, () => find_entries(view, query, wanted)).items.size
+      == 200
+
+    // A search that finds nothing never fills its page.
+    unmet = Query { ..query, community: "rivas" }
+    expect tasks.isolated(limits: one_pass, () => find_entries(view, unmet, wanted)).items == []
+  }
 }
