@@ -48,8 +48,7 @@ pub fn View.entry(self, gloss: Str) -> Entry? {
 // Returns the first gloss after `after` that the edition shows with a form that matches.
 pub fn View.next_gloss(self, pattern: Pattern, after: Str) -> Text? {
   for row in @state.observations.all_by(it => it.search).under(pattern).after((pattern, after)) {
-    observation = row.value()
-    if observation.standing_in(@number).review is :approved { return observation.sign.gloss }
+    if row.read(it => it.standing_in(@number).review is :approved) { return row.value().sign.gloss }
   }
 
   none

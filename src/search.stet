@@ -11,8 +11,8 @@ import ./terms { Term }
 
 pub data Query { gloss: Term?, pattern: Pattern, community: Term?, age_group: Term? }
 
-// A page ends early once this many examples have been read for it, so that one request can't take
-// long or make a huge response.
+// A page ends early once this many published examples have been read for it, so that one request
+// can't make a huge response. The unpublished ones aren't counted, or a cursor would tell of them.
 const examples_per_page = 5_000
 
 // Returns the entries that have a variant which fits, each with just those variants.
@@ -125,10 +125,12 @@ fn collect<T: Copy + Owned + Equal>(
     any entry: Entry { view.is_true(entry) and items_in(entry).has(item) }
   }
 
+  // Finding a pattern's next gloss may mean passing many examples that are only in other editions,
+  // so each is kept until it has been read.
+  var upcoming = patterns.map(pattern => view.next_gloss(pattern, wanted.from))
   var items = List<T>(), last = copy wanted.from, examples_read = 0
   loop {
-    upcoming = patterns.filter_map(pattern => view.next_gloss(pattern, last))
-    gloss = upcoming.min() else return Page { items, next: none }
+    gloss = upcoming.filter_map(next => next).min() else return Page { items, next: none }
     if items.size >= wanted.limit or examples_read >= examples_per_page {
       return Page { items, next: last }
     }
@@ -136,6 +138,10 @@ fn collect<T: Copy + Owned + Equal>(
     entry = view.entry(gloss) else panic("next_gloss found an example of it")
     examples_read += count_examples(entry.established) + count_examples(entry.isolated)
     items.append(items_in(entry))
+    for at, pattern in patterns {
+      if upcoming[at] == gloss { upcoming[at] = view.next_gloss(pattern, gloss) }
+    }
+
     last = gloss
   }
 }
