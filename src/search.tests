@@ -95,6 +95,18 @@ test "signs are paired when they differ in just one feature" with scenarios {
   })
 }
 
+test "an invisible character doesn't make a second variant, or a pair" with scenarios {
+  with_server(() => {
+    team = hire_team()
+    ann = team.enroll("ann")
+    (typed, pasted) =
+      (team.publish(ann, "agua w chin tap"), team.publish(ann, "agua w\u{200b} chin tap"))
+    _ = team.release()
+    expect partners() == []
+    expect typed.variant == pasted.variant
+  })
+}
+
 // ## How much work a search takes
 
 fn with_ann() -> State {

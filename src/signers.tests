@@ -32,6 +32,17 @@ test "one person can't be enrolled under two accounts" with scenarios {
   })
 }
 
+// Text that's pasted from a spreadsheet or a web page often has a character like these.
+test "an invisible character doesn't make a second participant code" with scenarios {
+  pasted = each("\u{feff}P1", "P1\u{200b}", "P\u{ad}1")
+  with_server(() => {
+    team = hire_team()
+    (first, second) = (consenting("ann"), consenting("anita"))
+    expect note_profile(team.researcher, first.id, "P1", "León", "1980s").status() == 204
+    expect note_profile(team.researcher, second.id, pasted, "León", "1980s").status() == 409
+  })
+}
+
 test "only an editor corrects a profile" with scenarios {
   with_server(() => {
     team = hire_team()
