@@ -41,3 +41,20 @@ expect normalize("a".repeat(121)) is none
 test "a term that the service shows can be typed back in" (typed: Text) {
   if normalize(typed) is some(term) { expect normalize(term) == term }
 }
+
+test "a character that can't be seen never makes a different term, wherever it is" {
+  ranges = unicode.property_ranges("Default_Ignorable_Code_Point") else panic("Unicode has it")
+  word = "Leo\u{301}n  Viejo".char_list()
+  for range in ranges.chunks(2) {
+    for code in range[0]..=range[1] {
+      unseen = Char.of(u32(code)) else panic("none is a surrogate")
+      expect normalize("{unseen}") is none
+
+      // The marks that change the direction of text are refused, as control characters are.
+      for at in 0..=word.size {
+        typed = (word[..at] + [unseen] + word[at..]).map(char => "{char}").join("")
+        expect normalize(typed) == if unseen.is_unsafe_to_print() { none } else { "león viejo" }
+      }
+    }
+  }
+}
