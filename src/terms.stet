@@ -6,10 +6,19 @@ import unicode
 // A gloss, a feature, a community, an age group or a participant code, in its stored spelling.
 pub type Term = Text where 1 <= it.size <= 120
 
-// Case, spacing and the way that an accent was typed make no difference. Returns none for a text
-// that's blank, too long or has a control character.
+// Case, spacing, invisible characters and the way that an accent was typed make no difference.
+// Returns none for a text that's blank, too long or has a control character.
 pub fn normalize(typed: Str) -> Term? {
-  words = unicode.name_key(typed).char_list().split_where(char => char.is_space())
+  // Invisible characters are dropped first, since one could keep a letter apart from its accent.
+  // Those that are control characters stay, to be refused below.
+  var visible = ""
+  for char in typed.chars {
+    if char.is_unsafe_to_print() or not unicode.is_default_ignorable(char) {
+      visible.push_char(char)
+    }
+  }
+
+  words = unicode.name_key(visible).char_list().split_where(char => char.is_space())
   var spelling = ""
   for word in words {
     if word.is_empty() { continue }
