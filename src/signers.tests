@@ -1,5 +1,5 @@
 import server/scenarios
-import ./scenes { consenting, hire_team, note_profile, set_role, sign_up, with_server }
+import ./scenes { consenting, hire_team, log_in, note_profile, set_role, sign_up, with_server }
 
 test "a signer is noted only while they consent" with scenarios {
   with_server(() => {
@@ -61,5 +61,16 @@ test "a researcher who loses the role can't see signers" with scenarios {
     expect set_role(team.editor, "researcher", "contributor").status() == 403
     expect set_role(team.admin, "researcher", "contributor").status() == 204
     expect team.researcher.get("/signers").status() == 403
+  })
+}
+
+test "anyone who could join can be given a role, and lose it" with scenarios {
+  name = each("ana", "ana@example.com", "Ana.María")
+  with_server(() => {
+    (admin, ana) = (log_in("admin"), sign_up(name))
+    expect set_role(admin, name, "researcher").status() == 204
+    expect ana.get("/signers").status() == 200
+    expect set_role(admin, name, "contributor").status() == 204
+    expect ana.get("/signers").status() == 403
   })
 }
