@@ -16,6 +16,7 @@
 7. Readers aren't told who signed an example, or that signer's community or age group. They get only each variant's count of signers, and its supported labels.
 
 ## Other rules
+- Anyone may join under any free name, even someone else's email address. So before giving a role, an admin has to ask that person which name they joined with.
 - Glosses, features, communities, age groups and participant codes are free text of 1 to 120 bytes. They're stored in lower case with single spaces, so a notation mustn't rely on case. Invisible characters, such as a zero-width space, are dropped. Accents count.
 - Only observations with the same gloss and form are clustered. Only variants of the same gloss can be merged, and a merged variant takes later observations of any of its forms.
 - A variant's signers and labels count only the examples that are approved in that edition, across all of its forms.

@@ -54,7 +54,8 @@ data NewRole is Json { name: Text, role: Role }
 // `Staff` is the library's word for an admin here.
 fn set_role(admin: Staff<Text>, request: Request, body: NewRole) -> Response {
   database.write(request, admin, (_, tx) => {
-    member = error.found(tx.members.by_name(body.name))
+    // No name is verified here, so `by_name` would never find one that's an email address.
+    member = error.found(tx.members.any_by_name(body.name))
     members.set_role(edit tx, member.id, body.role.rank, members.as_staff(admin), database)
     http.empty(204)
   })
