@@ -1,5 +1,5 @@
 import server/scenarios { count_files_containing, day, kill, start, wait }
-import ./scenes { hire_team, sign_up, with_server }
+import ./scenes { hire_team, log_in, observe, sign_up, with_server }
 
 test "consent is given and withdrawn, and survives a crash" with scenarios {
   with_server(() => {
@@ -16,6 +16,22 @@ test "consent is given and withdrawn, and survives a crash" with scenarios {
 
     expect ann.delete("/me/consent").status() == 204
     expect ann.get("/me").json_at("consented_at") == "null"
+  })
+}
+
+test "a signer's session can't read or withdraw anything once they log out" with scenarios {
+  with_server(() => {
+    team = hire_team()
+    signer = team.enroll("ann")
+    (ann, water) = (signer.client, team.record(signer, "agua w chin tap").id)
+    expect ann.post("/logout", "").status() == 204
+
+    for path in ["/me", "/me/observations"] { expect ann.get(path).status() == 401 }
+    for path in ["/me", "/me/consent", "/me/observations/{water}"] {
+      expect ann.delete(path).status() == 401
+    }
+
+    expect log_in("ann").get("/me/observations").text_at("items.0.id") == water
   })
 }
 
@@ -54,7 +70,7 @@ test "what's withdrawn is erased from the server's files within a day" with scen
     team = hire_team()
     ann = team.enroll("ann", community: "bluefields")
     retrying = team.researcher.with_header("idempotency-key", "k")
-    _ = scenes.observe(retrying, ann.id, "tortuga a neutral wiggle", note: "By the lagoon")
+    _ = observe(retrying, ann.id, "tortuga a neutral wiggle", note: "By the lagoon")
     words = ["bluefields", "tortuga", "By the lagoon"]
     expect words.all(word => count_files_containing(word) > 0)
 

@@ -1,12 +1,13 @@
 // Tests of the whole server: who may see what, races, and failures.
+import json
 import tasks
 import server/access_test { Customer }
 import server/request_search
 import server/scenarios { anonymous }
 import server/two_worlds
 import ./scenes {
-  consenting, hire_team, log_in, merge_as, note_profile, observe, review_as, sign_up, split_as,
-  with_server,
+  consenting, hire_team, log_in, merge_as, note_profile, observe, review_as, set_role, sign_up,
+  split_as, with_server,
 }
 
 // What the server keeps apart is one contributor's data from another's.
@@ -18,13 +19,20 @@ fn set_up_contributor(name: Str) -> Customer {
   _ = merge_as(team.editor, tap.variant, team.record(signer, "{name} w chin circle").variant)
   _ = split_as(team.editor, tap.variant, "w chin circle")
   _ = team.release()
-  spare = log_in(name)
+
+  // These leave by logging out, and by losing their role.
+  (spare, demoted) = (log_in(team.editor.name), sign_up("{name}-demoted"))
+  _ = set_role(team.admin, demoted.name, "editor")
+  demotion = json.object().put("name", demoted.name).put("role", "contributor").finish()
   Customer {
     people: [signer.client],
     staff: [team.admin, team.editor, team.researcher],
     staff_only: ["/roles", "/signers/*", "/variants/*", "POST /editions"],
     refused: [(team.editor, "/roles"), (team.researcher, "POST /variants/* /editions")],
-    leavers: [(spare, spare.new_request("POST", "/logout", ""))],
+    leavers: [
+      (spare, spare.new_request("POST", "/logout", "")),
+      (demoted, team.admin.new_request("PUT", "/roles", demotion)),
+    ],
   }
 }
 
