@@ -47,6 +47,11 @@ pub fn State.move_to(edit self, variant: Str, keys: [ObservationKey]) {
     @observations.row(key)?.sign == (old self).observations.row(key)?.sign
   }
 
+  // The rules let an editor's change approve anything, so only this keeps a merge from doing it.
+  claim every key: ObservationKey {
+    @observations.row(key)?.standing.review == (old self).observations.row(key)?.standing.review
+  }
+
   claim every key: ObservationKey {
     if @observations.row(key) is some(row) {
       if keys.has(key) {
@@ -60,6 +65,10 @@ pub fn State.move_to(edit self, variant: Str, keys: [ObservationKey]) {
   for done, moved in keys {
     invariant every key: ObservationKey {
       @observations.row(key)?.sign == (old self).observations.row(key)?.sign
+    }
+
+    invariant every key: ObservationKey {
+      @observations.row(key)?.standing.review == (old self).observations.row(key)?.standing.review
     }
 
     invariant every key: ObservationKey {
