@@ -63,17 +63,19 @@ Each role includes those above it. A *form* is `{handshape, location, movement}`
 | | `POST /variants/:id/split` | `{form}` | Moves one form to a new variant |
 | | `DELETE /signers/:signer/observations/:id` | | Removes a mistaken example from every edition |
 | | `POST /editions` | `{title, min_signers?}` | Releases all that's approved now |
-| Admin | `PUT /roles` | `{name, role}` | Makes someone a `contributor`, `researcher`, `editor` or `admin` |
+| Admin | `PUT /roles` | `{name, role}` | Makes someone a `contributor`, `researcher`, `editor` or `admin`. An admin's role can't be changed |
 
-A list is `{items, next}`. Apart from `similar`, it takes `limit` (50, up to 200), and `from`, which is the last page's `next`. Go on until `next` is null, since a search's page may be short or empty before then. An error is `{error, message}`. To retry a write safely, send an `idempotency-key` header.
+A list is `{items, next}`. Apart from `similar`, it takes `limit` (50, up to 200), and `from`, which is the last page's `next`, percent-encoded. Go on until `next` is null, since a search's page may be short or empty before then. An error is `{error, message}`. To retry a write safely, send an `idempotency-key` header.
 
 ## What's proved
-The proofs trust the server library's sign-in, store and JSON. They're about requests that finish, and don't rule out a panic.
+The proofs trust the server library's sign-in, store and JSON. They're about requests that finish, and don't rule out a panic. A person here is an account.
 
 **Each change.** These hold for every route, and are also checked as each change is saved (`State.rules` in src/state.stet).
 - Only a contributor changes their own consent. No profile or observation is added without consent, and none is left when it's withdrawn.
 - Only an editor approves an observation, moves one to another variant or releases an edition. A new observation joins a variant only if that has the very same sign.
 - No change alters which variant an observation had in a released edition, or whether it was approved there, other than by removing it.
+
+The step that merges and splits use to move observations is also proved to leave each one's review as it was.
 
 **The whole store.** These are true of a new store, and every route keeps them true. Nothing checks them as the server runs, so they don't cover data that was edited by other means.
 - All the observations of one sign are in one variant, and a variant has one gloss. That's about the variants as they stand now, which go into the next edition.
@@ -84,14 +86,15 @@ The proofs trust the server library's sign-in, store and JSON. They're about req
 - Each variant has exactly those of its examples that are still held and were approved for that edition.
 - Its `signers` is the number of different people who signed them. It's established, and has a label, exactly when at least that edition's own `min_signers` of them support that. So three different people who consent today stand behind each label and each established variant.
 - Each variant that a search returns fits the search. Looking up a gloss, with no label, misses no variant that has a published example with the features asked for.
-- Each partner is the sign of a held, approved example, and differs from the form in just the feature that it names. Its `is_established` is true exactly when its variant has enough signers. No pair is missed within an entry that's read.
+- Each partner is the sign of a held, approved example, and differs from the form in just the feature that it names. Its `is_established` is true exactly when its variant has enough signers.
 
 **What an entry hides.** Take two stores whose editions have the same threshold and publish the same examples of a gloss, with the same counts of signers and the same labels. They give the very same entry, in the same order, so it tells nothing more of who signed, of their profiles or of what's unpublished (src/privacy.stet). This assumes that no two observations drew the same random id. It covers one entry, and not pages, refusals or timing. NOTES.md says what the counts and labels themselves give away.
 
 ## What's only tested
-- That a route reads its query correctly, that a search without a gloss or for pairs reaches every entry that it should, and that pages come in order and repeat nothing. A plain model (src/model.tests) checks every edition's entries, searches, pages and pairs over generated steps, with three glosses and thresholds of 3 to 5.
-- That no route's reply, cursor or refusal tells a reader or another contributor who signed an example, or that signer's profile. src/privacy.tests compares servers that differ only in that. Timing isn't tested.
-- Who may read what, and that a valid request is accepted and does what it asks.
+- That a route reads its query correctly, that a search without a gloss or for pairs misses nothing, and that pages come in order and repeat nothing. A plain model (src/model.tests) checks every edition's entries, searches, pages and pairs over generated steps, with three glosses and thresholds of 3 to 5.
+- That no route's reply, cursor or refusal tells a reader or another contributor who signed an example, or that signer's profile. src/privacy.tests compares servers that differ only in that. Timing isn't hidden (see NOTES.md).
+- Who may read what, and that a valid request is accepted and does just what it asks. So it's proved that an editor made each approval or merge, and only tested that it's the one that they asked for.
+- That a search doesn't go over the store again for each gloss. It may go over it once, which took 0.08 s for 100,000 examples that the edition lacked.
 - That no two accounts share a participant code, which the store checks at each change.
 - That a withdrawal survives crashes and races, and is erased from the server's files within a day.
 - The spelling of terms, the merge suggestions and the quotas. test/run.stet runs the built server at those quotas.
