@@ -3,6 +3,7 @@ import error
 import json { Json }
 import server/http { Created, Reply, Request, Response }
 import server/verbs { Verbs }
+import ./observations { ObservationKey, Observations }
 import ./recording
 import ./review { find_variant }
 import ./roles { Editor, Researcher }
@@ -69,7 +70,38 @@ fn split(by: Editor, request: Request, id: Str, body: Split) -> Response {
     }
 
     variant = recording.new_variant(state)
-    state.move_to(variant, moved.map(row => row.0))
+    keys = moved.map(row => row.0)
+    spec before = state.observations
+    state.move_to(variant, keys)
+    proof splitting_keeps_clusters(before, state.observations, keys, id, form, variant)
     Created(NewVariant { id: variant }).respond()
   })
+}
+
+// All of one sign's observations move, and to a variant that has no others.
+proof fn splitting_keeps_clusters(
+  before: Observations,
+  after: Observations,
+  moved: [ObservationKey],
+  id: Str,
+  form: Form,
+  variant: Str,
+) {
+  require every key: ObservationKey {
+    if before.row(key) is some(row) {
+      row.standing.variant != variant
+        and moved.has(key) == (row.standing.variant == id and row.sign.form == form)
+    }
+  }
+
+  require every key: ObservationKey {
+    if after.row(key) is some(now) {
+      before.row(key) is some(was)
+        and now.sign == was.sign
+        and now.standing.variant == if moved.has(key) { variant } else { was.standing.variant }
+    }
+  }
+
+  claim if observations.keeps_signs_together(before) { observations.keeps_signs_together(after) }
+  claim if observations.keeps_glosses_apart(before) { observations.keeps_glosses_apart(after) }
 }

@@ -4,7 +4,7 @@ import error
 import json { Json }
 import server/http { Created, Reply, Request, Response }
 import server/verbs { Verbs }
-import ./observations { Note, Observation }
+import ./observations { Note, Observation, ObservationKey }
 import ./roles { Editor, Researcher }
 import ./signs { Sign, TypedForm }
 import ./state { database, State }
@@ -67,6 +67,8 @@ fn check_room(state: State, signer: Str, gloss: Str) {
 fn new_id() -> Text { codec.hex(Random.bytes(16)) }
 
 pub fn new_variant(state: State) -> Text {
+  claim every key: ObservationKey { state.observations.row(key)?.standing.variant != result }
+
   id = new_id()
   if state.observations.count_by(it => it.variant, id) != 0 { panic("random ids don't repeat") }
   id
