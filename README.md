@@ -61,6 +61,7 @@ Each role includes those above it. A *form* is `{handshape, location, movement}`
 | Editor | `POST /variants/:id/review` | `{review, observations}` | Decides on the observations with those ids |
 | | `POST /variants/:id/merge` | `{absorb}` | Merges the variant with that id into this one |
 | | `POST /variants/:id/split` | `{form}` | Moves one form to a new variant |
+| | `GET /signers/:signer/observations` | | Lists a signer's examples, as they would see them |
 | | `DELETE /signers/:signer/observations/:id` | | Removes a mistaken example from every edition |
 | | `POST /editions` | `{title, min_signers?}` | Releases all that's approved now |
 | Admin | `PUT /roles` | `{name, role}` | Makes someone a `contributor`, `researcher`, `editor` or `admin`. An admin's role can't be changed |

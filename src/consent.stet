@@ -1,12 +1,14 @@
-// The routes by which contributors see and control what's held about them.
+// The routes by which contributors see and control what's held about them, and by which an editor
+// acts for one who can't log in.
 import error
 import json { Json }
 import server/http { Request, Response, SignedIn }
 import server/verbs { Verbs }
 import ./paging { Page, Wanted }
+import ./roles { Editor }
 import ./signers { ProfileBody }
 import ./signs { Form }
-import ./state { database }
+import ./state { database, State }
 
 // The largest withdrawal takes about a second, which is all that a change usually gets. A signer
 // mustn't be refused for having given a lot, even on a slow machine.
@@ -18,6 +20,7 @@ pub fn add_routes(edit router: http.Router<Text>) {
   router.with(time_to_withdraw, group => group.write("DELETE /me/consent", withdraw))
   router.read("GET /me/observations", list_observations)
   router.write("DELETE /me/observations/:id", withdraw_observation)
+  router.read("GET /signers/:signer/observations", list_for_signer)
 }
 
 data Me { id: Text, consented_at: Moment?, profile: ProfileBody? }
@@ -53,16 +56,30 @@ fn list_observations(
   request: Request,
   wanted: Wanted,
 ) -> Page<OwnObservation> {
+  database.read(request, state => observations_of(state, caller.id, wanted))
+}
+
+fn list_for_signer(
+  _: Editor,
+  request: Request,
+  signer: Str,
+  wanted: Wanted,
+) -> Page<OwnObservation> {
   database.read(request, state => {
-    own = state.observations.all().under(caller.id)
-    paging.of(own.page(wanted.from, wanted.limit, ((_, id), observation) => OwnObservation {
-      id,
-      gloss: observation.sign.gloss,
-      form: observation.sign.form,
-      note: observation.note,
-      recorded_at: observation.recorded_at,
-    }))
+    signers.check_consent(state, signer)
+    observations_of(state, signer, wanted)
   })
+}
+
+fn observations_of(state: State, signer: Str, wanted: Wanted) -> Page<OwnObservation> {
+  own = state.observations.all().under(signer)
+  paging.of(own.page(wanted.from, wanted.limit, ((_, id), observation) => OwnObservation {
+    id,
+    gloss: observation.sign.gloss,
+    form: observation.sign.form,
+    note: observation.note,
+    recorded_at: observation.recorded_at,
+  }))
 }
 
 fn withdraw_observation(caller: SignedIn<Text>, request: Request, id: Str) -> Response {

@@ -1,5 +1,7 @@
-import server/scenarios { count_files_containing, day, kill, start, wait }
-import ./scenes { hire_team, log_in, observe, sign_up, with_server }
+import server/scenarios { anonymous, count_files_containing, day, kill, start, wait }
+import ./scenes {
+  Study, consenting, hire_team, log_in, observe, publish_study, sign_up, with_server,
+}
 
 test "consent is given and withdrawn, and survives a crash" with scenarios {
   with_server(() => {
@@ -77,5 +79,43 @@ test "what's withdrawn is erased from the server's files within a day" with scen
     _ = ann.client.delete("/me/consent")
     wait(day)
     expect words.all(word => count_files_containing(word) == 0)
+  })
+}
+
+// ## An editor acts for a signer
+
+test "an editor lists a signer's examples just as the signer does" with scenarios {
+  with_server(() => {
+    Study { team, ana, bea, .. } = publish_study()
+    path = "/signers/{ana.id}/observations"
+    expect team.editor.get(path).int_at("items.size") == 2
+    expect team.editor.get(path).body == ana.client.get("/me/observations").body
+
+    from = team.editor.get("{path}?limit=1").text_at("next")
+    for query in ["limit=1", "limit=1&from={from}"] {
+      expect team.editor.get("{path}?{query}").body
+        == ana.client.get("/me/observations?{query}").body
+    }
+
+    for id in [ana.id, bea.id, "nobody"] {
+      expect team.researcher.get("/signers/{id}/observations").status() == 403
+      expect bea.client.get("/signers/{id}/observations").status() == 403
+      expect anonymous().get("/signers/{id}/observations").status() == 401
+    }
+  })
+}
+
+test "an editor can't tell an unknown id from an account that doesn't consent" with scenarios {
+  with_server(() => {
+    team = hire_team()
+    (ana, bea) = (consenting("ana"), sign_up("bea").get("/me").text_at("id"))
+    expect team.editor.get("/signers/{ana.id}/observations").json_at("items") == "[]"
+    expect ana.client.delete("/me/consent").status() == 204
+
+    unknown = team.editor.get("/signers/nobody/observations")
+    for id in [ana.id, bea, "x".repeat(4_000)] {  // A path may have 4,096 bytes.
+      listed = team.editor.get("/signers/{id}/observations")
+      expect listed.status() == 404 and listed.body == unknown.body
+    }
   })
 }

@@ -28,7 +28,11 @@ fn set_up_contributor(name: Str) -> Customer {
     people: [signer.client],
     staff: [team.admin, team.editor, team.researcher],
     staff_only: ["/roles", "/signers/*", "/variants/*", "POST /editions"],
-    refused: [(team.editor, "/roles"), (team.researcher, "POST /variants/* /editions")],
+    refused: [
+      (team.editor, "/roles"),
+      (team.researcher, "POST /variants/* /editions"),
+      (team.researcher, "GET /signers/:signer/observations"),
+    ],
     leavers: [
       (spare, spare.new_request("POST", "/logout", "")),
       (demoted, team.admin.new_request("PUT", "/roles", demotion)),

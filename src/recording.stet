@@ -6,6 +6,7 @@ import server/http { Created, Reply, Request, Response }
 import server/verbs { Verbs }
 import ./observations { Note, Observation, ObservationKey }
 import ./roles { Editor, Researcher }
+import ./signers
 import ./signs { Sign, TypedForm }
 import ./state { database, State }
 import ./terms
@@ -28,7 +29,7 @@ fn record(by: Researcher, request: Request, signer: Str, body: NewObservation) -
   sign = Sign { gloss: terms.read("gloss", body.gloss), form: body.form.read() }
   database.write(request, by.caller, (state, tx) => {
     roles.permit(tx, :researcher)
-    if not state.consents.has(signer) { fail error.not_found("No such signer has consented.") }
+    signers.check_consent(state, signer)
     if not state.profiles.has(signer) {
       fail error.conflict("Note the signer's community and age group first.", code: "no_profile")
     }

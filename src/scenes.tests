@@ -98,3 +98,21 @@ pub fn Team.publish(self, signer: Signer, sign: Str) -> Recorded {
 pub fn Team.release(self) -> Int {
   @editor.post("/editions", `{"title":"Diccionario"}`).int_at("number")
 }
+
+pub data Study { team: Team, ana: Signer, bea: Signer, carla: Signer }
+
+// Edition 1 is out, where these three establish "agua" and both of its labels, with nobody to
+// spare. Ana also has a pending example of "casa".
+pub fn publish_study() -> Study {
+  team = hire_team()
+  signers = [("ana", "p01"), ("bea", "p02"), ("carla", "p03")].map(((name, code)) => {
+    signer = consenting(name)
+    expect note_profile(team.researcher, signer.id, code, "managua", "1980s").status() == 204
+    _ = team.publish(signer, "agua w chin tap")
+    signer
+  })
+
+  _ = team.record(signers[0], "casa b chest touch")
+  expect team.release() == 1
+  Study { team, ana: signers[0], bea: signers[1], carla: signers[2] }
+}

@@ -5,7 +5,7 @@ import server/http { Request, Response }
 import server/verbs { Verbs }
 import ./paging { Page, Wanted }
 import ./roles { Researcher }
-import ./state { database, Profile }
+import ./state { database, Profile, State }
 import ./terms
 
 pub fn add_routes(edit router: http.Router<Text>) {
@@ -17,6 +17,11 @@ pub data ProfileBody is Json { code: Text, community: Text, age_group: Text }
 
 pub fn show_profile(profile: Profile) -> ProfileBody {
   ProfileBody { code: profile.code, community: profile.community, age_group: profile.age_group }
+}
+
+// Staff get the same answer for an unknown id as for an account that doesn't consent.
+pub fn check_consent(state: State, signer: Str) {
+  if not state.consents.has(signer) { fail error.not_found("No such signer has consented.") }
 }
 
 data Signer { id: Text, name: Text?, profile: ProfileBody? }
@@ -43,7 +48,7 @@ fn put_profile(by: Researcher, request: Request, signer: Str, body: ProfileBody)
 
   database.write(request, by.caller, (state, tx) => {
     roles.permit(tx, :researcher)
-    if not state.consents.has(signer) { fail error.not_found("No such signer has consented.") }
+    check_consent(state, signer)
 
     // A correction changes the labels of editions that are already out.
     if state.profiles.get(signer) is some(noted) and noted != profile { roles.permit(tx, :editor) }
