@@ -21,6 +21,9 @@ pub fn add_routes(edit router: http.Router<Text>) {
   router.read("GET /me/observations", list_observations)
   router.write("DELETE /me/observations/:id", withdraw_observation)
   router.read("GET /signers/:signer/observations", list_for_signer)
+  router.with(time_to_withdraw, group => {
+    group.write("DELETE /signers/:signer/consent", withdraw_for_signer)
+  })
 }
 
 data Me { id: Text, consented_at: Moment?, profile: ProfileBody? }
@@ -45,6 +48,23 @@ fn withdraw(caller: SignedIn<Text>, request: Request) -> Response {
   database.write(request, caller, (state, tx) => {
     tx.allow_when_full()
     state.withdraw(tx.user_id)
+    http.empty(204)
+  })
+}
+
+// A withdrawal can't be undone, and ids look alike, so the editor names the signer too.
+data Named is Json { name: Text }
+
+fn withdraw_for_signer(by: Editor, request: Request, signer: Str, body: Named) -> Response {
+  database.write(request, by.caller, (state, tx) => {
+    roles.permit(tx, :editor)
+    signers.check_consent(state, signer)
+    if tx.members.get(signer)?.name != body.name {
+      fail error.conflict("That isn't this signer's name.", code: "wrong_signer")
+    }
+
+    tx.allow_when_full()
+    state.withdraw(signer)
     http.empty(204)
   })
 }

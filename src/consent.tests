@@ -1,6 +1,7 @@
 import server/scenarios { anonymous, count_files_containing, day, kill, start, wait }
 import ./scenes {
-  Study, consenting, hire_team, log_in, observe, publish_study, sign_up, with_server,
+  Study, consenting, hire_team, log_in, note_profile, observe, publish_study, sign_up, with_server,
+  withdraw_as,
 }
 
 test "consent is given and withdrawn, and survives a crash" with scenarios {
@@ -68,6 +69,7 @@ test "a signer withdraws one example, or all of them for good" with scenarios {
 }
 
 test "what's withdrawn is erased from the server's files within a day" with scenarios {
+  by_editor = each(false, true)
   with_server(() => {
     team = hire_team()
     ann = team.enroll("ann", community: "bluefields")
@@ -76,7 +78,7 @@ test "what's withdrawn is erased from the server's files within a day" with scen
     words = ["bluefields", "tortuga", "By the lagoon"]
     expect words.all(word => count_files_containing(word) > 0)
 
-    _ = ann.client.delete("/me/consent")
+    _ = team.withdraw(ann, by_editor)
     wait(day)
     expect words.all(word => count_files_containing(word) == 0)
   })
@@ -116,6 +118,104 @@ test "an editor can't tell an unknown id from an account that doesn't consent" w
     for id in [ana.id, bea, "x".repeat(4_000)] {  // A path may have 4,096 bytes.
       listed = team.editor.get("/signers/{id}/observations")
       expect listed.status() == 404 and listed.body == unknown.body
+      for name in ["ana", "bea"] {
+        refused = withdraw_as(team.editor, id, name)
+        expect refused.status() == 404 and refused.body == unknown.body
+      }
     }
+  })
+}
+
+fn Study.expect_ana_gone(self) {
+  entries = anonymous().get("/editions/1/entries")
+  expect entries.int_at("items.size") == 1 and entries.json_at("items.0.established") == "[]"
+  expect entries.int_at("items.0.isolated.0.signers") == 2
+  expect entries.int_at("items.0.isolated.0.examples.size") == 2
+  expect entries.json_at("items.0.isolated.0.communities") == "[]"
+  expect entries.json_at("items.0.isolated.0.age_groups") == "[]"
+  expect @team.researcher.get("/variants").json_at("items") == "[]"
+
+  listed = @team.researcher.get("/signers")
+  expect listed.int_at("items.size") == 2
+  expect listed.text_at("items.0.name") == "bea" and listed.text_at("items.1.name") == "carla"
+  expect observe(@team.researcher, @ana.id, "agua w chin tap").status() == 404
+  expect @team.editor.get("/signers/{@ana.id}/observations").status() == 404
+  expect withdraw_as(@team.editor, @ana.id, "ana").status() == 404
+}
+
+test "an editor withdraws for a signer, and that survives a crash" with scenarios {
+  with_server(() => {
+    study = publish_study()
+    expect withdraw_as(study.team.editor, study.ana.id, "ana").status() == 204
+    study.expect_ana_gone()
+
+    kill()
+    start([])
+    study.expect_ana_gone()
+  })
+}
+
+test "a withdrawal for a signer takes an editor, and that signer's exact name" with scenarios {
+  with_server(() => {
+    Study { team, ana, bea, .. } = publish_study()
+    paths = ["/editions/1/entries", "/signers", "/variants"]
+    shown = paths.map(path => team.editor.get(path).body)
+
+    for name in ["bea", "Ana", "ana ", "an\u{200b}a", "editor", ""] {
+      refused = withdraw_as(team.editor, ana.id, name)
+      expect refused.status() == 409 and refused.text_at("error") == "wrong_signer"
+    }
+
+    for body in ["\{}", `{"name":null}`, ""] {
+      expect team.editor.call("DELETE", "/signers/{ana.id}/consent", body).status() == 400
+    }
+
+    for id in [ana.id, "nobody"] {
+      for by in [team.researcher, ana.client, bea.client] {
+        expect withdraw_as(by, id, "ana").status() == 403
+      }
+
+      expect withdraw_as(anonymous(), id, "ana").status() == 401
+    }
+
+    researcher = team.researcher.get("/me").text_at("id")
+    expect withdraw_as(team.editor, researcher, "researcher").status() == 404
+    expect paths.map(path => team.editor.get(path).body) == shown
+  })
+}
+
+test "an editor can withdraw for anyone who could join, by the name that's listed" with scenarios {
+  name = each("ana@example.com", "Ana@Example.com", "Ana.María")
+  with_server(() => {
+    (team, ana) = (hire_team(), consenting(name))
+    listed = team.editor.get("/signers").text_at("items.0.name")
+    expect withdraw_as(team.editor, ana.id, listed).status() == 204
+  })
+}
+
+test "an editor's withdrawal frees the participant code, and leaves the account" with scenarios {
+  with_server(() => {
+    Study { team, ana, .. } = publish_study()
+    expect withdraw_as(team.editor, ana.id, "ana").status() == 204
+    again = consenting("ana2")
+    expect note_profile(team.researcher, again.id, "p01", "managua", "1980s").status() == 204
+    expect anonymous().get("/editions/1/entries").int_at("items.0.isolated.0.signers") == 2
+
+    first = log_in("ana")
+    me = first.get("/me")
+    expect me.json_at("consented_at") == "null" and me.json_at("profile") == "null"
+    expect first.put("/me/consent", "").status() == 204
+    expect team.editor.get("/signers/{ana.id}/observations").json_at("items") == "[]"
+  })
+}
+
+test "a repeat of an editor's withdrawal doesn't take a later consent" with scenarios {
+  with_server(() => {
+    (team, ana) = (hire_team(), consenting("ana"))
+    retrying = team.editor.with_header("idempotency-key", "k")
+    expect withdraw_as(retrying, ana.id, "ana").status() == 204
+    expect ana.client.put("/me/consent", "").status() == 204
+    expect withdraw_as(retrying, ana.id, "ana").status() == 204
+    expect ana.client.get("/me").json_at("consented_at") != "null"
   })
 }

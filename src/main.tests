@@ -7,7 +7,7 @@ import server/scenarios { anonymous }
 import server/two_worlds
 import ./scenes {
   consenting, hire_team, log_in, merge_as, note_profile, observe, review_as, set_role, sign_up,
-  split_as, with_server,
+  split_as, with_server, withdraw_as,
 }
 
 // What the server keeps apart is one contributor's data from another's.
@@ -19,6 +19,7 @@ fn set_up_contributor(name: Str) -> Customer {
   _ = merge_as(team.editor, tap.variant, team.record(signer, "{name} w chin circle").variant)
   _ = split_as(team.editor, tap.variant, "w chin circle")
   _ = team.release()
+  _ = withdraw_as(team.editor, team.enroll("{name}-locked-out").id, "{name}-locked-out")
 
   // These leave by logging out, and by losing their role.
   (spare, demoted) = (log_in(team.editor.name), sign_up("{name}-demoted"))
@@ -32,6 +33,7 @@ fn set_up_contributor(name: Str) -> Customer {
       (team.editor, "/roles"),
       (team.researcher, "POST /variants/* /editions"),
       (team.researcher, "GET /signers/:signer/observations"),
+      (team.researcher, "/signers/:signer/consent"),
     ],
     leavers: [
       (spare, spare.new_request("POST", "/logout", "")),
@@ -72,6 +74,7 @@ test "outsiders can't tell that an unreviewed observation exists" with scenarios
 
 // With `only: []` there are no faults, and just the order of the server's tasks changes.
 test "a withdrawal wins a race with recording, approving and releasing" with scenarios {
+  by_editor = each(false, true)
   with_server(() => {
     team = hire_team()
     ann = team.enroll("ann")
@@ -80,7 +83,7 @@ test "a withdrawal wins a race with recording, approving and releasing" with sce
       0 => observe(team.researcher, ann.id, "agua w chin tap")
       1 => review_as(team.editor, water.variant, "approved", [water.id])
       2 => team.editor.post("/editions", `{"title":"First"}`)
-      else => ann.client.delete("/me/consent")
+      else => team.withdraw(ann, by_editor)
     }))
 
     expect replies[0].status() is 201 | 404 and replies[1].status() is 204 | 404
@@ -135,12 +138,13 @@ test "a new sign that's recorded twice at once makes one variant" with scenarios
 
 // This runs many times, with a crash, a power loss, a full disk or a failed sync at each write.
 test "whatever fails, a withdrawal is whole, and one that was acknowledged stays" with scenarios {
+  by_editor = each(false, true)
   with_server(() => {
     team = hire_team()
     ann = team.enroll("ann")
     for gloss in ["agua", "leche"] { _ = team.publish(ann, "{gloss} w chin tap") }
     _ = team.release()
-    reply = simulate(() => ann.client.delete("/me/consent"))
+    reply = simulate(() => team.withdraw(ann, by_editor))
 
     still_consents = ann.client.get("/me").json_at("consented_at") != "null"
     if reply.end is :status(204) { expect not still_consents }

@@ -37,7 +37,7 @@ type Step =
   | correct(Person, Profile)
   | remove(Pick)
   | withdraw_one(Pick)
-  | withdraw_all(Person)
+  | withdraw_all(Person, by_editor: Bool)
   | delete_account(Person)
   | crash
 
@@ -154,10 +154,10 @@ fn World.take_step(edit self, step: Step) {
       @forget(row => row.id == picked.id)
     }
     // They consent again at once, which mustn't bring anything back.
-    :withdraw_all(person) => {
-      client = @signers[Int(person)].client
-      expect client.delete("/me/consent").status() == 204
-      expect client.put("/me/consent", "").status() == 204
+    :withdraw_all(person, by_editor) => {
+      signer = @signers[Int(person)]
+      expect @team.withdraw(signer, by_editor).status() == 204
+      expect signer.client.put("/me/consent", "").status() == 204
       @note(@team.researcher, person)
       @forget(row => row.person == person)
     }

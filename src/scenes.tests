@@ -50,6 +50,16 @@ pub fn Team.enroll(self, name: Str, community: Str = "managua", age: Str = "1980
   signer
 }
 
+pub fn withdraw_as(by: TestClient, signer: Str, name: Str) -> Reply {
+  by.call("DELETE", "/signers/{signer}/consent", json.object().put("name", name).finish())
+}
+
+// The two ways to withdraw have to do the same, so a scene can try each.
+pub fn Team.withdraw(self, signer: Signer, by_editor: Bool) -> Reply {
+  if by_editor { return withdraw_as(@editor, signer.id, signer.client.name) }
+  signer.client.delete("/me/consent")
+}
+
 // `words` is a handshape, a location and a movement.
 pub fn form_json(words: [Str]) -> json.Writer {
   json.object().put("handshape", words[0]).put("location", words[1]).put("movement", words[2])

@@ -107,8 +107,14 @@ pub State is saved_state.Stored {
     State { consents, profiles, observations: examples, editions } = after
     is_editor = roles.acts_as(tx, :editor)
 
-    is_own_consent = consents.all_changes(before.consents, (signer, _, _) => signer == tx.user_id)
-    kept_own_consent = tx.keeps_rule("only a contributor changes their consent", is_own_consent)
+    is_own_consent = consents.all_changes(before.consents, (signer, _, consent) => {
+      signer == tx.user_id or (is_editor and consent is none)
+    })
+
+    kept_own_consent = tx.keeps_rule(
+      "only its signer gives consent, and they or an editor withdraw it",
+      is_own_consent,
+    )
     proved require kept_own_consent
 
     has_consent = profiles.all_changes(before.profiles, (signer, _, profile) => {

@@ -27,10 +27,13 @@ fn with_ann() -> State {
   state
 }
 
-test "only a contributor changes their consent" {
-  rule = "only a contributor changes their consent"
+test "only its signer gives consent, and they or an editor withdraw it" {
+  rule = "only its signer gives consent, and they or an editor withdraw it"
   expect refusal(with_ann(), "ann", :contributor, state => state.withdraw("ann")) is none
-  expect refusal(with_ann(), "bo", :admin, state => state.withdraw("ann")) == rule
+  expect refusal(with_ann(), "ed", :editor, state => state.withdraw("ann")) is none
+  expect refusal(with_ann(), "rey", :researcher, state => state.withdraw("ann")) == rule
+  expect refusal(with_ann(), "bo", :admin, state => state.consents.put("ann", Moment.epoch() + 1h))
+    == rule
   expect refusal(with_ann(), "ann", :admin, state => state.consents.put("bo", Moment.epoch()))
     == rule
 }
