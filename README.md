@@ -73,7 +73,7 @@ A list is `{items, next}`. Apart from `similar`, it takes `limit` (50, up to 200
 The proofs trust the server library's sign-in, store and JSON. They're about requests that finish, and don't rule out a panic. A person here is an account.
 
 **Each change.** These hold for every route, and are also checked as each change is saved (`State.rules` in src/state.stet).
-- Only a contributor gives their own consent, and only they or an editor withdraw it. No profile or observation is added without consent, and none is left when it's withdrawn.
+- Only a contributor gives their own consent, and only they or an editor withdraw it. No profile or observation is added without consent, and none is left when it's withdrawn. A withdrawal changes nobody else's consent, profile or observations.
 - Only an editor approves an observation, moves one to another variant or releases an edition. A new observation joins a variant only if that has the very same sign.
 - No change alters which variant an observation had in a released edition, or whether it was approved there, other than by removing it.
 

@@ -56,6 +56,8 @@ fn withdraw(caller: SignedIn<Text>, request: Request) -> Response {
 data Named is Json { name: Text }
 
 fn withdraw_for_signer(by: Editor, request: Request, signer: Str, body: Named) -> Response {
+  claim before State.withdraw(_, withdrawn) { withdrawn == signer }
+
   database.write(request, by.caller, (state, tx) => {
     roles.permit(tx, :editor)
     signers.check_consent(state, signer)

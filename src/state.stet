@@ -130,6 +130,18 @@ pub State is saved_state.Stored {
     kept_consent = tx.keeps_rule("nothing is held without consent", has_consent)
     proved require kept_consent
 
+    // An editor may remove anyone's example, so the other rules would let a withdrawal take too
+    // much.
+    spares_others = consents.all_changes(before.consents, (signer, _, consent) => {
+      if consent is not none { return true }
+      consents.all_changes(before.consents, (owner, _, _) => owner == signer)
+        and profiles.all_changes(before.profiles, (owner, _, _) => owner == signer)
+        and examples.all_changes(before.observations, ((owner, _), _, _) => owner == signer)
+    })
+
+    kept_others = tx.keeps_rule("a withdrawal touches nobody else", spares_others)
+    proved require kept_others
+
     is_noted_by_staff = profiles.all_changes(before.profiles, (signer, was, profile) => {
       if profile is none { return not consents.has(signer) }
       roles.acts_as(tx, if was is none { :researcher } else { :editor })

@@ -45,6 +45,22 @@ test "a profile isn't held without consent" {
   expect refusal(with_ann(), "ann", :contributor, state => state.consents.remove("ann")) == rule
 }
 
+test "a withdrawal touches nobody else" {
+  var before = with_ann()
+  for signer in ["bo", "cy"] { before.consents.put(signer, Moment.epoch()) }
+  expect refusal(before, "ed", :editor, state => state.withdraw("bo")) is none
+
+  slip = each(0..3)
+  expect refusal(before, "ed", :editor, state => {
+    state.withdraw("bo")
+    match slip {
+      0 => state.withdraw("cy")
+      1 => state.profiles.put("ann", living_in("león"))
+      else => state.observations.remove(("ann", "1"))
+    }
+  }) == "a withdrawal touches nobody else"
+}
+
 test "a researcher notes a profile, and an editor corrects it" {
   rule = "a researcher notes a profile, and an editor corrects it"
   profile = living_in("león")
