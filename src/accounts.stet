@@ -54,9 +54,16 @@ data NewRole is Json { name: Text, role: Role }
 // `Staff` is the library's word for an admin here.
 fn set_role(admin: Staff<Text>, request: Request, body: NewRole) -> Response {
   database.write(request, admin, (_, tx) => {
+    roles.permit(tx, :admin)
+
     // No name is verified here, so `by_name` would never find one that's an email address.
     member = error.found(tx.members.any_by_name(body.name))
-    members.set_role(edit tx, member.id, body.role.rank, members.as_staff(admin), database)
+    if member.id == tx.user_id {
+      fail error.forbidden("You can't change your own role. Ask another admin.", code: "outranked")
+    }
+
+    // `as_staff` would refuse to change another admin. `State.rules` limits this instead.
+    members.set_role(edit tx, member.id, body.role.rank, members.allowed_by_app(), database)
     http.empty(204)
   })
 }

@@ -23,7 +23,7 @@ fn set_up_contributor(name: Str) -> Customer {
 
   // These leave by logging out, and by losing their role.
   (spare, demoted) = (log_in(team.editor.name), sign_up("{name}-demoted"))
-  _ = set_role(team.admin, demoted.name, "editor")
+  _ = set_role(team.admin, demoted.name, "admin")
   demotion = json.object().put("name", demoted.name).put("role", "contributor").finish()
   Customer {
     people: [signer.client],

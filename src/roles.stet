@@ -22,6 +22,7 @@ pub fn acts_as(tx: Tx, role: Role) -> Bool {
   // The rules and the routes both call this, so only these would notice a mistake in the ranks.
   claim if role is :researcher { result == (tx.role >= 1) }
   claim if role is :editor { result == (tx.role >= 2) }
+  claim if role is :admin { result == (tx.role >= 3) }
 
   tx.role >= role.rank
 }

@@ -1,5 +1,6 @@
 // These tests break each rule in `State.rules` on purpose. The routes never do, so nothing else
 // would notice if a rule were weakened or removed.
+import server/members
 import ./observations { Observation }
 import ./roles { Role }
 import ./signs { Form, Sign }
@@ -153,4 +154,22 @@ test "a released edition's examples aren't rewritten" {
   expect refusal(before, "ed", :editor, state => state.observations.put(key, water("y", "v1")))
     == rule
   expect refusal_to_add(:editor, backdated) == rule
+}
+
+// Returns the rule that keeps a member who has this role from demoting themselves, or someone else.
+fn refusal_to_demote(role: Role, is_own: Bool) -> Text? {
+  var setup = saved_state.fake_tx("", Moment.epoch())
+  ann = members.add_account(edit setup, "ann", members.no_password(), database).id
+  var tx = saved_state.fake_tx(if is_own { ann } else { "bo" }, Moment.epoch(), role.rank)
+  tx.members = setup.members
+  members.set_role(edit tx, ann, Role.researcher.rank, members.allowed_by_app(), database)
+  saved_state.run_rules(State {}, State {}, edit tx)
+  tx.broken_rule.map(broken => "{broken.text()}")
+}
+
+test "only an admin changes a role, and never their own" {
+  rule = "only an admin changes a role, and never their own"
+  expect refusal_to_demote(:admin, is_own: false) is none
+  expect refusal_to_demote(:admin, is_own: true) == rule
+  expect refusal_to_demote(:editor, is_own: false) == rule
 }

@@ -1,0 +1,86 @@
+import tasks
+import server/scenarios { TestClient, anonymous, kill, start }
+import ./scenes { Study, log_in, publish_study, set_role, sign_up, with_server }
+
+test "a demoted admin's token loses its role at once, and their examples stay" with scenarios {
+  with_server(() => {
+    Study { team, bea, .. } = publish_study()
+    expect set_role(team.admin, "bea", "admin").status() == 204
+    as_admin = log_in("bea")
+    expect as_admin.get("/signers").status() == 200
+    me = as_admin.get("/me").body
+
+    expect set_role(team.admin, "bea", "contributor").status() == 204
+    for client in [as_admin, bea.client] {
+      expect client.get("/signers").status() == 403
+      expect set_role(client, "admin", "contributor").status() == 403
+      expect client.get("/me").status() == 200 and client.get("/me").body == me
+    }
+
+    expect anonymous().get("/editions/1/entries").int_at("items.0.established.0.signers") == 3
+  })
+}
+
+test "an admin can't change their own role, however they spell their name" with scenarios {
+  with_server(() => {
+    (admin, bea) = (log_in("admin"), sign_up("bea"))
+    expect set_role(admin, "bea", "admin").status() == 204
+    for (client, name) in [(bea, "bea"), (bea, "BEA"), (admin, "admin")] {
+      for role in Role.all {
+        refused = set_role(client, name, role.name)
+        expect refused.status() == 403 and refused.text_at("message").contains("another admin")
+      }
+    }
+  })
+}
+
+test "a restart doesn't restore the admin from the settings" with scenarios {
+  with_server(() => {
+    (admin, bea) = (log_in("admin"), sign_up("bea"))
+    expect set_role(admin, "bea", "admin").status() == 204
+    expect set_role(bea, "admin", "researcher").status() == 204
+
+    kill()
+    start([])
+    login = anonymous().post("/login", "name=admin&password=admin+password", :form)
+    expect login.int_at("role") == Role.researcher.rank
+    for client in [admin, log_in("admin")] {
+      expect client.get("/signers").status() == 200
+      expect set_role(client, "bea", "contributor").status() == 403
+    }
+  })
+}
+
+// Only an admin gets far enough to be told that there's no such member.
+fn is_admin(client: TestClient) -> Bool { set_role(client, "nobody", "editor").status() == 404 }
+
+// Makes these members admins, and has each demote the next at the same moment. The last one demotes
+// the first. Returns each request's status.
+fn demote_in_a_ring(admins: [TestClient]) -> List<Int> {
+  for other in admins[1..] {
+    expect set_role(admins[0], other.name, "admin").status() == 204
+  }
+
+  simulate(only: [], () => tasks.map_index(admins.size, at => {
+    set_role(admins[at], admins[(at + 1) % admins.size].name, "contributor").status()
+  }))
+}
+
+test "of two admins who demote each other at once, one wins" with scenarios {
+  with_server(() => {
+    admins = [log_in("admin"), sign_up("bea")]
+    statuses = demote_in_a_ring(admins)
+    expect statuses.sorted() == [204, 403]
+    for at, admin in admins { expect is_admin(admin) == (statuses[at] == 204) }
+  })
+}
+
+test "three admins who demote each other at once leave an admin" with scenarios {
+  with_server(() => {
+    admins = [log_in("admin"), sign_up("bea"), sign_up("carla")]
+    statuses = demote_in_a_ring(admins)
+    expect statuses.all(status => status is 204 | 403)
+    left = admins.count(admin => is_admin(admin))
+    expect left >= 1 and left == statuses.count(status => status == 403)
+  })
+}
