@@ -23,7 +23,7 @@
 - An editor who withdraws for a signer has to send that signer's name exactly as `GET /signers` shows it, so even another case gets 409 `wrong_signer`. The service can't tell whether the signer asked.
 - An editor who lists a signer's examples or withdraws for them gets the same 404 for an unknown id as for an account that doesn't consent.
 - An admin may change any role but their own, even that of an admin made from the settings. It applies from that member's next request, a restart doesn't undo it, and their consent and examples stay. Of two admins who demote each other at once, at most one succeeds.
-- `GET /roles` lists the researchers, editors and admins in the order that they joined, and never a contributor.
+- `GET /roles` lists the researchers, editors and admins, and never a contributor.
 - Anyone may join under any free name, even someone else's email address. So before giving a role, an admin has to ask that person which name they joined with.
 - Glosses, features, communities, age groups and participant codes are free text of 1 to 120 bytes. They're stored in lower case with single spaces, so a notation mustn't rely on case. Invisible characters, such as a zero-width space, are dropped. Accents count. Terms that are already stored aren't respelled.
 - Only observations with the same gloss and form are clustered. Only variants of the same gloss can be merged, and a merged variant takes later observations of any of its forms.

@@ -65,7 +65,8 @@ Each role includes those above it. A *form* is `{handshape, location, movement}`
 | | `DELETE /signers/:signer/observations/:id` | | Removes a mistaken example from every edition |
 | | `DELETE /signers/:signer/consent` | `{name}`, exactly as `GET /signers` shows it | Withdraws a signer's consent, profile and examples for good, as when they've lost their password |
 | | `POST /editions` | `{title, min_signers?}` | Releases all that's approved now |
-| Admin | `PUT /roles` | `{name, role}` | Makes someone a `contributor`, `researcher`, `editor` or `admin`. It works on any member but yourself, even another admin |
+| Admin | `GET /roles` | | Lists every researcher, editor and admin as `{name, role}` |
+| | `PUT /roles` | `{name, role}` | Makes someone a `contributor`, `researcher`, `editor` or `admin`. It works on any member but yourself, even another admin |
 
 A list is `{items, next}`. Apart from `similar`, it takes `limit` (50, up to 200), and `from`, which is the last page's `next`, percent-encoded. Go on until `next` is null, since a search's page may be short or empty before then. An error is `{error, message}`. To retry a write safely, send an `idempotency-key` header.
 

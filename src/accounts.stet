@@ -6,11 +6,13 @@ import server/http { Anyone, NoLimit, Request, Response, SignedIn, Staff }
 import server/members
 import server/verbs { Verbs }
 import ./consent
+import ./paging { Page, Wanted }
 import ./roles { Role }
 import ./state { database }
 
 pub fn add_routes(edit router: http.Router<Text>) {
   router.write("POST /logout", log_out)
+  router.read("GET /roles", list_roles)
   router.write("PUT /roles", set_role)
 
   // These hash a password, so they get a longer time limit.
@@ -49,10 +51,10 @@ fn leave(caller: SignedIn<Text>, request: Request) -> Response {
   })
 }
 
-data NewRole is Json { name: Text, role: Role }
+data MemberRole is Json { name: Text, role: Role }
 
 // `Staff` is the library's word for an admin here.
-fn set_role(admin: Staff<Text>, request: Request, body: NewRole) -> Response {
+fn set_role(admin: Staff<Text>, request: Request, body: MemberRole) -> Response {
   database.write(request, admin, (_, tx) => {
     roles.permit(tx, :admin)
 
@@ -66,4 +68,32 @@ fn set_role(admin: Staff<Text>, request: Request, body: NewRole) -> Response {
     members.set_role(edit tx, member.id, body.role.rank, members.allowed_by_app(), database)
     http.empty(204)
   })
+}
+
+fn list_roles(_: Staff<Text>, request: Request, wanted: Wanted) -> Page<MemberRole> {
+  accounts = database.members()
+  request.compute(() => find_staff(accounts, wanted))
+}
+
+// Members have no index by role, so this passes over the contributors, `batch_size` at a time.
+fn find_staff(
+  accounts: members.Members,
+  wanted: Wanted,
+  batch_size: Int = 1_000,
+) -> Page<MemberRole> {
+  var items = List<MemberRole>(), from = copy wanted.from, next: Text? = none
+  loop {
+    batch = accounts.list(from, batch_size)
+    for at, member in batch.items {
+      role = roles.with_rank(member.role)
+      if role is :contributor { continue }
+      if items.size == wanted.limit { return Page { items, next } }
+      items.push(MemberRole { name: member.name, role })
+
+      // A cursor shows its member's id, so it's never a contributor's.
+      if items.size == wanted.limit { next = accounts.list(from, at + 1).next }
+    }
+
+    from = batch.next else return Page { items, next: none }
+  }
 }

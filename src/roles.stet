@@ -14,6 +14,10 @@ pub table Role | rank: Int {
 
 pub Role is Json
 
+pub fn with_rank(rank: Int) -> Role {
+  Role.all.first_where(role => role.rank == rank) else panic("an account has one of these ranks")
+}
+
 // The callers of staff routes.
 pub type Researcher = verbs.HasRole<Text, 1>
 pub type Editor = verbs.HasRole<Text, 2>

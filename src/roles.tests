@@ -1,6 +1,53 @@
+import json
 import tasks
 import server/scenarios { TestClient, anonymous, kill, start }
 import ./scenes { Study, log_in, publish_study, set_role, sign_up, with_server }
+
+// Follows the list of roles to its end, and returns each member as in "bea: admin".
+fn list_roles(admin: TestClient, limit: Int = 50) -> List<Text> {
+  var listed = List<Text>(), from = ""
+  loop {
+    page = admin.get("/roles?limit={limit}&from={from.percent_encode()}")
+    expect page.int_at("items.size") <= limit
+    for at in 0..page.int_at("items.size") {
+      (name, role) = (page.text_at("items.{at}.name"), page.text_at("items.{at}.role"))
+      expect page.json_at("items.{at}")
+        == json.object().put("name", name).put("role", role).finish()
+      listed.push("{name}: {role}")
+    }
+
+    if page.json_at("next") == "null" { return listed }
+    from = page.text_at("next")
+  }
+}
+
+test "only an admin lists the roles, and no contributor is listed" with scenarios {
+  with_server(() => {
+    Study { team, ana, .. } = publish_study()
+    expect set_role(team.admin, "bea", "admin").status() == 204
+    for limit in [1, 3, 50] {
+      expect list_roles(team.admin, limit)
+        == ["admin: admin", "researcher: researcher", "editor: editor", "bea: admin"]
+    }
+
+    for client in [team.editor, team.researcher, ana.client] {
+      expect client.get("/roles").status() == 403
+    }
+
+    expect anonymous().get("/roles").status() == 401
+    expect team.admin.get("/roles?limit=0").status() == 400
+  })
+}
+
+test "the list of roles goes on after a member who has since left" with scenarios {
+  with_server(() => {
+    Study { team, .. } = publish_study()
+    from = team.admin.get("/roles?limit=2").text_at("next")
+    expect team.researcher.delete("/me").status() == 204
+    rest = team.admin.get("/roles?from={from}")
+    expect rest.json_at("items") == `[{"name":"editor","role":"editor"}]`
+  })
+}
 
 test "a demoted admin's token loses its role at once, and their examples stay" with scenarios {
   with_server(() => {
@@ -17,6 +64,7 @@ test "a demoted admin's token loses its role at once, and their examples stay" w
       expect client.get("/me").status() == 200 and client.get("/me").body == me
     }
 
+    expect list_roles(team.admin) == ["admin: admin", "researcher: researcher", "editor: editor"]
     expect anonymous().get("/editions/1/entries").int_at("items.0.established.0.signers") == 3
   })
 }
@@ -51,8 +99,7 @@ test "a restart doesn't restore the admin from the settings" with scenarios {
   })
 }
 
-// Only an admin gets far enough to be told that there's no such member.
-fn is_admin(client: TestClient) -> Bool { set_role(client, "nobody", "editor").status() == 404 }
+fn is_admin(client: TestClient) -> Bool { client.get("/roles").status() == 200 }
 
 // Makes these members admins, and has each demote the next at the same moment. The last one demotes
 // the first. Returns each request's status.
