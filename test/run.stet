@@ -1,6 +1,6 @@
 // Runs the built server at its quotas, with the longest texts: one signer's 10,000 observations, in
 // glosses of 2,000 that all have different forms. It then checks that their withdrawal survives a
-// kill.
+// kill, and fills the quota again to check the same of an editor's withdrawal for them.
 import exec
 import json { Json }
 import settings
@@ -70,6 +70,15 @@ fn fill_gloss(staff: web.Client, signer: Str, gloss: Int) -> List<Recorded> {
   batches.flatten()
 }
 
+// Enrolls a signer and records all that they may have. Returns the first gloss's observations.
+fn fill_quota(staff: web.Client, signer: web.Client, id: Str) -> List<Recorded> {
+  send(signer, "PUT", "/me/consent")
+  send(staff, "PUT", "/signers/{id}", `{"code":"p1","community":"managua","age_group":"1980s"}`)
+  recorded = fill_gloss(staff, id, 0)
+  for gloss in 1..glosses { _ = fill_gloss(staff, id, gloss) }
+  recorded
+}
+
 fn approve(editor: web.Client, variant: Str, ids: List<Text>) {
   body = json.object().put("review", "approved").put("observations", ids)
   send(editor, "POST", "/variants/{variant}/review", body.finish())
@@ -95,10 +104,7 @@ fn main() {
   staff = client(url, admin)
   signer = client(url, ann)
 
-  send(signer, "PUT", "/me/consent")
-  send(staff, "PUT", "/signers/{ann.id}", `{"code":"p1","community":"managua","age_group":"1980s"}`)
-  recorded = fill_gloss(staff, ann.id, 0)
-  for gloss in 1..glosses { _ = fill_gloss(staff, ann.id, gloss) }
+  recorded = fill_quota(staff, signer, ann.id)
   send(staff, "POST", "/editions", `{"title":"Apart"}`)
 
   kept = recorded[0].variant
@@ -133,6 +139,18 @@ fn main() {
   server = start()
   check(reader.get_json<Listed>("/editions").items.size == 2, "the editions are kept")
   check(count(reader, from => "/editions/1/entries?from={from}") == 0, "the examples are gone")
+
+  _ = fill_quota(staff, signer, ann.id)
+  send(staff, "POST", "/editions", `{"title":"Again"}`)
+  check(count(reader, from => "/editions/3/entries?from={from}") == glosses, "they're published")
+  listed = count(staff, from => "/signers/{ann.id}/observations?limit=200&from={from}")
+  check(listed == glosses * per_gloss, "an editor lists every example")
+
+  send(staff, "DELETE", "/signers/{ann.id}/consent", `{"name":"ann"}`)
+  _ = exec.stop(server, :kill, 0s)
+  server = start()
+  check(count(reader, from => "/editions/3/entries?from={from}") == 0, "they're gone again")
+  check(count(staff, from => "/signers?from={from}") == 0, "the consent is gone")
 
   // On Windows, :term is a kill.
   stopped = exec.stop(server, :term, 10s)
