@@ -4,6 +4,7 @@ import json { Json }
 import server/account
 import server/http { Anyone, NoLimit, Request, Response, SignedIn, Staff }
 import server/members
+import server/saved_state { Tx }
 import server/verbs { Verbs }
 import ./consent
 import ./paging { Page, Wanted }
@@ -64,10 +65,17 @@ fn set_role(admin: Staff<Text>, request: Request, body: MemberRole) -> Response 
       fail error.forbidden("You can't change your own role. Ask another admin.", code: "outranked")
     }
 
-    // `as_staff` would refuse to change another admin. `State.rules` limits this instead.
-    members.set_role(edit tx, member.id, body.role.rank, members.allowed_by_app(), database)
+    assign_role(edit tx, member.id, body.role)
     http.empty(204)
   })
+}
+
+// main.stet claims that no role is set except here.
+pub fn assign_role(edit tx: Tx, id: Str, role: Role) {
+  proved require roles.acts_as(tx, :admin) and id != tx.user_id
+
+  // `as_staff` would refuse to change another admin.
+  members.set_role(edit tx, id, role.rank, members.allowed_by_app(), database)
 }
 
 fn list_roles(_: Staff<Text>, request: Request, wanted: Wanted) -> Page<MemberRole> {

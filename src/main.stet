@@ -19,6 +19,9 @@ import ./roles { Role }
 import ./signers
 import ./state { database }
 
+// Apart from adding the admin that the settings name, there's one way to set a role.
+claim never uses members.set_role except [accounts.assign_role, members.add_admin_from_env]
+
 fn add_routes(edit router: http.Router<Text>) {
   accounts.add_routes(edit router)
   consent.add_routes(edit router)

@@ -207,12 +207,12 @@ pub State is saved_state.Stored {
     kept_past = tx.keeps_rule("a released edition's examples aren't rewritten", leaves_the_past)
     proved require kept_past
 
-    // So whoever changes a role is still an admin afterward.
+    // So whoever changes a role is still an admin afterward. A proof doesn't know that `new_roles`
+    // starts out empty, so this rule is proved at `accounts.assign_role` instead.
     is_set_by_admin =
       tx.members.new_roles().all(set => { roles.acts_as(tx, :admin) and set.id != tx.user_id })
 
-    kept_roles = tx.keeps_rule("only an admin changes a role, and never their own", is_set_by_admin)
-    proved require kept_roles
+    tx.guard_rule("only an admin changes a role, and never their own", is_set_by_admin)
 
     // Checking these would mean reading rows that didn't change, so they're only proved.
     if not tx.skips_proof {
