@@ -20,7 +20,7 @@ import ./signers
 import ./state { database }
 
 // Apart from adding the admin that the settings name, there's one way to set a role.
-claim never uses members.set_role except [accounts.assign_role, members.add_admin_from_env]
+claim never uses members.set_role except [accounts.assign_role]
 
 fn add_routes(edit router: http.Router<Text>) {
   accounts.add_routes(edit router)
