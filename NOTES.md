@@ -2,6 +2,7 @@
 
 ## Open questions
 - **May the last admin delete their own account?** They may, since `DELETE /me` isn't a change of roles, and is one way to withdraw. The service then has no admin until the operator starts it with a new `ADMIN_NAME`. The alternative is to refuse until they've appointed another.
+- **Does a large withdrawal have to work when the server's memory is full?** Once recording gets 507, so may a withdrawal of thousands of examples, whether the signer or an editor asks. Nothing is then removed. With a limit of 1 GB, one of 3,000 worked and one of 10,000 didn't. The operator can raise `STET_MEMORY`, or single examples can be removed first. The alternative is to hide the examples at once and delete them in batches, which would hold them for a while without consent.
 
 ## What must always hold
 1. Only I can give my consent, and only I or an editor can withdraw it. Nothing is recorded about me without it.

@@ -6,12 +6,21 @@ Signers give consent, and researchers record their signs by handshape, location 
 
 An edition holds no copy of anything. It's worked out at each request from the observations that are still held, so a withdrawal reaches every edition at once.
 
+## What to tell a signer before they consent
+- **What's published.** Anyone can read each approved example's gloss, handshape, location, movement and note. They also see how many people signed each variant, and its labels. Your name, participant code and profile aren't published.
+- **What staff see.** Researchers, editors and admins see your account's name, participant code, community and age group. They see every example of yours, even one that's never published, and that it's yours.
+- **What labels and counts can give away.** If a variant has three signers and the label "managua", all three are from Managua. A label that comes or goes with your example, in a new edition or when you withdraw, shows your group. A count of one, or examples that vanish together, shows that they're by one person. Someone who knows you might then guess that it's you.
+- **How to withdraw.** Log in, and withdraw one example or everything. Or ask an editor to do it for you, which needs no password. A lost password can't be reset. Either way, what you withdraw leaves every edition at once, and can't be brought back.
+- **What a withdrawal can't reach.** It can't reach the operator's backups, or what a reader or a member of staff has already seen or saved. The server's own files take up to a day to erase. Your account and its name stay, unless you log in and delete them.
+
 ## Running it
 
     stet build
     ADMIN_NAME=admin ADMIN_PASSWORD='a long password' tmp/main
 
-It listens on `HOST` and `PORT` (127.0.0.1:8080), and saves its data in the folder `DATA` (data/). When you deploy it, set `HOSTS` to its public names. 110,000 observations took about 260 MB of memory.
+It listens on `HOST` and `PORT` (127.0.0.1:8080), and saves its data in the folder `DATA` (data/). When you deploy it, set `HOSTS` to its public names. 110,000 observations took about 260 MB of memory. Keep the data under half of the memory limit (`STET_MEMORY`), since a full server may refuse a large withdrawal.
+
+`ADMIN_NAME` adds an admin only the first time that it's given that name, so a restart doesn't restore one who was demoted. When an admin leaves, demote them and any account whose password they know, and look in `GET /roles` for those whom they appointed.
 
 This takes one sign from consent to publication, and withdraws it again:
 
@@ -66,7 +75,7 @@ Each role includes those above it. A *form* is `{handshape, location, movement}`
 | | `DELETE /signers/:signer/consent` | `{name}`, exactly as `GET /signers` shows it | Withdraws a signer's consent, profile and examples for good, as when they've lost their password |
 | | `POST /editions` | `{title, min_signers?}` | Releases all that's approved now |
 | Admin | `GET /roles` | | Lists every researcher, editor and admin as `{name, role}` |
-| | `PUT /roles` | `{name, role}` | Makes someone a `contributor`, `researcher`, `editor` or `admin`. It works on any member but yourself, even another admin |
+| | `PUT /roles` | `{name, role}` | Makes someone a `contributor`, `researcher`, `editor` or `admin`. They may be another admin, but not yourself |
 
 A list is `{items, next}`. Apart from `similar`, it takes `limit` (50, up to 200), and `from`, which is the last page's `next`, percent-encoded. Go on until `next` is null, since a search's page may be short or empty before then. An error is `{error, message}`. To retry a write safely, send an `idempotency-key` header.
 
@@ -78,7 +87,9 @@ The proofs trust the server library's sign-in, store and JSON. They're about req
 - Only an editor approves an observation, moves one to another variant or releases an edition. A new observation joins a variant only if that has the very same sign.
 - No change alters which variant an observation had in a released edition, or whether it was approved there, other than by removing it.
 
-The step that merges and splits use to move observations is also proved to leave each one's review as it was.
+The step that merges and splits use to move observations is also proved to leave each one's review as it was. An editor's withdrawal is proved to be for the signer that its path names.
+
+**Roles.** No route sets a role unless its caller is an admin and the role is someone else's, so that caller is still an admin afterward (`assign_role` in src/accounts.stet). That's also checked as each change is saved. It trusts the library to refuse a caller who was demoted while their request waited. The last admin can still delete their own account (see NOTES.md).
 
 **The whole store.** These are true of a new store, and every route keeps them true. Nothing checks them as the server runs, so they don't cover data that was edited by other means.
 - All the observations of one sign are in one variant, and a variant has one gloss. That's about the variants as they stand now, which go into the next edition.
@@ -91,7 +102,7 @@ The step that merges and splits use to move observations is also proved to leave
 - Each variant that a search returns fits the search. Looking up a gloss, with no label, misses no variant that has a published example with the features asked for.
 - Each partner is the sign of a held, approved example, and differs from the form in just the feature that it names. Its `is_established` is true exactly when its variant has enough signers.
 
-**What an entry hides.** Take two stores whose editions have the same threshold and publish the same examples of a gloss, with the same counts of signers and the same labels. They give the very same entry, in the same order, so it tells nothing more of who signed, of their profiles or of what's unpublished (src/privacy.stet). This assumes that no two observations drew the same random id. It covers one entry, and not pages, refusals or timing. NOTES.md says what the counts and labels themselves give away.
+**What an entry hides.** Take two stores whose editions have the same threshold and publish the same examples of a gloss, with the same counts of signers and the same labels. They give the very same entry, in the same order, so it tells nothing more of who signed, of their profiles or of what's unpublished (src/privacy.stet). This assumes that no two observations drew the same random id. It covers one entry, and not pages, refusals or timing. The list for signers, above, says what the counts and labels themselves give away.
 
 ## What's only tested
 - That a route reads its query correctly, that a search without a gloss or for pairs misses nothing, and that pages come in order and repeat nothing. A plain model (src/model.tests) checks every edition's entries, searches, pages and pairs over generated steps, with three glosses and thresholds of 3 to 5.
@@ -99,7 +110,8 @@ The step that merges and splits use to move observations is also proved to leave
 - Who may read what, and that a valid request is accepted and does just what it asks. So it's proved that an editor made each approval or merge, and only tested that it's the one that they asked for.
 - That a search doesn't go over the store again for each gloss. It may go over it once, which took 0.08 s for 100,000 examples that the edition lacked.
 - That no two accounts share a participant code, which the store checks at each change.
-- That a withdrawal survives crashes and races, and is erased from the server's files within a day.
+- That a withdrawal, by the signer or by an editor, survives crashes and races, and is erased from the server's files within a day. That an editor's is refused unless it has the signer's exact name.
+- That a demotion applies at once and survives a restart, that admins who demote each other at once leave an admin, and that `GET /roles` lists all the staff and nobody else.
 - The spelling of terms, the merge suggestions and the quotas. test/run.stet runs the built server at those quotas.
 
 NOTES.md has the open questions, and the smaller rules.
