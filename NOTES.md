@@ -1,8 +1,7 @@
 # Notes
 
 ## Open questions
-- **May the last admin delete their own account?** They may, since `DELETE /me` isn't a change of roles, and is one way to withdraw. The service then has no admin until the operator starts it with a new `ADMIN_NAME`. The alternative is to refuse until they've appointed another.
-- **Does a large withdrawal have to work when the server's memory is full?** Once recording gets 507, so may a withdrawal of thousands of examples, whether the signer or an editor asks. Nothing is then removed. With a limit of 1 GB, one of 3,000 worked and one of 10,000 didn't. The operator can raise `STET_MEMORY`, or single examples can be removed first. The alternative is to hide the examples at once and delete them in batches, which would hold them for a while without consent.
+None.
 
 ## What must always hold
 1. Only I can give my consent, and only I or an editor can withdraw it. Nothing is recorded about me without it.
@@ -11,8 +10,10 @@
 4. Variants are never merged without an editor's approval. All the observations of one sign are in one variant, and a variant has one gloss.
 5. Nothing is published until an editor has approved it and released an edition, and later work doesn't rewrite a released edition.
 6. Two signs are linked only if they differ in exactly one of handshape, location and movement.
-7. Readers aren't told who signed an example, or that signer's community or age group. They get only each variant's count of signers, and its supported labels.
-8. Only an admin changes a role, and no change of roles leaves the service without an admin.
+7. Readers aren't told who signed an example, or that signer's community or age group. They get only the count of signers, and the supported labels, of each variant and each confirmed sign.
+8. Only an admin changes a role, and neither a change of roles nor a deleted account leaves the service without an admin.
+9. A sign is confirmed, labelled or in a minimal pair only while enough different consenting people back that very form. A merge doesn't pool them.
+10. Every minimal pair of an edition is listed exactly once. A withdrawal between pages never makes a remaining pair, or a remaining value of the inventory, repeat or go missing.
 
 ## Other rules
 - Enough signers is 3. An editor may ask for more in an edition, but never for fewer.
@@ -24,6 +25,7 @@
 - An editor who withdraws for a signer has to send that signer's name exactly as `GET /signers` shows it, so even another case gets 409 `wrong_signer`. The service can't tell whether the signer asked.
 - An editor who lists a signer's examples or withdraws for them gets the same 404 for an unknown id as for an account that doesn't consent.
 - An admin may change any role but their own, even that of an admin made from the settings. It applies from that member's next request, a restart doesn't undo it, and their consent and examples stay. Of two admins who demote each other at once, at most one succeeds.
+- The last admin's `DELETE /me` gets 409 `last_admin`, and changes nothing. They can still withdraw consent. Of two last admins who leave at once, one stays.
 - `GET /roles` lists the researchers, editors and admins, and never a contributor.
 - Anyone may join under any free name, even someone else's email address. So before giving a role, an admin has to ask that person which name they joined with.
 - Glosses, features, communities, age groups and participant codes are free text of 1 to 120 bytes. They're stored in lower case with single spaces, so a notation mustn't rely on case. Invisible characters, such as a zero-width space, are dropped. Accents count. Terms that are already stored aren't respelled.
@@ -34,7 +36,10 @@
 - An observation's note, of up to 1,000 bytes, is published as written. The editor has to see that it doesn't identify anyone.
 - A decision that names an observation which has since been withdrawn or moved is refused whole, with 409, or with 404 if that left the variant empty.
 - Consenting again brings nothing back. Withdrawing one example doesn't stop a researcher from recording that sign anew.
+- A server whose memory is full may refuse a large withdrawal with 507, but only whole.
 - A withdrawal can't reach the operator's backups, or what a reader has already saved.
-- A pair's signs may have the same gloss, and may be isolated examples. Each partner says whether it's established.
-- Entries and pairs are in the byte order of their glosses, so "ñu" comes after "zorro". A page of pairs never splits a gloss, so it may run over its `limit`.
+- In `pairs`, a partner may have any gloss, and may be an isolated example. Each partner says whether it's established.
+- All text is in byte order, so "ñu" comes after "zorro". A page of `pairs` never splits a gloss, so it may run over its `limit`. A page of `minimal-pairs` or `inventory` never does.
+- In `minimal-pairs` and `inventory`, a `from` that isn't one of that list's cursors gets 400.
+- With 100,000 examples and 2,000 confirmed signs, any page of `minimal-pairs` or `inventory` takes under a second, even if they make a million pairs.
 - A signer may have 10,000 observations, and a gloss 2,000. One more gets 409.
