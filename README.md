@@ -59,7 +59,7 @@ Each role includes those above it. A *form* is `{handshape, location, movement}`
 | | `PUT /me/consent` | | Lets researchers record you, and editors publish that |
 | | `DELETE /me/observations/:id` | | Withdraws one example |
 | | `DELETE /me/consent` | | Withdraws your consent, profile and examples for good |
-| | `DELETE /me` | `{password}`, if you logged in over ten minutes ago | Does the same, and deletes your account |
+| | `DELETE /me` | `{password}`, if you logged in over ten minutes ago | Does the same, and deletes your account. The last admin gets 409 `last_admin` |
 | | `POST /logout` | | Ends the session |
 | Researcher | `GET /signers` | | Lists those who consent |
 | | `PUT /signers/:signer` | `{code, community, age_group}` | Notes a signer's profile |
@@ -89,7 +89,7 @@ The proofs trust the server library's sign-in, store and JSON. They're about req
 
 The step that merges and splits use to move observations is also proved to leave each one's review as it was. An editor's withdrawal is proved to be for the signer that its path names.
 
-**Roles.** No route sets a role unless its caller is an admin and the role is someone else's, so that caller is still an admin afterward (`assign_role` in src/accounts.stet). That's also checked as each change is saved. It trusts the library to refuse a caller who was demoted while their request waited. The last admin can still delete their own account (see NOTES.md).
+**Roles.** No route sets a role unless its caller is an admin and the role is someone else's, so that caller is still an admin afterward (`assign_role` in src/accounts.stet). That's also checked as each change is saved. It trusts the library to refuse a caller who was demoted while their request waited.
 
 **The whole store.** These are true of a new store, and every route keeps them true. Nothing checks them as the server runs, so they don't cover data that was edited by other means.
 - All the observations of one sign are in one variant, and a variant has one gloss. That's about the variants as they stand now, which go into the next edition.
@@ -112,6 +112,7 @@ The step that merges and splits use to move observations is also proved to leave
 - That no two accounts share a participant code, which the store checks at each change.
 - That a withdrawal, by the signer or by an editor, survives crashes and races, and is erased from the server's files within a day. That an editor's is refused unless it has the signer's exact name.
 - That a demotion applies at once and survives a restart, that admins who demote each other at once leave an admin, and that `GET /roles` lists all the staff and nobody else.
+- That the last admin can't delete their account, even in a race. That's also checked as each change is saved.
 - The spelling of terms, the merge suggestions and the quotas. test/run.stet runs the built server at those quotas.
 
 NOTES.md has the open questions, and the smaller rules.

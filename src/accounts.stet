@@ -45,6 +45,11 @@ fn log_out(caller: SignedIn<Text>, request: Request) -> Response {
 fn leave(caller: SignedIn<Text>, request: Request) -> Response {
   members.confirm_caller(request, caller, account.password_if_sent(request), database, grace: 600s)
   database.write(request, caller, (state, tx) => {
+    // This goes by the stored role, since they may have been promoted while their request waited.
+    if tx.members.get(tx.user_id)?.role == Role.admin.rank and not roles.has_other_admin(tx) {
+      fail error.conflict("You're the last admin. Appoint another first.", code: "last_admin")
+    }
+
     tx.allow_when_full()
     state.withdraw(tx.user_id)
     members.remove_account(edit tx, caller.id, members.as_self(), database)

@@ -36,3 +36,17 @@ pub fn acts_as(tx: Tx, role: Role) -> Bool {
 pub fn permit(tx: Tx, role: Role) {
   if not acts_as(tx, role) { fail error.forbidden("That takes the role of {role}.") }
 }
+
+// Whether someone besides the caller is an admin. Members have no index by role, so this passes
+// over the rest, `batch_size` at a time.
+pub fn has_other_admin(tx: Tx, batch_size: Int = 1_000) -> Bool {
+  var from = ""
+  loop {
+    batch = tx.members.list(from, batch_size)
+    if batch.items.any(member => member.role == Role.admin.rank and member.id != tx.user_id) {
+      return true
+    }
+
+    from = batch.next else return false
+  }
+}

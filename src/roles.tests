@@ -1,7 +1,9 @@
 import json
 import tasks
+import server/members
 import server/scenarios { TestClient, anonymous, kill, start }
 import ./scenes { Study, log_in, publish_study, set_role, sign_up, with_server }
+import ./state { database }
 
 // Follows the list of roles to its end, and returns each member as in "bea: admin".
 fn list_roles(admin: TestClient, limit: Int = 50) -> List<Text> {
@@ -130,4 +132,88 @@ test "three admins who demote each other at once leave an admin" with scenarios 
     left = admins.count(admin => is_admin(admin))
     expect left >= 1 and left == statuses.count(status => status == 403)
   })
+}
+
+// ## The last admin
+
+fn expect_last_admin(client: TestClient) {
+  refused = client.delete("/me")
+  expect refused.status() == 409 and refused.text_at("error") == "last_admin"
+  expect is_admin(client)
+}
+
+test "the last admin can withdraw consent, but can't delete their account" with scenarios {
+  with_server(() => {
+    Study { team, bea, .. } = publish_study()
+    expect team.admin.put("/me/consent", "").status() == 204
+    expect_last_admin(team.admin)
+    expect team.admin.get("/me").json_at("consented_at") != "null"
+    expect team.admin.delete("/me/consent").status() == 204
+
+    expect set_role(team.admin, "bea", "admin").status() == 204
+    expect team.admin.delete("/me").status() == 204
+    paths = ["/me", "/me/observations", "/editions/1/entries"]
+    held = paths.map(path => bea.client.get(path).body)
+    expect_last_admin(bea.client)
+    expect paths.map(path => bea.client.get(path).body) == held
+    expect bea.client.get("/me/observations").int_at("items.size") == 1
+  })
+}
+
+test "of two admins who leave at once, one stays" with scenarios {
+  with_server(() => {
+    admins = [log_in("admin"), sign_up("bea")]
+    expect set_role(admins[0], "bea", "admin").status() == 204
+    statuses = simulate(only: [], () => tasks.map_index(2, at => admins[at].delete("/me").status()))
+    expect statuses.sorted() == [204, 409]
+    for at, admin in admins { expect is_admin(admin) == (statuses[at] == 409) }
+  })
+}
+
+test "an admin who leaves while demoting the other leaves an admin" with scenarios {
+  with_server(() => {
+    (admin, bea) = (log_in("admin"), sign_up("bea"))
+    expect set_role(admin, "bea", "admin").status() == 204
+    statuses = simulate(only: [], () => tasks.map_index(2, task => match task {
+      0 => admin.delete("/me").status()
+      else => set_role(admin, "bea", "contributor").status()
+    }))
+
+    expect statuses == [204, 401] or statuses == [409, 204]
+    expect is_admin(if statuses[0] == 204 { bea } else { admin })
+  })
+}
+
+// Bea's request may be let in while she's a contributor, and be saved once she's the only admin.
+test "someone who becomes the last admin while they're leaving stays" with scenarios {
+  with_server(() => {
+    (admin, bea) = (log_in("admin"), sign_up("bea"))
+    statuses = simulate(only: [], () => tasks.map_index(2, task => {
+      if task == 0 {
+        return bea.call("DELETE", "/me", `{"password":"bea password"}`).status()
+      }
+
+      expect set_role(admin, "bea", "admin").status() is 204 | 404
+      admin.delete("/me").status()
+    }))
+
+    expect statuses.sorted() == [204, 409]
+    expect is_admin(if statuses[0] == 204 { admin } else { bea })
+  })
+}
+
+type Roles = List<Role> where it.size <= 12
+type Few = Int where 1 <= it <= 5
+
+test "another admin is found, however the batches fall" (others: Roles, batch_size: Few) {
+  var setup = saved_state.fake_tx("", Moment.epoch()), ids = List<Text>()
+  for at, role in [Role.admin][..] + others {
+    id = members.add_account(edit setup, "member{at}", members.no_password(), database).id
+    members.set_role(edit setup, id, role.rank, members.allowed_by_app(), database)
+    ids.push(id)
+  }
+
+  var tx = saved_state.fake_tx(ids[0], Moment.epoch(), Role.admin.rank)
+  tx.members = setup.members
+  expect has_other_admin(tx, batch_size) == others.has(:admin)
 }

@@ -214,6 +214,13 @@ pub State is saved_state.Stored {
 
     tx.guard_rule("only an admin changes a role, and never their own", is_set_by_admin)
 
+    // Nobody removes any account but their own.
+    leaves_an_admin = not roles.acts_as(tx, :admin)
+      or tx.members.get(tx.user_id) is not none
+      or roles.has_other_admin(tx)
+
+    tx.guard_rule("the last admin doesn't leave", leaves_an_admin)
+
     // Checking these would mean reading rows that didn't change, so they're only proved.
     if not tx.skips_proof {
       proved require if observations.keeps_signs_together(before.observations) {

@@ -160,7 +160,8 @@ test "a released edition's examples aren't rewritten" {
 fn refusal_to_demote(role: Role, is_own: Bool) -> Text? {
   var setup = saved_state.fake_tx("", Moment.epoch())
   ann = members.add_account(edit setup, "ann", members.no_password(), database).id
-  var tx = saved_state.fake_tx(if is_own { ann } else { "bo" }, Moment.epoch(), role.rank)
+  bo = members.add_account(edit setup, "bo", members.no_password(), database).id
+  var tx = saved_state.fake_tx(if is_own { ann } else { bo }, Moment.epoch(), role.rank)
   tx.members = setup.members
   members.set_role(edit tx, ann, Role.researcher.rank, members.allowed_by_app(), database)
   saved_state.run_rules(State {}, State {}, edit tx)
@@ -172,4 +173,26 @@ test "only an admin changes a role, and never their own" {
   expect refusal_to_demote(:admin, is_own: false) is none
   expect refusal_to_demote(:admin, is_own: true) == rule
   expect refusal_to_demote(:editor, is_own: false) == rule
+}
+
+// Returns the rule that keeps a member who has this role from leaving only `other` behind.
+fn refusal_to_leave(role: Role, other: Role) -> Text? {
+  var setup = saved_state.fake_tx("", Moment.epoch())
+  ann = members.add_account(edit setup, "ann", members.no_password(), database).id
+  bo = members.add_account(edit setup, "bo", members.no_password(), database).id
+  if other is not :contributor {
+    members.set_role(edit setup, bo, other.rank, members.allowed_by_app(), database)
+  }
+
+  var tx = saved_state.fake_tx(ann, Moment.epoch(), role.rank)
+  tx.members = setup.members
+  members.remove_account(edit tx, ann, members.allowed_by_app(), database)
+  saved_state.run_rules(State {}, State {}, edit tx)
+  tx.broken_rule.map(broken => "{broken.text()}")
+}
+
+test "the last admin doesn't leave" {
+  expect refusal_to_leave(:admin, other: :editor) == "the last admin doesn't leave"
+  expect refusal_to_leave(:admin, other: :admin) is none
+  expect refusal_to_leave(:editor, other: :contributor) is none
 }
