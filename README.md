@@ -4,12 +4,14 @@ An HTTP service that publishes a sign language dictionary from consented observa
 
 Signers give consent, and researchers record their signs by handshape, location and movement. Observations of the same sign are clustered into a proposed variant. Editors review and merge variants, and release editions that anyone can search. A variant is *established*, and gets a community or an age group as a label, only while at least three different signers support that. The others are shown as *isolated* examples.
 
+A gloss and a form are a *confirmed sign* while that many different people have signed that very form. A merge doesn't pool them, and the sign's labels need that many of those people. Each variant lists its confirmed signs in `forms`, as `{form, signers, communities, age_groups}`. The first has the most signers, and is its headline. Even an established variant may have none.
+
 An edition holds no copy of anything. It's worked out at each request from the observations that are still held, so a withdrawal reaches every edition at once.
 
 ## What to tell a signer before they consent
-- **What's published.** Anyone can read each approved example's gloss, handshape, location, movement and note. They also see how many people signed each variant, and its labels. Your name, participant code and profile aren't published.
+- **What's published.** Anyone can read each approved example's gloss, handshape, location, movement and note. They also see how many people signed each variant, and its labels. Once three or more people have signed the very same form of a word, they see how many did, and that sign's own labels. Your name, participant code and profile aren't published.
 - **What staff see.** Researchers, editors and admins see your account's name, participant code, community and age group. They see every example of yours, even one that's never published, and that it's yours.
-- **What labels and counts can give away.** If a variant has three signers and the label "managua", all three are from Managua. A label that comes or goes with your example, in a new edition or when you withdraw, shows your group. A count of one, or examples that vanish together, shows that they're by one person. Someone who knows you might then guess that it's you.
+- **What labels and counts can give away.** If a variant or a sign has three signers and the label "managua", all three are from Managua. Comparing a variant with its signs can say more. If the variant has a label that its one confirmed sign lacks, someone who signed another of its forms has that label, and that may be only you. If their counts are equal, whoever signed the other forms signed that one too. A label that comes or goes with your example, in a new edition or when you withdraw, shows your group. A count of one, or examples that vanish together, shows that they're by one person. Someone who knows you might then guess that it's you.
 - **How to withdraw.** Log in, and withdraw one example or everything. Or ask an editor to do it for you, which needs no password. A lost password can't be reset. Either way, what you withdraw leaves every edition at once, and can't be brought back.
 - **What a withdrawal can't reach.** It can't reach the operator's backups, or what a reader or a member of staff has already seen or saved. The server's own files take up to a day to erase. Your account and its name stay, unless you log in and delete them.
 

@@ -1,5 +1,7 @@
 import server/scenarios { anonymous }
-import ./scenes { hire_team, merge_as, note_profile, review_as, split_as, with_server }
+import ./scenes {
+  Trial, hire_team, merge_as, note_profile, publish_trial, review_as, split_as, with_server,
+}
 
 fn water_in(edition: Int) -> scenarios.Reply {
   anonymous().get("/editions/{edition}/entries?gloss=Agua")
@@ -97,5 +99,37 @@ test "an editor may ask for more signers, but not for fewer" with scenarios {
     expect team.editor.post("/editions", `{"title":"Strict","min_signers":4}`).status() == 201
     expect water_in(1).int_at("items.0.established.size") == 0
     expect water_in(team.release()).int_at("items.0.established.size") == 1
+  })
+}
+
+test "a variant lists its confirmed signs, and a merge doesn't pool them" with scenarios {
+  with_server(() => {
+    _ = publish_trial()
+    cheek = `{"form":{"handshape":"w","location":"cheek","movement":"tap"},"signers":3,`
+      + `"communities":["león"],"age_groups":["1990s"]}`
+    chin = `{"form":{"handshape":"w","location":"chin","movement":"tap"},"signers":3,`
+      + `"communities":["managua"],"age_groups":["1980s"]}`
+
+    for query in ["", "location=chin"] {
+      shown = anonymous().get("/editions/1/entries?{query}")
+      (agua, casa, vino) = ("items.0.isolated.0", "items.1.established.0", "items.3.established.0")
+      expect shown.int_at("{vino}.signers") == 6
+      expect shown.json_at("{vino}.communities") == `["león","managua"]`
+      expect shown.json_at("{vino}.age_groups") == `["1980s","1990s"]`
+      expect shown.json_at("{vino}.forms") == "[{cheek},{chin}]"
+      expect shown.int_at("{casa}.signers") == 3 and shown.json_at("{casa}.forms") == "[]"
+      expect shown.int_at("{agua}.examples.size") == 3 and shown.json_at("{agua}.forms") == "[]"
+    }
+  })
+}
+
+test "a variant's headline is the form with the most signers" with scenarios {
+  with_server(() => {
+    Trial { team, signers } = publish_trial()
+    _ = team.publish(signers[3], "vino w chin tap")
+    shown = anonymous().get("/editions/{team.release()}/entries?gloss=vino")
+    expect shown.text_at("items.0.established.0.forms.0.form.location") == "chin"
+    expect shown.int_at("items.0.established.0.forms.0.signers") == 4
+    expect shown.text_at("items.0.established.0.forms.1.form.location") == "cheek"
   })
 }

@@ -1,11 +1,11 @@
 // Works out a dictionary entry from the examples that may be published: which of its variants are
-// established, and which labels have enough signers behind them.
+// established, and which labels and forms have enough signers behind them.
 part proofs/entries
 
 import json { Json }
 import ./signs { Form }
 
-// How many different signers it takes to establish a variant or a label.
+// How many different signers it takes to establish a variant or a label, or to confirm a sign.
 pub type MinSigners = Int where 3 <= it <= 1_000
 
 // An example, and what's known of its signer. It has no JSON form, so no route can send it.
@@ -17,15 +17,19 @@ pub data Evidence {
   age_group: Text,
 }
 
-// Readers get only these three types. An example has no community or age group, since that would
+// Readers get only these four types. An example has no community or age group, since that would
 // be a label with one signer behind it.
 pub data Example { id: Text, form: Form, note: Text }
+
+// A form that enough different people signed for one gloss, with the labels that they support.
+pub data ConfirmedForm { form: Form, signers: Int, communities: List<Text>, age_groups: List<Text> }
 
 pub data Variant {
   id: Text,
   signers: Int,
   communities: List<Text>,
   age_groups: List<Text>,
+  forms: List<ConfirmedForm>,  // The most signers come first.
   examples: List<Example>,
 }
 
@@ -75,10 +79,17 @@ fn describe_all(ids: [Text], evidence: [Evidence], min_signers: MinSigners) -> L
       and is_ascending(variant.age_groups)
   }
 
-  ids.map(id => describe(id, evidence, min_signers))
+  // The sort is stable, so ties stay in the order of their forms.
+  forms = confirmed_forms(evidence, min_signers).sorted_by(confirmed => -confirmed.signers)
+  ids.map(id => describe(id, evidence, forms, min_signers))
 }
 
-fn describe(id: Str, evidence: [Evidence], min_signers: MinSigners) -> Variant {
+fn describe(
+  id: Str,
+  evidence: [Evidence],
+  forms: [ConfirmedForm],
+  min_signers: MinSigners,
+) -> Variant {
   proved require evidence.any(each => each.variant == id)
   claim result.id == id and is_backed(result, evidence, min_signers)
   claim is_ascending(result.communities) and is_ascending(result.age_groups)
@@ -89,8 +100,28 @@ fn describe(id: Str, evidence: [Evidence], min_signers: MinSigners) -> Variant {
     signers: count_signers(own),
     communities: supported_labels(own, :community, min_signers),
     age_groups: supported_labels(own, :age_group, min_signers),
+    forms: forms.filter(confirmed => own.any(each => each.example.form == confirmed.form)),
     examples: own.map(each => each.example),
   }
+}
+
+// Returns one gloss's confirmed signs, in the order of their forms. Variants play no part in this,
+// so a merge doesn't pool signers.
+pub fn confirmed_forms(evidence: [Evidence], min_signers: MinSigners) -> List<ConfirmedForm> {
+  var confirmed = List<ConfirmedForm>()
+  for form, own in evidence.group_by(each => each.example.form) {
+    signers = count_signers(own)
+    if signers < min_signers { continue }
+    confirmed.push(ConfirmedForm {
+      form,
+      signers,
+      communities: supported_labels(own, :community, min_signers),
+      age_groups: supported_labels(own, :age_group, min_signers),
+    })
+  }
+
+  confirmed.sort_by(each => each.form)
+  confirmed
 }
 
 type LabelKind = community | age_group

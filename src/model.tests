@@ -181,11 +181,14 @@ fn World.take_step(edit self, step: Step) {
 data SentForm { handshape: Text, location: Text, movement: Text }
 data SentExample { id: Text, form: SentForm, note: Text }
 
+data SentConfirmed { form: SentForm, signers: Int, communities: List<Text>, age_groups: List<Text> }
+
 data SentVariant {
   id: Text,
   signers: Int,
   communities: List<Text>,
   age_groups: List<Text>,
+  forms: List<SentConfirmed>,
   examples: List<SentExample>,
 }
 
@@ -197,8 +200,11 @@ fn Form.sent(self) -> SentForm {
   SentForm { handshape: @handshape.name, location: @location.name, movement: @movement.name }
 }
 
-fn World.expected_variant(self, edition: Edition, id: Str) -> SentVariant {
-  rows = edition.rows.filter(row => row.variant == id).sorted_by(row => row.id[..])
+fn SentForm.key(self) -> (Text, Text, Text) { (@handshape, @location, @movement) }
+
+data Support { signers: Int, communities: List<Text>, age_groups: List<Text> }
+
+fn World.support(self, edition: Edition, rows: [Row]) -> Support {
   people = Person.all.filter(person => rows.any(row => row.person == person))
   profiles = people.map(person => @profiles[Int(person)])
   communities = Community.all.filter(community => {
@@ -206,11 +212,41 @@ fn World.expected_variant(self, edition: Edition, id: Str) -> SentVariant {
   })
 
   ages = Age.all.filter(age => profiles.count(profile => profile.age == age) >= edition.threshold)
+  Support {
+    signers: people.size,
+    communities: communities.map(community => "{community}").sorted(),
+    age_groups: ages.map(age => "{age}").sorted(),
+  }
+}
+
+data Confirmed { sign: Sign, variant: Text, support: Support }
+
+// These are in the order of their glosses and forms.
+fn World.confirmed(self, edition: Edition) -> List<Confirmed> {
+  signs = Set.of(edition.rows.map(row => row.sign)).keys()
+  signs.sorted_by(sign => (sign.gloss.word, sign.form.sent().key())).filter_map(sign => {
+    rows = edition.rows.filter(row => row.sign == sign)
+    expect rows.all(row => row.variant == rows[0].variant)
+    support = @support(edition, rows)
+    if support.signers < edition.threshold { return none }
+    Confirmed { sign, variant: rows[0].variant, support }
+  })
+}
+
+fn World.expected_variant(self, edition: Edition, id: Str) -> SentVariant {
+  rows = edition.rows.filter(row => row.variant == id).sorted_by(row => row.id[..])
+  support = @support(edition, rows)
+  forms = @confirmed(edition).filter(each => each.variant == id).map(each => {
+    Support { signers, communities, age_groups } = each.support
+    SentConfirmed { form: each.sign.form.sent(), signers, communities, age_groups }
+  })
+
   SentVariant {
     id,
-    signers: people.size,
-    communities: communities.map(community => "{community}"),
-    age_groups: ages.map(age => "{age}"),
+    signers: support.signers,
+    communities: support.communities,
+    age_groups: support.age_groups,
+    forms: forms.sorted_by(each => (-each.signers, each.form.key())),
     examples: rows.map(row => SentExample {
       id: row.id,
       form: row.sign.form.sent(),

@@ -126,3 +126,29 @@ pub fn publish_study() -> Study {
   expect team.release() == 1
   Study { team, ana: signers[0], bea: signers[1], carla: signers[2] }
 }
+
+pub data Trial { team: Team, signers: List<Signer> }
+
+// Edition 1 is out, where agua, madre and two forms of vino are confirmed. Ana, bea and carla are
+// of Managua and the 1980s, and dora, eva and flor of León and the 1990s.
+pub fn publish_trial() -> Trial {
+  team = hire_team()
+  signers = ["ana", "bea", "carla"].map(name => team.enroll(name))
+    + ["dora", "eva", "flor"].map(name => team.enroll(name, community: "león", age: "1990s"))
+  signed_by: List<(Str, List<Int>)> = [
+    ("agua w chin tap", [0, 1, 2, 3, 4, 5]),
+    ("agua v chin tap", [0, 0, 0]),
+    ("casa b chin touch", [0, 1]),
+    ("casa b chin rub", [2]),
+    ("madre b chin tap", [0, 1, 2]),
+    ("vino w cheek tap", [3, 4, 5]),
+    ("vino w chin tap", [0, 1, 2]),
+  ]
+
+  variants =
+    signed_by.map(((sign, who)) => who.map(at => team.publish(signers[at], sign))[0].variant)
+  expect merge_as(team.editor, variants[2], variants[3]).status() == 204
+  expect merge_as(team.editor, variants[5], variants[6]).status() == 204
+  expect team.release() == 1
+  Trial { team, signers }
+}
