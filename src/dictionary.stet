@@ -2,9 +2,10 @@
 // held at that moment, so there's no copy for a withdrawal to miss.
 part privacy, proofs/dictionary
 
-import ./entries { Entry, Evidence, Example, MinSigners, Variant }
+import ./entries { ConfirmedForm, Entry, Evidence, Example, MinSigners, Variant }
 import ./observations { ObservationKey }
-import ./signs { Pattern }
+import ./signs { Pattern, Sign }
+import ./terms { Term }
 import ./state { Profile, State }
 
 // An edition that has been released. Its state is private, so code that's given only a View can't
@@ -43,6 +44,37 @@ pub fn View.entry(self, gloss: Str) -> Entry? {
   }
 
   entry
+}
+
+// All that's published of a sign that enough different people have signed.
+pub data ConfirmedSign {
+  sign: Sign,
+  variant: Text,
+  signers: Int,
+  communities: List<Text>,
+  age_groups: List<Text>,
+}
+
+// Returns the edition's confirmed signs, in the order of their glosses and forms.
+pub fn View.confirmed_signs(self) -> List<ConfirmedSign> {
+  var glosses = Set<Term>()
+  for row in @state.observations.all() { glosses.add(row.value().sign.gloss) }
+  glosses.into_list().sorted().flat_map(gloss => @confirmed_signs_of(gloss))
+}
+
+fn View.confirmed_signs_of(self, gloss: Term) -> List<ConfirmedSign> {
+  evidence = @evidence_for(gloss)
+  entries.confirmed_forms(evidence, @min_signers).map(confirmed => {
+    ConfirmedForm { form, signers, communities, age_groups } = confirmed
+    first = evidence.first_where(each => each.example.form == form) else panic("it has signers")
+    ConfirmedSign {
+      sign: Sign { gloss, form },
+      variant: first.variant,
+      signers,
+      communities,
+      age_groups,
+    }
+  })
 }
 
 // Returns the first gloss after `after` that the edition shows with a form that matches.

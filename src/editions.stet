@@ -5,6 +5,7 @@ import server/http { Anyone, Created, Reply, Request, Response }
 import server/verbs { Verbs }
 import ./dictionary
 import ./entries { MinSigners }
+import ./minimal_pairs
 import ./paging { Page, PageSize, Wanted }
 import ./roles { Editor }
 import ./search
@@ -17,6 +18,7 @@ pub fn add_routes(edit router: http.Router<Text>) {
   router.read("GET /editions", list)
   router.read("GET /editions/:number/entries", find_entries)
   router.read("GET /editions/:number/pairs", find_pairs)
+  router.read("GET /editions/:number/minimal-pairs", list_minimal_pairs)
 }
 
 data NewEdition is Json { title: Title, min_signers: MinSigners = 3 }
@@ -55,6 +57,19 @@ data Filters is http.Query {
   limit: PageSize = 50,
 }
 
+fn Filters.query(self) -> search.Query {
+  search.Query {
+    gloss: terms.read_optional("gloss", @gloss),
+    pattern: Pattern {
+      handshape: terms.read_optional("handshape", @handshape) else "",
+      location: terms.read_optional("location", @location) else "",
+      movement: terms.read_optional("movement", @movement) else "",
+    },
+    community: terms.read_optional("community", @community),
+    age_group: terms.read_optional("age_group", @age_group),
+  }
+}
+
 fn find_entries(_: Anyone, request: Request, number: Int, filters: Filters) -> Response {
   // The reply is just what the search found, in the edition that the path names.
   claim before search.find_entries(view, _, _) { view.number == number }
@@ -62,17 +77,7 @@ fn find_entries(_: Anyone, request: Request, number: Int, filters: Filters) -> R
     any search.find_entries(_, _, _) returned page { identical(result, uncached(page)) }
   }
 
-  query = search.Query {
-    gloss: terms.read_optional("gloss", filters.gloss),
-    pattern: Pattern {
-      handshape: terms.read_optional("handshape", filters.handshape) else "",
-      location: terms.read_optional("location", filters.location) else "",
-      movement: terms.read_optional("movement", filters.movement) else "",
-    },
-    community: terms.read_optional("community", filters.community),
-    age_group: terms.read_optional("age_group", filters.age_group),
-  }
-
+  query = filters.query()
   wanted = Wanted { from: filters.from, limit: filters.limit }
   uncached(database.read(request, state => {
     search.find_entries(find_edition(state, number), query, wanted)
@@ -99,6 +104,22 @@ fn find_pairs(_: Anyone, request: Request, number: Int, query: PairsWith) -> Res
   features = Feature.all.filter(feature => differs_in is none or differs_in == feature)
   uncached(database.read(request, state => {
     search.find_partners(find_edition(state, number), form, features, Wanted { from, limit })
+  }))
+}
+
+data Contrast is http.Query { differs_in: Feature? }
+
+fn list_minimal_pairs(
+  _: Anyone,
+  request: Request,
+  number: Int,
+  filters: Filters,
+  contrast: Contrast,
+) -> Response {
+  filter = minimal_pairs.Filter { query: filters.query(), differs_in: contrast.differs_in }
+  after = paging.read_cursor<minimal_pairs.Place>(filters.from)
+  uncached(database.read(request, state => {
+    minimal_pairs.find(find_edition(state, number).confirmed_signs(), filter, after, filters.limit)
   }))
 }
 

@@ -1,4 +1,6 @@
 // How every list is asked for and sent.
+import codec
+import error
 import json { Json }
 import server/http
 import server/store
@@ -14,4 +16,30 @@ pub Page<T: Json> is Json { writes_null = true }
 
 pub fn of<T: Copy + Owned>(take page: store.Page<T>) -> Page<T> {
   Page { items: page.items, next: page.next }
+}
+
+// ## Lists that are worked out at each request
+// A cursor is the sort key of the last item that was sent, so it keeps its place when items go.
+
+// Returns the key that the page has to start after, or none for the first page.
+pub fn read_cursor<Key: Json + Owned>(from: Str) -> Key? {
+  if from == "" { return none }
+  some(error.check_field("from", key_in<Key>(from), "must be the `next` of a page of this list"))
+}
+
+fn key_in<Key: Json + Owned>(cursor: Str) -> Key? {
+  decoded = try codec.from_base64_exact(cursor, codec.base64_url_safe)
+  json.try_decode<Key>(try decoded.utf8())
+}
+
+// `items` is the rest of the list, or enough of it to run over the limit.
+pub fn first_page<T: Copy + Owned, Key: Json + Owned>(
+  take items: List<T>,
+  limit: PageSize,
+  key: fn(T) -> Key,
+) -> Page<T> {
+  if items.size <= limit { return Page { items, next: none } }
+  items.truncate(limit)
+  next = codec.base64_url(json.encode(key(items[limit - 1])))
+  Page { items, next }
 }

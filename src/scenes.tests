@@ -1,7 +1,8 @@
 // Steps that the scenes share. A scene runs the real server on a simulated network, disk and clock.
-import json
+import json { Json }
 import server/scenarios { Reply, TestClient, anonymous, as_user }
 import ./main
+import ./paging { Page }
 
 pub fn with_server(scene: fn()) {
   scenarios.run(main.main, settings: ["ADMIN_NAME=admin", "ADMIN_PASSWORD=admin password"], scene)
@@ -151,4 +152,14 @@ pub fn publish_trial() -> Trial {
   expect merge_as(team.editor, variants[5], variants[6]).status() == 204
   expect team.release() == 1
   Trial { team, signers }
+}
+
+// Follows a list's cursors to its end, as a reader. `path` has to end in a query.
+pub fn read_pages<T: Json + Copy + Owned>(path: Str, first_from: Str = "") -> List<T> {
+  var items = List<T>(), from = copy first_from
+  loop {
+    page = json.decode_strict<Page<T>>(anonymous().get("{path}&from={from.percent_encode()}").body)
+    items.append(page.items)
+    from = page.next else return items
+  }
 }

@@ -8,7 +8,7 @@ pub Form is Json, Ordered
 
 // A form, and the word that stands for its meaning.
 pub data Sign { gloss: Term, form: Form }
-pub Sign is Ordered
+pub Sign is Json, Ordered
 
 pub type Feature = handshape | location | movement
 pub Feature is Json

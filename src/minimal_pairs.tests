@@ -1,0 +1,80 @@
+import server/scenarios { anonymous, kill, start }
+import ./scenes { Trial, note_profile, publish_trial, read_pages, with_server }
+
+fn Side.words(self) -> Text {
+  "{@gloss} {@form.handshape} {@form.location} {@form.movement} ({@signers})"
+}
+
+fn Pair.words(self) -> Text {
+  "{@a.words()}, {@b.words()}: {@differs_in} [{(@communities + @age_groups).join(" ")}]"
+}
+
+fn listed(query: Str = "", edition: Int = 1, from: Str = "") -> List<Text> {
+  read_pages<Pair>("/editions/{edition}/minimal-pairs?{query}", from).map(pair => pair.words())
+}
+
+const first = "agua w chin tap (6), madre b chin tap (3): handshape [managua 1980s]"
+const second = "agua w chin tap (6), vino w cheek tap (3): location [león 1990s]"
+const third = "madre b chin tap (3), vino w chin tap (3): handshape [managua 1980s]"
+
+test "an edition's minimal pairs are listed in order, and can be filtered" with scenarios {
+  with_server(() => {
+    _ = publish_trial()
+    for query in ["", "limit=1", "gloss=&differs_in="] {
+      expect listed(query) == [first, second, third]
+    }
+
+    expect listed("gloss=VINO") == [second, third]
+    expect listed("gloss=vino&location=chin") == [third]
+    expect listed("community=le%C3%B3n") == [second]
+    expect listed("differs_in=handshape&handshape=w") == [first, third]
+    expect listed("gloss=madre&handshape=w") == []
+
+    for query in ["differs_in=palm", "limit=0", "limit=201", "gloss=%00", "from=agua", "from=e30"] {
+      expect anonymous().get("/editions/1/minimal-pairs?{query}").status() == 400
+    }
+
+    expect anonymous().get("/editions/2/minimal-pairs").status() == 404
+  })
+}
+
+test "a withdrawal between pages takes its pairs, and the rest go on" with scenarios {
+  with_server(() => {
+    Trial { signers, .. } = publish_trial()
+    from = anonymous().get("/editions/1/minimal-pairs?limit=1").text_at("next")
+    expect signers[2].client.delete("/me/consent").status() == 204
+    left = "agua w chin tap (5), vino w cheek tap (3): location [león 1990s]"
+    expect listed("limit=1", from: from) == [left]
+    expect listed() == [left]
+
+    kill()
+    start([])
+    expect listed() == [left] and listed(from: from) == [left]
+    expect anonymous().get("/editions/1/entries?gloss=madre").json_at("items.0.isolated.0.forms")
+      == "[]"
+  })
+}
+
+test "a corrected profile takes a pair's label, and leaves the pair" with scenarios {
+  with_server(() => {
+    Trial { team, signers } = publish_trial()
+    expect note_profile(team.editor, signers[5].id, "code of flor", "managua", "1990s").status()
+      == 204
+    expect listed() == [first, second.replace("león ", ""), third]
+    expect listed("community=le%C3%B3n") == []
+  })
+}
+
+test "each edition has its own pairs, by its own threshold" with scenarios {
+  with_server(() => {
+    Trial { team, signers } = publish_trial()
+    for signer in signers[3..] { _ = team.publish(signer, "sol b chin circle") }
+    expect team.release() == 2
+    expect team.editor.post("/editions", `{"title":"Strict","min_signers":4}`).status() == 201
+
+    unlabelled = "madre b chin tap (3), sol b chin circle (3): movement []"
+    expect listed(edition: 1) == [first, second, third]
+    expect listed(edition: 2) == [first, second, unlabelled, third]
+    expect listed(edition: 3) == []
+  })
+}
