@@ -78,3 +78,66 @@ test "each edition has its own pairs, by its own threshold" with scenarios {
     expect listed(edition: 3) == []
   })
 }
+
+// ## Pages of generated signs
+
+fn one_of(first_term: Term, second_term: Term, is_first: Bool) -> Term {
+  if is_first { first_term } else { second_term }
+}
+
+// Each sign is drawn as five bits. A term that begins with another has to come after it.
+fn confirmed_from(drawn: [[Bool; 5]]) -> List<ConfirmedSign> {
+  distinct = Set.of(drawn.map(bits => Sign {
+    gloss: if bits[0] { one_of("a", "a b", bits[1]) } else { one_of("z", "ñ\"", bits[1]) },
+    form: Form {
+      handshape: one_of("b", "b1", bits[2]),
+      location: one_of("chin", "b", bits[3]),
+      movement: one_of("tap", "b", bits[4]),
+    },
+  }))
+
+  distinct.keys().sorted().map(sign => {
+    ConfirmedSign { sign, variant: sign.gloss, signers: 3, communities: [], age_groups: [] }
+  })
+}
+
+const everything = Filter {
+  query: Query { gloss: none, pattern: Pattern {}, community: none, age_group: none },
+  differs_in: none,
+}
+
+type Drawn = List<[Bool; 5]> where it.size <= 20
+type Few = Int where 1 <= it <= 4
+
+test "whatever is withdrawn between pages, each pair that remains is listed once" (
+  drawn: Drawn,
+  withdrawn: List<u8>,
+  limit: Few,
+) {
+  var confirmed = confirmed_from(drawn), seen = List<Place>(), from = "", pages = 0
+  loop {
+    page = find(confirmed, everything, paging.read_cursor<Place>(from), limit)
+    expect page.items.size <= limit
+    seen.append(page.items.map(pair => pair.place()))
+    from = page.next else break
+    if withdrawn.get(pages) is some(pick) and not confirmed.is_empty() {
+      _ = confirmed.remove(pick % confirmed.size)
+    }
+
+    pages += 1
+  }
+
+  expect seen.is_sorted() and Set.of(seen).size == seen.size
+  for a in confirmed {
+    for b in confirmed {
+      (one, other) = (a.sign.form, b.sign.form)
+      same = [
+        one.handshape == other.handshape,
+        one.location == other.location,
+        one.movement == other.movement,
+      ]
+      is_pair = a.sign.gloss < b.sign.gloss and same.count(is_same => is_same) == 2
+      expect seen.has(Place { a: a.sign, b: b.sign }) == is_pair
+    }
+  }
+}

@@ -23,7 +23,7 @@ type Motion = tap | circle
 data Form { handshape: Handshape, location: Location, movement: Motion }
 data Sign { gloss: Gloss, form: Form }
 
-type Pick = Int where 0 <= it < 12
+type Pick = Int where 0 <= it < 28
 type Threshold = Int where 3 <= it <= 5
 
 type Step =
@@ -304,7 +304,11 @@ fn Search.finds(self, variant: SentVariant) -> Bool {
 }
 
 // Follows a list's cursors to its end, and returns each page's items.
-fn pages<T: Json + Copy + Owned>(path: Str, limit: Int) -> List<List<T>> {
+fn pages<T: Json + Copy + Owned>(
+  path: Str,
+  limit: Int,
+  max_pages: Int = Gloss.all.size,
+) -> List<List<T>> {
   var found = List<List<T>>(), from = ""
   loop {
     reply = anonymous().get("{path}limit={limit}&from={from.percent_encode()}")
@@ -312,7 +316,7 @@ fn pages<T: Json + Copy + Owned>(path: Str, limit: Int) -> List<List<T>> {
     page = json.decode_strict<SentPage<T>>(reply.body)
     found.push(page.items)
     from = page.next else return found
-    expect found.size < Gloss.all.size
+    expect found.size < max_pages
   }
 }
 
@@ -376,6 +380,76 @@ fn World.compare_pairs(self, number: Int, form: Form, feature: Str, limit: Int) 
   expect sent.all(page => page.count(partner => partner.gloss != page.last()?.gloss) < limit)
 }
 
+// ## Minimal pairs
+
+data SentSide { gloss: Text, variant: Text, form: SentForm, signers: Int }
+
+data SentPair is Json {
+  differs_in: Text,
+  a: SentSide,
+  b: SentSide,
+  communities: List<Text>,
+  age_groups: List<Text>,
+}
+
+fn Confirmed.sent(self) -> SentSide {
+  SentSide {
+    gloss: @sign.gloss.word,
+    variant: @variant,
+    form: @sign.form.sent(),
+    signers: @support.signers,
+  }
+}
+
+fn Search.fits(self, sign: Sign) -> Bool {
+  sign == Sign {
+    gloss: @gloss else sign.gloss,
+    form: Form {
+      handshape: @handshape else sign.form.handshape,
+      location: @location else sign.form.location,
+      movement: @movement else sign.form.movement,
+    },
+  }
+}
+
+// `feature` is "" to ask for all three.
+fn expected_pairs(confirmed: [Confirmed], search: Search, feature: Str) -> List<SentPair> {
+  var pairs = List<SentPair>()
+  for at, a in confirmed {
+    for b in confirmed[at + 1..] {
+      [differs_in] = differences(a.sign.form, b.sign.form) else continue
+      if a.sign.gloss == b.sign.gloss or (feature != "" and feature != differs_in) { continue }
+      if not search.fits(a.sign) and not search.fits(b.sign) { continue }
+      communities = in_both(a.support.communities, b.support.communities)
+      age_groups = in_both(a.support.age_groups, b.support.age_groups)
+      if search.community is some(community) and not communities.has(community.name) { continue }
+      if search.age is some(age) and not age_groups.has(age.name) { continue }
+      pairs.push(SentPair { differs_in, a: a.sent(), b: b.sent(), communities, age_groups })
+    }
+  }
+
+  pairs
+}
+
+fn in_both(a: [Text], b: [Text]) -> List<Text> { Set.of(a).intersection(Set.of(b)).keys().sorted() }
+
+// Every page but the last is full, and the last is empty only if the list is.
+fn expect_list<T: Json + Copy + Owned + Equal>(path: Str, limit: Int, expected: [T]) {
+  sent = pages<T>(path, limit, max_pages: expected.size.ceil_div(limit))
+  expect sent.flatten() == expected and sent.all(page => page.size <= limit)
+}
+
+fn World.compare_minimal_pairs(self, number: Int, search: Search, feature: Str, limit: Int) {
+  expected = expected_pairs(@confirmed(@editions[number - 1]), search, feature)
+  expect_list(
+    "/editions/{number}/minimal-pairs?{search.query()}differs_in={feature}&",
+    limit,
+    expected,
+  )
+}
+
+// ## The comparison
+
 // Drawn searches would seldom find anything, so this tries every combination of features, every
 // combination of a gloss and labels, and the pairs of every form.
 fn World.compare_all_searches(self, number: Int, limit: Int) {
@@ -383,6 +457,9 @@ fn World.compare_all_searches(self, number: Int, limit: Int) {
     for location in any_or(Location.all) {
       for movement in any_or(Motion.all) {
         @compare_search(number, Search { handshape, location, movement }, limit)
+        for feature in ["", "handshape", "location", "movement"] {
+          @compare_minimal_pairs(number, Search { handshape, location, movement }, feature, limit)
+        }
       }
     }
   }
@@ -391,6 +468,7 @@ fn World.compare_all_searches(self, number: Int, limit: Int) {
     for community in any_or(Community.all) {
       for age in any_or(Age.all) {
         @compare_search(number, Search { gloss, community, age }, limit)
+        @compare_minimal_pairs(number, Search { gloss, community, age }, "", limit)
       }
     }
   }
@@ -422,12 +500,17 @@ fn World.compare(self, reader: Reader) {
     @compare_search(number, Search {}, limit: 50)
     @compare_search(number, reader.search, reader.limit)
     @compare_pairs(number, reader.form, "", reader.limit)
+    @compare_minimal_pairs(number, Search {}, "", limit: 50)
+    @compare_minimal_pairs(number, reader.search, "", reader.limit)
   }
 }
+
+type Common = List<(Sign, Person, Person)> where it.size <= 5
 
 test "every edition agrees with a plain model" (
   motions: [Motion; 5],
   others: [(Person, Sign); 4],
+  common: Common,
   steps: Steps,
   reader: Reader,
 ) with scenarios {
@@ -439,6 +522,13 @@ test "every edition agrees with a plain model" (
     for at, person in Person.all {
       form = Form { handshape: :w, location: :chin, movement: motions[at] }
       world.record(person, Sign { gloss: :water, form })
+    }
+
+    // Everyone signs these but one or two, so there are pairs that a step or two would break.
+    for (sign, absent, also_absent) in common {
+      for person in Person.all {
+        if person != absent and person != also_absent { world.record(person, sign) }
+      }
     }
 
     for (person, sign) in others { world.record(person, sign) }
