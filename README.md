@@ -56,6 +56,7 @@ Each role includes those above it. A *form* is `{handshape, location, movement}`
 | | `GET /editions/:number/entries` | Any of `gloss`, `handshape`, `location`, `movement`, `community`, `age_group` | Finds entries, each with just the variants that fit |
 | | `GET /editions/:number/pairs` | `handshape`, `location`, `movement`, `differs_in?` | Finds the signs that differ from that form in one feature |
 | | `GET /editions/:number/minimal-pairs` | The filters of `entries`, and `differs_in?` | Lists every two confirmed signs that have different glosses and differ in one feature |
+| | `GET /editions/:number/inventory` | `kind?` | Lists each value that a confirmed sign has, to show what can be searched for |
 | | `POST /join`, `POST /login` | `{name, password}` | Returns a bearer `token` |
 | | `GET /healthz` | | Says that the server is ready |
 | Contributor | `GET /me`, `GET /me/observations` | | Shows what's held about you |
@@ -83,6 +84,8 @@ Each role includes those above it. A *form* is `{handshape, location, movement}`
 A list is `{items, next}`. Apart from `similar`, it takes `limit` (50, up to 200), and `from`, which is the last page's `next`, percent-encoded. Go on until `next` is null, since a search's page may be short or empty before then. An error is `{error, message}`. To retry a write safely, send an `idempotency-key` header.
 
 A minimal pair is `{differs_in, a, b, communities, age_groups}`, where `a` and `b` are `{gloss, variant, form, signers}` and `a` has the earlier gloss. Its labels are those that both signs have. Pairs go by `a`'s gloss and form, and then `b`'s. The filters `gloss`, `handshape`, `location` and `movement` must all fit the same one of the two signs, and `community` and `age_group` must be labels of the pair.
+
+An item of the inventory is `{kind, value, signs, pairs}`. The kinds are `handshape`, `location`, `movement`, `community` and `age_group`, in that order, and then it goes by value. `signs` counts the confirmed signs with that value. `pairs` counts the minimal pairs that filtering by it gives, with `differs_in` set to its kind if that's a feature.
 
 ## What's proved
 The proofs trust the server library's sign-in, store and JSON. They're about requests that finish, and don't rule out a panic. A person here is an account.

@@ -5,6 +5,7 @@ import server/http { Anyone, Created, Reply, Request, Response }
 import server/verbs { Verbs }
 import ./dictionary
 import ./entries { MinSigners }
+import ./inventory
 import ./minimal_pairs
 import ./paging { Page, PageSize, Wanted }
 import ./roles { Editor }
@@ -19,6 +20,7 @@ pub fn add_routes(edit router: http.Router<Text>) {
   router.read("GET /editions/:number/entries", find_entries)
   router.read("GET /editions/:number/pairs", find_pairs)
   router.read("GET /editions/:number/minimal-pairs", list_minimal_pairs)
+  router.read("GET /editions/:number/inventory", list_inventory)
 }
 
 data NewEdition is Json { title: Title, min_signers: MinSigners = 3 }
@@ -120,6 +122,15 @@ fn list_minimal_pairs(
   after = paging.read_cursor<minimal_pairs.Place>(filters.from)
   uncached(database.read(request, state => {
     minimal_pairs.find(find_edition(state, number).confirmed_signs(), filter, after, filters.limit)
+  }))
+}
+
+data OfKind is http.Query { kind: inventory.Kind?, from: Text = "", limit: PageSize = 50 }
+
+fn list_inventory(_: Anyone, request: Request, number: Int, query: OfKind) -> Response {
+  after = paging.read_cursor<inventory.Place>(query.from)
+  uncached(database.read(request, state => {
+    inventory.find(find_edition(state, number).confirmed_signs(), query.kind, after, query.limit)
   }))
 }
 

@@ -2,9 +2,14 @@
 // The model copies each edition at its release, where the server keeps each example's history.
 import json { Json }
 import server/scenarios { anonymous, kill, start }
+import ./dictionary
+import ./inventory
+import ./minimal_pairs
 import ./scenes {
   Signer, Team, consenting, hire_team, merge_as, note_profile, review_as, split_as, with_server,
 }
+import ./search { Query }
+import ./signs
 
 type Person = ann | bo | cy | di | eva
 type Community = managua | rivas
@@ -448,11 +453,65 @@ fn World.compare_minimal_pairs(self, number: Int, search: Search, feature: Str, 
   )
 }
 
+// ## The inventory
+
+data SentItem is Json { kind: Text, value: Text, signs: Int, pairs: Int }
+
+// Each value that a sign might have, with the search and the `differs_in` that filter by it.
+fn possible_values() -> List<(Text, Text, Search, Text)> {
+  var values = List<(Text, Text, Search, Text)>()
+  for handshape in Handshape.all.sorted_by(each => each.name) {
+    values.push(("handshape", handshape.name, Search { handshape }, "handshape"))
+  }
+
+  for location in Location.all.sorted_by(each => each.name) {
+    values.push(("location", location.name, Search { location }, "location"))
+  }
+
+  for movement in Motion.all.sorted_by(each => each.name) {
+    values.push(("movement", movement.name, Search { movement }, "movement"))
+  }
+
+  for community in Community.all.sorted_by(each => each.name) {
+    values.push(("community", community.name, Search { community }, ""))
+  }
+
+  for age in Age.all.sorted_by(each => each.name) {
+    values.push(("age_group", age.name, Search { age }, ""))
+  }
+
+  values
+}
+
+fn expected_inventory(confirmed: [Confirmed]) -> List<SentItem> {
+  possible_values().filter_map(((kind, value, search, feature)) => {
+    signs = confirmed.count(each => {
+      search.fits(each.sign)
+        and (search.community is none or each.support.communities.has(value))
+        and (search.age is none or each.support.age_groups.has(value))
+    })
+
+    if signs == 0 { return none }
+    SentItem { kind, value, signs, pairs: expected_pairs(confirmed, search, feature).size }
+  })
+}
+
+// `kind` is "" to ask for all five.
+fn World.compare_inventory(self, number: Int, kind: Str, limit: Int) {
+  items = expected_inventory(@confirmed(@editions[number - 1]))
+  expected = items.filter(item => kind == "" or item.kind == kind)
+  expect_list("/editions/{number}/inventory?kind={kind}&", limit, expected)
+}
+
 // ## The comparison
 
 // Drawn searches would seldom find anything, so this tries every combination of features, every
-// combination of a gloss and labels, and the pairs of every form.
+// combination of a gloss and labels, the pairs of every form, and every kind of value.
 fn World.compare_all_searches(self, number: Int, limit: Int) {
+  for kind in ["", "handshape", "location", "movement", "community", "age_group"] {
+    @compare_inventory(number, kind, limit)
+  }
+
   for handshape in any_or(Handshape.all) {
     for location in any_or(Location.all) {
       for movement in any_or(Motion.all) {
@@ -502,6 +561,7 @@ fn World.compare(self, reader: Reader) {
     @compare_pairs(number, reader.form, "", reader.limit)
     @compare_minimal_pairs(number, Search {}, "", limit: 50)
     @compare_minimal_pairs(number, reader.search, "", reader.limit)
+    @compare_inventory(number, "", limit: 50)
   }
 }
 
@@ -541,4 +601,39 @@ test "every edition agrees with a plain model" (
 
     for number in [1, world.editions.size] { world.compare_all_searches(number, reader.limit) }
   })
+}
+
+// A scene has few confirmed signs, and at most one label of each kind on any. This gives the two
+// lists many, without a server.
+type Many = Map<Sign, (Set<Community>, Set<Age>)> where it.size <= 24
+
+test "the pairs and the inventory of many signs agree with the model" (many: Many) {
+  drawn = many.map((sign, (communities, ages)) => Confirmed {
+    sign,
+    variant: sign.gloss.word,
+    support: Support {
+      signers: 6,
+      communities: communities.map(each => "{each}").sorted(),
+      age_groups: ages.map(each => "{each}").sorted(),
+    },
+  })
+
+  modelled = drawn.sorted_by(each => (each.sign.gloss.word, each.sign.form.sent().key()))
+  confirmed = modelled.map(each => {
+    (handshape, location, movement) = each.sign.form.sent().key()
+    Support { signers, communities, age_groups } = each.support
+    sign = signs.Sign {
+      gloss: each.sign.gloss.word,
+      form: signs.Form { handshape, location, movement },
+    }
+
+    dictionary.ConfirmedSign { sign, variant: each.variant, signers, communities, age_groups }
+  })
+
+  expect json.encode(inventory.find(confirmed, none, none, 200).items)
+    == json.encode(expected_inventory(modelled))
+
+  query = Query { gloss: none, pattern: signs.Pattern {}, community: none, age_group: none }
+  pairs = minimal_pairs.find(confirmed, minimal_pairs.Filter { query, differs_in: none }, none, 200)
+  expect json.encode(pairs.items) == json.encode(expected_pairs(modelled, Search {}, ""))
 }

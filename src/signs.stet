@@ -13,6 +13,14 @@ pub Sign is Json, Ordered
 pub type Feature = handshape | location | movement
 pub Feature is Json
 
+pub fn Form.value_of(self, feature: Feature) -> Str {
+  match feature {
+    :handshape => @handshape
+    :location => @location
+    :movement => @movement
+  }
+}
+
 // Returns the feature that two forms differ in, if there's exactly one.
 pub fn sole_difference(a: Form, b: Form) -> Feature? {
   claim (result is not none)
