@@ -140,24 +140,14 @@ fn supported_labels(evidence: [Evidence], kind: LabelKind, min_signers: MinSigne
 
   claim is_ascending(result)
 
-  noted: List<Text> = evidence.map(each => each.label(kind))
-  prove every label: Text { noted.has(label) or support_for(evidence, kind, label) == 0 } by {
-    if not noted.has(label) { filter_none(evidence, each => each.label(kind) == label) }
+  var backers = Map<Str, Set<Str>>()
+  for each in evidence {
+    backers.get_or_insert(each.label(kind), Set()).add(each.signer)
   }
 
-  labels = Set.of(noted).into_list()
-  prove every label: Text { labels.has(label) == noted.has(label) }
   var supported = List<Text>()
-  for at, candidate in labels {
-    invariant every label: Text {
-      supported.has(label)
-        == (labels[..at].has(label) and support_for(evidence, kind, label) >= min_signers)
-    }
-
-    invariant supported.all_distinct(label => label)
-
-    backing = evidence.filter(each => each.label(kind) == candidate)
-    if count_signers(backing) >= min_signers { supported.push(candidate) }
+  for label, signers in backers {
+    if signers.size >= min_signers { supported.push(label) }
   }
 
   supported.sorted()
