@@ -2,52 +2,17 @@
 // glosses of 2,000 that all have different forms. It then checks that their withdrawal survives a
 // kill, and fills the quota again to check the same of an editor's withdrawal for them.
 import exec
-import json { Json }
+import json
 import settings
 import tasks
 import unix
 import web
-
-data Joined is Json { id: Text, token: Text }
-data Recorded is Json { id: Text, variant: Text }
-data Listed is Json { items: List<json.Tree>, next: Text? }
+import ./support/api {
+  Joined, Listed, Recorded, approve, check, client, count, password, send, start,
+}
 
 const per_gloss = 2_000
 const glosses = 5
-const password = "a long password"
-
-fn check(holds: Bool, what: Str) {
-  if not holds { panic("expected that {what}") }
-}
-
-// Starts the server, and waits until it says that it's ready.
-fn start() -> exec.Child {
-  program = settings.program("PROGRAM") else panic("PROGRAM isn't set")
-  options = exec.Start {
-    output: :pipe,
-    settings: [
-      exec.EnvVar { name: "ADMIN_NAME", value: "admin" },
-      exec.EnvVar { name: "ADMIN_PASSWORD", value: password },
-    ],
-    overrides: exec.any_environment(),
-  }
-
-  :started(server) = exec.start(program, options) else panic("the server didn't start")
-  if Exec.stream(server, :output)?.next() is none { panic("the server didn't start") }
-  server
-}
-
-fn client(url: Url, member: Joined) -> web.Client {
-  web.Client {
-    site: web.site(url),
-    auth: web.bearer_from_secret(copy member.token, url),
-    timeout: 60s,
-  }
-}
-
-fn send(api: web.Client, method: Str, path: Url, body: Str = "") {
-  _ = api.request(path, web.Request { method, body: :bytes("application/json", body) })
-}
 
 fn longest(term: Str) -> Text { term.pad_start(120, 'x') }
 
@@ -77,21 +42,6 @@ fn fill_quota(staff: web.Client, signer: web.Client, id: Str) -> List<Recorded> 
   recorded = fill_gloss(staff, id, 0)
   for gloss in 1..glosses { _ = fill_gloss(staff, id, gloss) }
   recorded
-}
-
-fn approve(editor: web.Client, variant: Str, ids: List<Text>) {
-  body = json.object().put("review", "approved").put("observations", ids)
-  send(editor, "POST", "/variants/{variant}/review", body.finish())
-}
-
-// Counts the items on all the pages of a list.
-fn count(api: web.Client, page_at: fn(Str) -> Url) -> Int {
-  var total = 0, from = ""
-  loop {
-    page = api.get_json<Listed>(page_at(from))
-    total += page.items.size
-    from = page.next else return total
-  }
 }
 
 fn main() {

@@ -1,0 +1,59 @@
+// What the scripts share, to start the built server and call it.
+import exec
+import json { Json }
+import settings
+import web
+
+pub data Joined is Json { id: Text, token: Text }
+pub data Recorded is Json { id: Text, variant: Text }
+pub data Listed is Json { items: List<json.Tree>, next: Text? }
+
+pub const password = "a long password"
+
+pub fn check(holds: Bool, what: Str) {
+  if not holds { panic("expected that {what}") }
+}
+
+// Starts the server, and waits until it says that it's ready.
+pub fn start() -> exec.Child {
+  program = settings.program("PROGRAM") else panic("PROGRAM isn't set")
+  options = exec.Start {
+    output: :pipe,
+    settings: [
+      exec.EnvVar { name: "ADMIN_NAME", value: "admin" },
+      exec.EnvVar { name: "ADMIN_PASSWORD", value: password },
+    ],
+    overrides: exec.any_environment(),
+  }
+
+  :started(server) = exec.start(program, options) else panic("the server didn't start")
+  if Exec.stream(server, :output)?.next() is none { panic("the server didn't start") }
+  server
+}
+
+pub fn client(url: Url, member: Joined) -> web.Client {
+  web.Client {
+    site: web.site(url),
+    auth: web.bearer_from_secret(copy member.token, url),
+    timeout: 60s,
+  }
+}
+
+pub fn send(api: web.Client, method: Str, path: Url, body: Str = "") {
+  _ = api.request(path, web.Request { method, body: :bytes("application/json", body) })
+}
+
+pub fn approve(editor: web.Client, variant: Str, ids: List<Text>) {
+  body = json.object().put("review", "approved").put("observations", ids)
+  send(editor, "POST", "/variants/{variant}/review", body.finish())
+}
+
+// Counts the items on all the pages of a list.
+pub fn count(api: web.Client, page_at: fn(Str) -> Url) -> Int {
+  var total = 0, from = ""
+  loop {
+    page = api.get_json<Listed>(page_at(from))
+    total += page.items.size
+    from = page.next else return total
+  }
+}
