@@ -2,7 +2,7 @@
 // if any route sends a reader or another contributor anything different.
 import server/scenarios { Reply, anonymous }
 import server/two_worlds
-import ./scenes { Signer, Team, hire_team, note_profile, with_server }
+import ./scenes { Signer, Team, hire_team, merge_as, note_profile, with_server }
 
 // "agua" is established, with labels that have just enough signers. "madre" is an isolated example
 // that makes a pair with it. Di is the only signer from León, or from the 1970s.
@@ -20,6 +20,13 @@ fn searches() -> List<Text> {
   filters = (communities + ages).flat_map(label => ["{label}&limit=1", "{label}&gloss=agua"])
   filters.map(filter => "/editions/1/entries?{filter}")
     + ["w", "b"].map(shape => "/editions/1/pairs?handshape={shape}&location=chin&movement=tap")
+}
+
+// Reads the lists of confirmed signs, in small pages and by each label that either world has.
+fn lists() -> List<Text> {
+  labels = ["community=managua", "community=le%C3%B3n", "age_group=1970s", "age_group=1980s"]
+  labels.map(label => "/editions/1/minimal-pairs?{label}&limit=1")
+    + ["limit=1", "kind=community", "kind=age_group"].map(query => "/editions/1/inventory?{query}")
 }
 
 fn publish_and_release(team: Team, signer: Signer, signs: [Str]) -> Reply {
@@ -42,7 +49,7 @@ test "readers can't tell who signed a published example" with scenarios {
       () => publish_and_release(team, ann, signs),
       () => publish_and_release(team, zoe, signs),
     )
-    worlds.also_get(searches())
+    worlds.also_get(searches() + lists())
   })
 }
 
@@ -59,7 +66,7 @@ test "readers can't tell that two variants have a signer in common" with scenari
       () => publish_and_release(team, ann, ["{gloss} w chin circle"]),
       () => publish_and_release(team, di, ["{gloss} w chin circle"]),
     )
-    worlds.also_get(searches())
+    worlds.also_get(searches() + lists())
   })
 }
 
@@ -83,7 +90,7 @@ test "readers can't tell a signer's community or age group" with scenarios {
       () => note_profile(team.editor, ann.id, "code of ann", "rivas", "2000s"),
       () => note_profile(team.editor, ann.id, "another code", community, age),
     )
-    worlds.also_get(searches())
+    worlds.also_get(searches() + lists())
   })
 }
 
@@ -102,7 +109,37 @@ test "readers can't tell that an example awaits the next edition" with scenarios
       ann.client.get("/me/observations")
     })
 
-    worlds.also_get(searches())
+    worlds.also_get(searches() + lists())
+  })
+}
+
+// In one world, Di signs both sides of each pair. In the other, Ann signs "vino" in her place.
+// The third form of "vino" is merged with the others, and has too few signers to be confirmed.
+test "readers can't tell who confirmed a sign, or that a pair has a signer in common"
+    with scenarios {
+  set_time_limit(5m)
+  two_worlds.run(with_server, worlds => {
+    team = hire_team()
+    ann = team.enroll("ann", community: "granada", age: "1950s")
+    di = publish_others(team)
+    for name in ["gus", "hal"] {
+      signer = team.enroll(name)
+      kept = team.publish(signer, "vino w cheek tap").variant
+      for sign in ["vino y chin tap", "vino v chin tap"] {
+        absorbed = team.publish(signer, sign).variant
+        if absorbed != kept { expect merge_as(team.editor, kept, absorbed).status() == 204 }
+      }
+    }
+
+    signs = ["vino w cheek tap", "vino y chin tap"]
+    _ = worlds.secretly_either(
+      owner: ann.client,
+      outsiders: [anonymous()],
+      () => publish_and_release(team, ann, signs),
+      () => publish_and_release(team, di, signs),
+    )
+    expect anonymous().get("/editions/1/minimal-pairs").int_at("items.size") == 2
+    worlds.also_get(searches() + lists())
   })
 }
 
