@@ -4,7 +4,7 @@ part privacy, proofs/dictionary
 
 import ./entries { ConfirmedForm, Entry, Evidence, Example, MinSigners, Variant }
 import ./observations { ObservationKey }
-import ./signs { Pattern, Sign }
+import ./signs { Form, Pattern, Sign }
 import ./terms { Term }
 import ./state { Profile, State }
 
@@ -57,16 +57,81 @@ pub data ConfirmedSign {
 
 // Returns the edition's confirmed signs, in the order of their glosses and forms.
 pub fn View.confirmed_signs(self) -> List<ConfirmedSign> {
+  claim every each in result { @is_true_sign(each) }
+  claim is_in_sign_order(result)
+  claim every sign: Sign {
+    if @confirms(sign.gloss, sign.form) { result.any(each => each.sign == sign) }
+  }
+
+  glosses = @glosses()
+  var confirmed = List<ConfirmedSign>()
+  for at, gloss in glosses {
+    invariant every each in confirmed { @is_true_sign(each) }
+    invariant every each in confirmed { glosses[..at].has(each.sign.gloss) }
+    invariant is_in_sign_order(confirmed)
+    invariant every sign: Sign {
+      if glosses[..at].has(sign.gloss) and @confirms(sign.gloss, sign.form) {
+        confirmed.any(each => each.sign == sign)
+      }
+    }
+
+    prove every each in confirmed { each.sign.gloss < gloss }
+    confirmed.append(@confirmed_signs_of(gloss))
+  }
+
+  prove every sign: Sign {
+    if @confirms(sign.gloss, sign.form) { glosses.has(sign.gloss) }
+  } by {
+    confirmed_is_held(self, sign)
+  }
+
+  confirmed
+}
+
+// Returns the glosses of all the observations, in order, even those that this edition lacks.
+fn View.glosses(self) -> List<Term> {
+  claim result.strictly_sorted((a, b) => a < b)
+  claim every key: ObservationKey {
+    if @state.observations.row(key) is some(row) { result.has(row.sign.gloss) }
+  }
+
   var glosses = Set<Term>()
-  for row in @state.observations.all() { glosses.add(row.value().sign.gloss) }
-  glosses.into_list().sorted().flat_map(gloss => @confirmed_signs_of(gloss))
+  for row in @state.observations.all() {
+    invariant every key: ObservationKey {
+      if @state.observations.row(key) is some(held) {
+        _rest.rows_left().has(key) or glosses.has(held.sign.gloss)
+      }
+    }
+
+    glosses.add(row.value().sign.gloss)
+  }
+
+  glosses.into_list().sorted()
 }
 
 fn View.confirmed_signs_of(self, gloss: Term) -> List<ConfirmedSign> {
+  claim every each in result { each.sign.gloss == gloss and @is_true_sign(each) }
+  claim is_in_sign_order(result)
+  claim every form: Form {
+    if @confirms(gloss, form) { result.any(each => each.sign.form == form) }
+  }
+
   evidence = @evidence_for(gloss)
-  entries.confirmed_forms(evidence, @min_signers).map(confirmed => {
+  forms = entries.confirmed_forms(evidence, @min_signers)
+  prove every confirmed in forms { @is_true_form(gloss, confirmed) } by {
+    confirmed_is_true(self, gloss, evidence, confirmed)
+  }
+
+  prove every form: Form {
+    if @confirms(gloss, form) { forms.any(each => each.form == form) }
+  } by {
+    form_counts_agree(self, gloss, evidence, form)
+  }
+
+  forms.map(confirmed => {
+    first =
+      evidence.first_where(each => each.example.form == confirmed.form) else panic("it has signers")
     ConfirmedForm { form, signers, communities, age_groups } = confirmed
-    first = evidence.first_where(each => each.example.form == form) else panic("it has signers")
     ConfirmedSign {
       sign: Sign { gloss, form },
       variant: first.variant,
@@ -162,6 +227,82 @@ spec fn View.has_age_group(self, gloss: Str, variant: Str, label: Text) -> Bool 
   @is_enough(@supporters(gloss, variant).count(row => row.1.age_group == label))
 }
 
+// The profiles of the people who have a published example of this very form, one for each person.
+pub spec fn View.backers(self, gloss: Str, form: Form) -> [(Text, Profile)] {
+  @state.profiles.entries().filter(row => @has_signed_form(row.0, gloss, form))
+}
+
+spec fn View.has_signed_form(self, signer: Text, gloss: Str, form: Form) -> Bool {
+  any id: Text {
+    @published((signer, id), gloss) is some(shown) and shown.example.form == form
+  }
+}
+
+pub spec fn View.confirms(self, gloss: Str, form: Form) -> Bool {
+  @is_enough(@backers(gloss, form).size)
+}
+
+spec fn View.form_has_community(self, gloss: Str, form: Form, label: Text) -> Bool {
+  @is_enough(@backers(gloss, form).count(row => row.1.community == label))
+}
+
+spec fn View.form_has_age_group(self, gloss: Str, form: Form, label: Text) -> Bool {
+  @is_enough(@backers(gloss, form).count(row => row.1.age_group == label))
+}
+
+// Enough people signed this very form, and it says just what they support.
+pub spec fn View.is_true_form(self, gloss: Str, confirmed: ConfirmedForm) -> Bool {
+  opaque
+  @confirms(gloss, confirmed.form)
+    and confirmed.signers == @backers(gloss, confirmed.form).size
+    and entries.is_ascending(confirmed.communities)
+    and entries.is_ascending(confirmed.age_groups)
+    and (every label: Text {
+      confirmed.communities.has(label) == @form_has_community(gloss, confirmed.form, label)
+    })
+    and every label: Text {
+      confirmed.age_groups.has(label) == @form_has_age_group(gloss, confirmed.form, label)
+    }
+}
+
+// The same, and its variant is one in which the edition shows that sign.
+pub spec fn View.is_true_sign(self, each: ConfirmedSign) -> Bool {
+  opaque
+  @is_true_form(each.sign.gloss, each.as_form()) and any key: ObservationKey {
+    @published(key, each.sign.gloss) is some(shown)
+      and shown.variant == each.variant
+      and shown.example.form == each.sign.form
+  }
+}
+
+pub spec fn ConfirmedSign.as_form(self) -> ConfirmedForm {
+  ConfirmedForm {
+    form: @sign.form,
+    signers: @signers,
+    communities: @communities,
+    age_groups: @age_groups,
+  }
+}
+
+pub spec fn is_in_sign_order(confirmed: [ConfirmedSign]) -> Bool {
+  confirmed.strictly_sorted((a, b) => a.sign < b.sign)
+}
+
+// The variant lists each confirmed sign that it has an example of, and no other.
+spec fn View.has_true_forms(self, gloss: Str, variant: Variant) -> Bool {
+  opaque
+  entries.has_headline_order(variant.forms)
+    and (every confirmed in variant.forms {
+      @is_true_form(gloss, confirmed)
+        and variant.examples.any(example => example.form == confirmed.form)
+    })
+    and every example in variant.examples {
+      if @confirms(gloss, example.form) {
+        variant.forms.any(confirmed => confirmed.form == example.form)
+      }
+    }
+}
+
 // The variant has all of its published examples and no others, and says just what their signers
 // support.
 pub spec fn View.is_true_variant(self, gloss: Str, variant: Variant) -> Bool {
@@ -173,6 +314,7 @@ pub spec fn View.is_true_variant(self, gloss: Str, variant: Variant) -> Bool {
       }
     })
     and variant.signers == @supporters(gloss, variant.id).size
+    and @has_true_forms(gloss, variant)
     and (every label: Text {
       variant.communities.has(label) == @has_community(gloss, variant.id, label)
     })
@@ -261,4 +403,54 @@ spec fn View.backs(
     and @state.profiles.row(signer) is some(profile)
     and fits(profile)
     and @has_signed(signer, gloss, variant)
+}
+
+// The harm to rule out is a confirmed sign, or a label on one, that rests on fewer than three
+// people who consent today and signed that very form, as when a merge pools two forms.
+pub proof fn three_people_confirm(view: View, gloss: Str, confirmed: ConfirmedForm) {
+  require view.state.holds_only_consented(), view.is_true_form(gloss, confirmed)
+  claim view.three_signed(gloss, confirmed.form, _ => true)
+  claim every label in confirmed.communities {
+    view.three_signed(gloss, confirmed.form, profile => profile.community == label)
+  }
+
+  claim every label in confirmed.age_groups {
+    view.three_signed(gloss, confirmed.form, profile => profile.age_group == label)
+  }
+
+  three_backers(view, gloss, confirmed.form, _ => true)
+  prove every label in confirmed.communities {
+    view.three_signed(gloss, confirmed.form, profile => profile.community == label)
+  } by {
+    three_backers(view, gloss, confirmed.form, profile => profile.community == label)
+  }
+
+  prove every label in confirmed.age_groups {
+    view.three_signed(gloss, confirmed.form, profile => profile.age_group == label)
+  } by {
+    three_backers(view, gloss, confirmed.form, profile => profile.age_group == label)
+  }
+}
+
+spec fn View.three_signed(self, gloss: Str, form: Form, fits: fn(Profile) -> Bool) -> Bool {
+  any a: Text {
+    @backs_form(a, gloss, form, fits) and any b: Text {
+      @backs_form(b, gloss, form, fits) and any c: Text {
+        @backs_form(c, gloss, form, fits) and a != b and a != c and b != c
+      }
+    }
+  }
+}
+
+spec fn View.backs_form(
+  self,
+  signer: Text,
+  gloss: Str,
+  form: Form,
+  fits: fn(Profile) -> Bool,
+) -> Bool {
+  @state.consents.row(signer) is not none
+    and @state.profiles.row(signer) is some(profile)
+    and fits(profile)
+    and @has_signed_form(signer, gloss, form)
 }

@@ -47,6 +47,9 @@ pub fn entry(gloss: Str, evidence: [Evidence], min_signers: MinSigners) -> Entry
     variant.signers < min_signers and is_backed(variant, evidence, min_signers)
   }
 
+  claim every variant in result.established { has_its_forms(variant, evidence, min_signers) }
+  claim every variant in result.isolated { has_its_forms(variant, evidence, min_signers) }
+
   // No variant is left out.
   claim every each in evidence { result.lists(each.variant) }
 
@@ -75,13 +78,21 @@ fn describe_all(ids: [Text], evidence: [Evidence], min_signers: MinSigners) -> L
   claim every i, variant in result {
     variant.id == ids[i]
       and is_backed(variant, evidence, min_signers)
+      and has_its_forms(variant, evidence, min_signers)
       and is_ascending(variant.communities)
       and is_ascending(variant.age_groups)
   }
 
-  // The sort is stable, so ties stay in the order of their forms.
-  forms = confirmed_forms(evidence, min_signers).sorted_by(confirmed => -confirmed.signers)
+  forms = most_signed_first(confirmed_forms(evidence, min_signers))
   ids.map(id => describe(id, evidence, forms, min_signers))
+}
+
+fn most_signed_first(forms: [ConfirmedForm]) -> List<ConfirmedForm> {
+  proved require forms.strictly_sorted((a, b) => a.form < b.form)
+  claim is_permutation(result, forms) and has_headline_order(result)
+
+  // The sort is stable, so ties stay in the order of their forms.
+  forms.sorted_by(confirmed => -confirmed.signers)
 }
 
 fn describe(
@@ -91,6 +102,8 @@ fn describe(
   min_signers: MinSigners,
 ) -> Variant {
   proved require evidence.any(each => each.variant == id)
+  proved require are_all_confirmed(forms, evidence, min_signers) and has_headline_order(forms)
+  claim has_its_forms(result, evidence, min_signers)
   claim result.id == id and is_backed(result, evidence, min_signers)
   claim is_ascending(result.communities) and is_ascending(result.age_groups)
 
@@ -108,20 +121,51 @@ fn describe(
 // Returns one gloss's confirmed signs, in the order of their forms. Variants play no part in this,
 // so a merge doesn't pool signers.
 pub fn confirmed_forms(evidence: [Evidence], min_signers: MinSigners) -> List<ConfirmedForm> {
-  var confirmed = List<ConfirmedForm>()
-  for form, own in evidence.group_by(each => each.example.form) {
-    signers = count_signers(own)
-    if signers < min_signers { continue }
-    confirmed.push(ConfirmedForm {
-      form,
-      signers,
-      communities: supported_labels(own, :community, min_signers),
-      age_groups: supported_labels(own, :age_group, min_signers),
-    })
+  claim are_all_confirmed(result, evidence, min_signers)
+  claim result.strictly_sorted((a, b) => a.form < b.form)
+
+  by_form = evidence.group_by(each => each.example.form)
+  prove every form, own in by_form { own == evidence.filter(each => each.example.form == form) }
+  prove every form: Form { by_form.has(form) or signers_of(evidence, form) == 0 } by {
+    if not by_form.has(form) { filter_none(evidence, each => each.example.form == form) }
   }
 
-  confirmed.sort_by(each => each.form)
+  forms = by_form.keys().sorted()
+  prove forms.strictly_sorted((a, b) => a < b)
+  prove every form: Form { forms.has(form) == by_form.has(form) }
+  var confirmed = List<ConfirmedForm>()
+  for at, form in forms {
+    invariant every each in confirmed { is_confirmed(each, evidence, min_signers) }
+    invariant every each in confirmed { forms[..at].has(each.form) }
+    invariant confirmed.strictly_sorted((a, b) => a.form < b.form)
+    invariant every done in forms[..at] {
+      signers_of(evidence, done) < min_signers or confirmed.any(each => each.form == done)
+    }
+
+    if confirm(form, by_form[form], min_signers) is some(found) {
+      prove is_confirmed(found, evidence, min_signers)
+      confirmed.push(found)
+    }
+  }
+
   confirmed
+}
+
+// `own` is the evidence of this form.
+fn confirm(form: Form, own: [Evidence], min_signers: MinSigners) -> ConfirmedForm? {
+  claim (result is none) == (signers_in(own) < min_signers)
+  claim if result is some(confirmed) {
+    confirmed.form == form and describes(confirmed, own, min_signers)
+  }
+
+  signers = count_signers(own)
+  if signers < min_signers { return none }
+  ConfirmedForm {
+    form,
+    signers,
+    communities: supported_labels(own, :community, min_signers),
+    age_groups: supported_labels(own, :age_group, min_signers),
+  }
 }
 
 type LabelKind = community | age_group
@@ -140,16 +184,27 @@ fn supported_labels(evidence: [Evidence], kind: LabelKind, min_signers: MinSigne
 
   claim is_ascending(result)
 
-  var backers = Map<Str, Set<Str>>()
-  for each in evidence {
+  var backers = Map<Text, Set<Str>>()
+  for at, each in evidence {
+    invariant every label: Text {
+      (backers.get(label)?.size else 0) == support_for(evidence[..at], kind, label)
+    }
+
+    invariant every label: Text {
+      every signer: Text {
+        (backers.get(label) is some(signers) and signers.has(signer))
+          == evidence[..at].any(done => done.label(kind) == label and done.signer == signer)
+      }
+    }
+
     backers.get_or_insert(each.label(kind), Set()).add(each.signer)
   }
 
-  var supported = List<Text>()
-  for label, signers in backers {
-    if signers.size >= min_signers { supported.push(label) }
-  }
-
+  labels = backers.keys()
+  prove every label: Text { labels.has(label) == backers.has(label) }
+  prove labels.all_distinct(label => label)
+  supported = labels.filter(label => backers[label].size >= min_signers)
+  prove supported.all_distinct(label => label)
   supported.sorted()
 }
 
@@ -198,6 +253,65 @@ pub spec fn is_backed(variant: Variant, evidence: [Evidence], min_signers: Int) 
     }
 }
 
+// Enough different people signed this very form, and it says just what they support.
+pub spec fn is_confirmed(confirmed: ConfirmedForm, evidence: [Evidence], min_signers: Int) -> Bool {
+  describes(confirmed, evidence.filter(each => each.example.form == confirmed.form), min_signers)
+}
+
+pub spec fn describes(confirmed: ConfirmedForm, own: [Evidence], min_signers: Int) -> Bool {
+  opaque
+  confirmed.signers == signers_in(own)
+    and confirmed.signers >= min_signers
+    and is_ascending(confirmed.communities)
+    and is_ascending(confirmed.age_groups)
+    and (every label: Text {
+      confirmed.communities.has(label)
+        == (signers_in(own.filter(each => each.community == label)) >= min_signers)
+    })
+    and every label: Text {
+      confirmed.age_groups.has(label)
+        == (signers_in(own.filter(each => each.age_group == label)) >= min_signers)
+    }
+}
+
+pub spec fn signers_of(evidence: [Evidence], form: Form) -> Int {
+  signers_in(evidence.filter(each => each.example.form == form))
+}
+
+pub spec fn are_all_confirmed(
+  forms: [ConfirmedForm],
+  evidence: [Evidence],
+  min_signers: Int,
+) -> Bool {
+  (every confirmed in forms { is_confirmed(confirmed, evidence, min_signers) })
+    and every form: Form {
+      if signers_of(evidence, form) >= min_signers {
+        forms.any(confirmed => confirmed.form == form)
+      }
+    }
+}
+
+pub spec fn has_headline_order(forms: [ConfirmedForm]) -> Bool {
+  forms.strictly_sorted(
+    (a, b) => a.signers > b.signers or (a.signers == b.signers and a.form < b.form)
+  )
+}
+
+// The variant lists each confirmed form that it has an example of, and no other.
+pub spec fn has_its_forms(variant: Variant, evidence: [Evidence], min_signers: Int) -> Bool {
+  opaque
+  has_headline_order(variant.forms)
+    and (every confirmed in variant.forms {
+      is_confirmed(confirmed, evidence, min_signers)
+        and variant.examples.any(example => example.form == confirmed.form)
+    })
+    and every example in variant.examples {
+      if signers_of(evidence, example.form) >= min_signers {
+        variant.forms.any(confirmed => confirmed.form == example.form)
+      }
+    }
+}
+
 spec fn support_for(evidence: [Evidence], kind: LabelKind, label: Text) -> Int {
   signers_in(evidence.filter(each => each.label(kind) == label))
 }
@@ -217,22 +331,36 @@ spec fn took_part(evidence: [Evidence], signer: Text) -> Int {
   if evidence.any(each => each.signer == signer) { 1 } else { 0 }
 }
 
-spec fn is_ascending(texts: [Text]) -> Bool { texts.strictly_sorted((a, b) => a < b) }
+pub spec fn is_ascending(texts: [Text]) -> Bool { texts.strictly_sorted((a, b) => a < b) }
 
-// The two lists have the same examples, and each variant has as many signers and the same labels.
-// They may differ in any other way in who signed each example, and in those people's profiles.
+// The two lists have the same examples, and each variant and each confirmed form has as many
+// signers and the same labels. They may differ in any other way in who signed each example, and in
+// those people's profiles.
 pub spec fn look_alike(one: [Evidence], other: [Evidence], min_signers: Int) -> Bool {
   one.size == other.size
     and (every i in 0..one.size {
       one[i].example == other[i].example and one[i].variant == other[i].variant
     })
-    and every id: Text {
+    and (every id: Text {
       same_support(
         one.filter(each => each.variant == id),
         other.filter(each => each.variant == id),
         min_signers,
       )
+    })
+    and confirm_alike(one, other, min_signers)
+}
+
+pub spec fn confirm_alike(one: [Evidence], other: [Evidence], min_signers: Int) -> Bool {
+  every form: Form {
+    if signers_of(one, form) >= min_signers or signers_of(other, form) >= min_signers {
+      same_support(
+        one.filter(each => each.example.form == form),
+        other.filter(each => each.example.form == form),
+        min_signers,
+      )
     }
+  }
 }
 
 pub spec fn same_support(a: [Evidence], b: [Evidence], min_signers: Int) -> Bool {

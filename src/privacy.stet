@@ -13,11 +13,12 @@ pub proof fn entry_hides_the_rest(one: View, other: View, gloss: Str) {
   }
 }
 
-// The editions publish the same examples of the gloss, and each variant has as many signers and the
-// same labels.
+// The editions publish the same examples of the gloss, and each variant and each confirmed sign
+// has as many signers and the same labels.
 spec fn View.publishes_as(self, other: View, gloss: Str) -> Bool {
   @min_signers == other.min_signers
     and (every shown: Published { @shows(gloss, shown) == other.shows(gloss, shown) })
+    and @confirms_as(other, gloss)
     and (every id: Text {
       @supporters(gloss, id).size == other.supporters(gloss, id).size
     })
@@ -27,6 +28,19 @@ spec fn View.publishes_as(self, other: View, gloss: Str) -> Bool {
           and @has_age_group(gloss, id, label) == other.has_age_group(gloss, id, label)
       }
     }
+}
+
+// This asks nothing of a form that neither edition confirms, so its count stays hidden.
+spec fn View.confirms_as(self, other: View, gloss: Str) -> Bool {
+  every form: Form {
+    if @confirms(gloss, form) or other.confirms(gloss, form) {
+      @backers(gloss, form).size == other.backers(gloss, form).size and every label: Text {
+        @form_has_community(gloss, form, label) == other.form_has_community(gloss, form, label)
+          and @form_has_age_group(gloss, form, label)
+            == other.form_has_age_group(gloss, form, label)
+      }
+    }
+  }
 }
 
 spec fn View.shows(self, gloss: Str, shown: Published) -> Bool {
@@ -67,6 +81,7 @@ proof fn evidence_looks_alike(one: View, other: View, gloss: Str, a: [Evidence],
   require other.is_all_evidence(gloss, b), is_in_id_order(b)
   claim entries.look_alike(a, b, one.min_signers)
 
+  evidence_confirms_alike(one, other, gloss, a, b)
   listed_in_order(one, gloss, a)
   listed_in_order(other, gloss, b)
   same_members_sorted(as_published(a), as_published(b), (x, y) => x.example.id < y.example.id)
@@ -86,5 +101,25 @@ proof fn evidence_looks_alike(one: View, other: View, gloss: Str, a: [Evidence],
   } by {
     counts_agree(one, gloss, a, id)
     counts_agree(other, gloss, b, id)
+  }
+}
+
+proof fn evidence_confirms_alike(one: View, other: View, gloss: Str, a: [Evidence], b: [Evidence]) {
+  require one.min_signers == other.min_signers, one.confirms_as(other, gloss)
+  require one.is_all_evidence(gloss, a), other.is_all_evidence(gloss, b)
+  claim entries.confirm_alike(a, b, one.min_signers)
+
+  prove every form: Form {
+    if entries.signers_of(a, form) >= one.min_signers
+        or entries.signers_of(b, form) >= one.min_signers {
+      entries.same_support(
+        a.filter(each => each.example.form == form),
+        b.filter(each => each.example.form == form),
+        one.min_signers,
+      )
+    }
+  } by {
+    form_counts_agree(one, gloss, a, form)
+    form_counts_agree(other, gloss, b, form)
   }
 }

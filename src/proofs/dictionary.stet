@@ -4,8 +4,10 @@ part of dictionary
 proof fn backed_is_true(view: View, gloss: Str, evidence: [Evidence], variant: Variant) {
   require view.is_all_evidence(gloss, evidence)
   require entries.is_backed(variant, evidence, view.min_signers)
+  require entries.has_its_forms(variant, evidence, view.min_signers)
   claim view.is_true_variant(gloss, variant)
 
+  forms_are_true(view, gloss, evidence, variant)
   own = evidence.filter(each => each.variant == variant.id)
   counts_agree(view, gloss, evidence, variant.id)
   prove every example: Example {
@@ -13,6 +15,37 @@ proof fn backed_is_true(view: View, gloss: Str, evidence: [Evidence], variant: V
       view.published((signer, example.id), gloss) == Published { variant: variant.id, example }
     }
   }
+}
+
+proof fn forms_are_true(view: View, gloss: Str, evidence: [Evidence], variant: Variant) {
+  require view.is_all_evidence(gloss, evidence)
+  require entries.has_its_forms(variant, evidence, view.min_signers)
+  claim view.has_true_forms(gloss, variant)
+
+  prove every confirmed in variant.forms { view.is_true_form(gloss, confirmed) } by {
+    confirmed_is_true(view, gloss, evidence, confirmed)
+  }
+
+  prove every example in variant.examples {
+    entries.signers_of(evidence, example.form) == view.backers(gloss, example.form).size
+  } by {
+    form_counts_agree(view, gloss, evidence, example.form)
+  }
+}
+
+proof fn confirmed_is_true(view: View, gloss: Str, evidence: [Evidence], confirmed: ConfirmedForm) {
+  require view.is_all_evidence(gloss, evidence)
+  require entries.is_confirmed(confirmed, evidence, view.min_signers)
+  claim view.is_true_form(gloss, confirmed)
+
+  form_counts_agree(view, gloss, evidence, confirmed.form)
+}
+
+proof fn confirmed_is_held(view: View, sign: Sign) {
+  require view.confirms(sign.gloss, sign.form)
+  claim any key: ObservationKey { view.state.observations.row(key)?.sign == sign }
+
+  prove view.has_signed_form(view.backers(sign.gloss, sign.form)[0].0, sign.gloss, sign.form)
 }
 
 // Counting the different signers in the evidence is the same as counting rows of the profiles
@@ -43,6 +76,58 @@ proof fn counts_agree(view: View, gloss: Str, evidence: [Evidence], id: Text) {
   }
 
   prove roll.all_distinct(row => row.0)
+  counts_match(own, people)
+}
+
+// The same, for one form.
+proof fn form_counts_agree(view: View, gloss: Str, evidence: [Evidence], form: Form) {
+  require view.is_all_evidence(gloss, evidence)
+  claim entries.signers_of(evidence, form) == view.backers(gloss, form).size
+  claim every label: Text {
+    entries.signers_in(
+      evidence.filter(each => each.example.form == form).filter(each => each.community == label)
+    ) == view.backers(gloss, form).count(row => row.1.community == label)
+  }
+
+  claim every label: Text {
+    entries.signers_in(
+      evidence.filter(each => each.example.form == form).filter(each => each.age_group == label)
+    ) == view.backers(gloss, form).count(row => row.1.age_group == label)
+  }
+
+  own = evidence.filter(each => each.example.form == form)
+  prove every signer: Text {
+    view.has_signed_form(signer, gloss, form) == own.any(each => each.signer == signer)
+  }
+
+  prove view.state.profiles.entries().all_distinct(row => row.0)
+  counts_match(own, view.backers(gloss, form))
+}
+
+// `people` has the profile of each signer of `own` once, and no other.
+proof fn counts_match(own: [Evidence], people: [(Text, Profile)]) {
+  require people.all_distinct(row => row.0)
+  require every each in own { people.any(row => row.0 == each.signer) }
+  require every row in people { own.any(each => each.signer == row.0) }
+  require every row in people {
+    every each in own {
+      if each.signer == row.0 {
+        each.community == row.1.community and each.age_group == row.1.age_group
+      }
+    }
+  }
+
+  claim entries.signers_in(own) == people.size
+  claim every label: Text {
+    entries.signers_in(own.filter(each => each.community == label))
+      == people.count(row => row.1.community == label)
+  }
+
+  claim every label: Text {
+    entries.signers_in(own.filter(each => each.age_group == label))
+      == people.count(row => row.1.age_group == label)
+  }
+
   prove entries.signers_in(own) == people.size by { counts_profiles(own, people, _ => true) }
   prove every label: Text {
     entries.signers_in(own.filter(each => each.community == label))
@@ -98,5 +183,26 @@ proof fn three_of(view: View, gloss: Str, variant: Str, fits: fn(Profile) -> Boo
     prove view.backs(a, gloss, variant, fits)
       and view.backs(b, gloss, variant, fits)
       and view.backs(c, gloss, variant, fits)
+  }
+}
+
+proof fn three_backers(view: View, gloss: Str, form: Form, fits: fn(Profile) -> Bool) {
+  require view.state.holds_only_consented()
+  claim if view.backers(gloss, form).count(row => fits(row.1)) >= 3 {
+    view.three_signed(gloss, form, fits)
+  }
+
+  prove view.state.profiles.entries().all_distinct(row => row.0)
+  prove view.backers(gloss, form).all_distinct(row => row.0)
+
+  people = view.backers(gloss, form).filter(row => fits(row.1))
+  prove every row in people { view.backs_form(row.0, gloss, form, fits) }
+  prove people.all_distinct(row => row.0)
+  if people.size >= 3 {
+    (a, b, c) = (people[0].0, people[1].0, people[2].0)
+    prove a != b and a != c and b != c
+    prove view.backs_form(a, gloss, form, fits)
+      and view.backs_form(b, gloss, form, fits)
+      and view.backs_form(c, gloss, form, fits)
   }
 }

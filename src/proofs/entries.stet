@@ -22,6 +22,7 @@ proof fn same_variant(
 ) {
   require look_alike(one, other, min_signers), a.id == b.id
   require is_backed(a, one, min_signers), is_backed(b, other, min_signers)
+  require has_its_forms(a, one, min_signers), has_its_forms(b, other, min_signers)
   require is_ascending(a.communities), is_ascending(b.communities)
   require is_ascending(a.age_groups), is_ascending(b.age_groups)
   claim a == b
@@ -31,6 +32,46 @@ proof fn same_variant(
   prove every label: Text { a.age_groups.has(label) == b.age_groups.has(label) }
   same_members_sorted(a.communities, b.communities, (x, y) => x < y)
   same_members_sorted(a.age_groups, b.age_groups, (x, y) => x < y)
+
+  prove a.examples == b.examples
+  prove every form in a.forms { b.forms.has(form) } by {
+    also_listed(form, a, b, one, other, min_signers)
+  }
+
+  prove every form in b.forms { a.forms.has(form) } by {
+    also_listed(form, b, a, other, one, min_signers)
+  }
+
+  same_members_sorted(
+    a.forms,
+    b.forms,
+    (x, y) => x.signers > y.signers or (x.signers == y.signers and x.form < y.form),
+  )
+}
+
+proof fn also_listed(
+  listed: ConfirmedForm,
+  a: Variant,
+  b: Variant,
+  one: [Evidence],
+  other: [Evidence],
+  min_signers: Int,
+) {
+  require confirm_alike(one, other, min_signers), a.examples == b.examples, a.forms.has(listed)
+  require has_its_forms(a, one, min_signers), has_its_forms(b, other, min_signers)
+  claim b.forms.has(listed)
+
+  prove is_confirmed(listed, one, min_signers)
+  prove signers_of(other, listed.form) >= min_signers
+  prove b.forms.any(each => each.form == listed.form)
+
+  if b.forms.first_where(each => each.form == listed.form) is some(twin) {
+    prove is_confirmed(twin, other, min_signers)
+    prove every label: Text { listed.communities.has(label) == twin.communities.has(label) }
+    prove every label: Text { listed.age_groups.has(label) == twin.age_groups.has(label) }
+    same_members_sorted(listed.communities, twin.communities, (x, y) => x < y)
+    same_members_sorted(listed.age_groups, twin.age_groups, (x, y) => x < y)
+  }
 }
 
 proof fn same_examples(one: [Evidence], other: [Evidence], id: Text) {
