@@ -118,6 +118,15 @@ fn list_minimal_pairs(
   filters: Filters,
   contrast: Contrast,
 ) -> Response {
+  claim before dictionary.View.confirmed_signs(view) { view.number == number }
+  claim before minimal_pairs.find(confirmed, _, _, _) {
+    any dictionary.View.confirmed_signs(_) returned all { identical(confirmed, all[..]) }
+  }
+
+  claim if succeeds {
+    any minimal_pairs.find(_, _, _, _) returned page { identical(result, uncached(page)) }
+  }
+
   filter = minimal_pairs.Filter { query: filters.query(), differs_in: contrast.differs_in }
   after = paging.read_cursor<minimal_pairs.Place>(filters.from)
   uncached(database.read(request, state => {
@@ -128,6 +137,15 @@ fn list_minimal_pairs(
 data OfKind is http.Query { kind: inventory.Kind?, from: Text = "", limit: PageSize = 50 }
 
 fn list_inventory(_: Anyone, request: Request, number: Int, query: OfKind) -> Response {
+  claim before dictionary.View.confirmed_signs(view) { view.number == number }
+  claim before inventory.find(confirmed, _, _, _) {
+    any dictionary.View.confirmed_signs(_) returned all { identical(confirmed, all[..]) }
+  }
+
+  claim if succeeds {
+    any inventory.find(_, _, _, _) returned page { identical(result, uncached(page)) }
+  }
+
   after = paging.read_cursor<inventory.Place>(query.from)
   uncached(database.read(request, state => {
     inventory.find(find_edition(state, number).confirmed_signs(), query.kind, after, query.limit)

@@ -1,4 +1,7 @@
 // An edition's minimal pairs. This sees only its confirmed signs, so it can reveal nothing else.
+part proofs/minimal_pairs
+
+import codec
 import json { Json }
 import ./dictionary { ConfirmedSign }
 import ./paging { Page, PageSize }
@@ -28,26 +31,104 @@ fn Pair.place(self) -> Place {
 
 pub data Filter { query: Query, differs_in: Feature? }
 
-// Returns the first pairs after that place which fit the filter. `confirmed` has to be in order.
+// Returns the first pairs after that place which fit the filter.
 pub fn find(
   confirmed: [ConfirmedSign],
   filter: Filter,
   after: Place?,
   limit: PageSize,
 ) -> Page<Pair> {
-  alike = group_alike(confirmed)
-  var found = List<Pair>()
-  for a in confirmed {
-    if found.size > limit { break }
-    if after is some(last) and a.sign < last.a { continue }
-    for at in partners_of(a, confirmed, alike, filter) {
-      b = confirmed[at]
-      if after is some(last) and Place { a: a.sign, b: b.sign } <= last { continue }
-      found.push(pair_of(a, b))
+  proved require dictionary.is_in_sign_order(confirmed)
+  claim result.items.size <= limit
+  claim are_true(result.items, confirmed, filter, after) and is_in_order(result.items)
+
+  // A pair that's due is left out only if it comes after a full page that has a cursor.
+  claim every a in confirmed {
+    every b in confirmed {
+      if is_due(a, b, filter, after) and not lists(result.items, a, b) {
+        result.next is not none and result.items.size == limit and comes_after(a, b, result.items)
+      }
     }
   }
 
+  // The next page starts just after this one's last pair.
+  claim if result.next is some(cursor) {
+    result.items.last() is some(last) and cursor == paging.cursor_at(last.place())
+  }
+
+  found = gather(confirmed, filter, after, limit)
+
+  proof cut_comes_after(found, min(limit, found.size))
   paging.first_page(found, limit, pair => pair.place())
+}
+
+// Stops once it has more than `limit`, so that the page knows whether there's another.
+fn gather(
+  confirmed: [ConfirmedSign],
+  filter: Filter,
+  after: Place?,
+  limit: PageSize,
+) -> List<Pair> {
+  proved require dictionary.is_in_sign_order(confirmed)
+  claim are_true(result, confirmed, filter, after) and is_in_order(result)
+  claim every a in confirmed {
+    every b in confirmed {
+      if is_due(a, b, filter, after) and not lists(result, a, b) {
+        result.size > limit and comes_after(a, b, result)
+      }
+    }
+  }
+
+  alike = group_alike(confirmed)
+  var found = List<Pair>()
+  for at, a in confirmed {
+    invariant are_true(found, confirmed, filter, after)
+    invariant is_in_order(found)
+    invariant every pair in found {
+      every later in confirmed[at..] { pair.place().a < later.sign }
+    }
+
+    invariant every done in confirmed[..at] {
+      every b in confirmed {
+        if is_due(done, b, filter, after) { lists(found, done, b) }
+      }
+    }
+
+    if found.size > limit { break }
+    found.append(pairs_from(a, confirmed, alike, filter, after))
+  }
+
+  found
+}
+
+// Returns the pairs that have this sign as their `a`.
+fn pairs_from(
+  a: ConfirmedSign,
+  confirmed: [ConfirmedSign],
+  alike: Alike,
+  filter: Filter,
+  after: Place?,
+) -> List<Pair> {
+  proved require dictionary.is_in_sign_order(confirmed)
+    and confirmed.has(a)
+    and has_all(alike, confirmed)
+  claim are_true(result, confirmed, filter, after) and is_in_order(result)
+  claim every pair in result { pair.place().a == a.sign }
+  claim every b in confirmed {
+    if is_due(a, b, filter, after) { lists(result, a, b) }
+  }
+
+  if after is some(last) and a.sign < last.a { return [] }
+  partners = partners_of(a, confirmed, alike, filter)
+  due = partners.filter(at => if after is some(last) {
+    Place { a: a.sign, b: confirmed[at].sign } > last
+  } else {
+    true
+  })
+
+  prove due.strictly_sorted((i, j) => i < j)
+  prove every at, b in confirmed { due.has(at) == is_due(a, b, filter, after) }
+  due.map(at => pair_of(a, confirmed[at]))
 }
 
 // For each pattern that leaves one feature open, the positions of the signs that match it. Two
@@ -55,8 +136,12 @@ pub fn find(
 type Alike = Map<Pattern, List<Int>>
 
 fn group_alike(confirmed: [ConfirmedSign]) -> Alike {
+  claim has_all(result, confirmed)
+
   var alike = Alike()
   for at, each in confirmed {
+    invariant has_all(alike, confirmed[..at])
+
     for feature in Feature.all {
       alike.get_or_insert(each.sign.form.with_any(feature), []).push(at)
     }
@@ -72,26 +157,49 @@ fn partners_of(
   alike: Alike,
   filter: Filter,
 ) -> List<Int> {
-  if not has_labels(a, filter.query) { return [] }
-  a_fits = fits(a.sign, filter.query)
-  var partners = List<Int>()
-  for feature in Feature.all {
-    if filter.differs_in is some(wanted) and wanted != feature { continue }
-    for at in alike[a.sign.form.with_any(feature)] {
-      b = confirmed[at]
-      if a.sign.gloss < b.sign.gloss
-          and (a_fits or fits(b.sign, filter.query))
-          and signs.sole_difference(a.sign.form, b.sign.form) == feature
-          and has_labels(b, filter.query) {
-        partners.push(at)
-      }
-    }
+  proved require has_all(alike, confirmed)
+  claim result.strictly_sorted((i, j) => i < j)
+  claim every at in result { 0 <= at < confirmed.size }
+  claim every at, b in confirmed { result.has(at) == is_listed(a, b, filter) }
+
+  var partners = Feature.all.flat_map(feature => partners_by(feature, a, confirmed, alike, filter))
+  prove every at, b in confirmed { partners.has(at) == is_listed(a, b, filter) }
+  spec unsorted = partners
+  partners.sort()
+  partners.dedup()
+  prove every at: Int { partners.has(at) == unsorted.has(at) }
+  partners
+}
+
+fn partners_by(
+  feature: Feature,
+  a: ConfirmedSign,
+  confirmed: [ConfirmedSign],
+  alike: Alike,
+  filter: Filter,
+) -> List<Int> {
+  proved require has_all(alike, confirmed)
+  claim every at in result { 0 <= at < confirmed.size }
+  claim every at, b in confirmed {
+    result.has(at)
+      == (is_listed(a, b, filter) and signs.sole_difference(a.sign.form, b.sign.form) == feature)
   }
 
-  partners.sorted()
+  if filter.differs_in is some(wanted) and wanted != feature { return [] }
+  if not has_labels(a, filter.query) { return [] }
+  a_fits = fits(a.sign, filter.query)
+  alike[a.sign.form.with_any(feature)].filter(at => {
+    b = confirmed[at]
+    a.sign.gloss < b.sign.gloss
+      and (a_fits or fits(b.sign, filter.query))
+      and signs.sole_difference(a.sign.form, b.sign.form) == feature
+      and has_labels(b, filter.query)
+  })
 }
 
 fn fits(sign: Sign, query: Query) -> Bool {
+  claim result == is_asked_for(sign, query)
+
   (query.gloss is none or query.gloss == sign.gloss) and query.pattern.matches(sign.form)
 }
 
@@ -102,6 +210,8 @@ fn has_labels(each: ConfirmedSign, query: Query) -> Bool {
 }
 
 fn pair_of(a: ConfirmedSign, b: ConfirmedSign) -> Pair {
+  claim shows(result, a, b)
+
   Pair {
     differs_in: signs.sole_difference(a.sign.form, b.sign.form) else panic("they're a pair"),
     a: side_of(a),
@@ -117,5 +227,77 @@ fn side_of(each: ConfirmedSign) -> Side {
     variant: each.variant,
     form: each.sign.form,
     signers: each.signers,
+  }
+}
+
+// ## What the claims mean
+
+// These two are a minimal pair, in this order, and it fits the filter.
+pub spec fn is_listed(a: ConfirmedSign, b: ConfirmedSign, filter: Filter) -> Bool {
+  feature = signs.sole_difference(a.sign.form, b.sign.form) else return false
+  query = filter.query
+  a.sign.gloss < b.sign.gloss
+    and (if filter.differs_in is some(wanted) { feature == wanted })
+    and (is_asked_for(a.sign, query) or is_asked_for(b.sign, query))
+    and (if query.community is some(label) {
+      a.communities.has(label) and b.communities.has(label)
+    })
+    and if query.age_group is some(label) { a.age_groups.has(label) and b.age_groups.has(label) }
+}
+
+spec fn is_asked_for(sign: Sign, query: Query) -> Bool {
+  (if query.gloss is some(gloss) { sign.gloss == gloss })
+    and search.allows(query.pattern.handshape, sign.form.handshape)
+    and search.allows(query.pattern.location, sign.form.location)
+    and search.allows(query.pattern.movement, sign.form.movement)
+}
+
+pub spec fn is_due(a: ConfirmedSign, b: ConfirmedSign, filter: Filter, after: Place?) -> Bool {
+  is_listed(a, b, filter) and if after is some(last) { last < Place { a: a.sign, b: b.sign } }
+}
+
+// The pair has each sign's own variant and count, and just the labels that both have.
+spec fn shows(pair: Pair, a: ConfirmedSign, b: ConfirmedSign) -> Bool {
+  pair.place() == Place { a: a.sign, b: b.sign }
+    and pair.a.variant == a.variant
+    and pair.a.signers == a.signers
+    and pair.b.variant == b.variant
+    and pair.b.signers == b.signers
+    and signs.sole_difference(a.sign.form, b.sign.form) == pair.differs_in
+    and (every label: Text {
+      pair.communities.has(label) == (a.communities.has(label) and b.communities.has(label))
+    })
+    and every label: Text {
+      pair.age_groups.has(label) == (a.age_groups.has(label) and b.age_groups.has(label))
+    }
+}
+
+spec fn are_true(pairs: [Pair], confirmed: [ConfirmedSign], filter: Filter, after: Place?) -> Bool {
+  every pair in pairs {
+    any a in confirmed {
+      any b in confirmed { is_due(a, b, filter, after) and shows(pair, a, b) }
+    }
+  }
+}
+
+// So none is there twice.
+spec fn is_in_order(pairs: [Pair]) -> Bool {
+  pairs.strictly_sorted((x, y) => x.place() < y.place())
+}
+
+spec fn lists(pairs: [Pair], a: ConfirmedSign, b: ConfirmedSign) -> Bool {
+  pairs.any(pair => pair.place() == Place { a: a.sign, b: b.sign })
+}
+
+spec fn comes_after(a: ConfirmedSign, b: ConfirmedSign, pairs: [Pair]) -> Bool {
+  every pair in pairs { pair.place() < Place { a: a.sign, b: b.sign } }
+}
+
+// Each sign is in the list of each of its patterns.
+spec fn has_all(alike: Alike, confirmed: [ConfirmedSign]) -> Bool {
+  every at, each in confirmed {
+    every feature: Feature {
+      alike.get(each.sign.form.with_any(feature)) is some(positions) and positions.has(at)
+    }
   }
 }

@@ -21,6 +21,8 @@ pub fn of<T: Copy + Owned>(take page: store.Page<T>) -> Page<T> {
 // ## Lists that are worked out at each request
 // A cursor is the sort key of the last item that was sent, so it keeps its place when items go.
 
+pub fn cursor_at<Key: Json>(key: Key) -> Text { codec.base64_url(json.encode(key)) }
+
 // Returns the key that the page has to start after, or none for the first page.
 pub fn read_cursor<Key: Json + Owned>(from: Str) -> Key? {
   if from == "" { return none }
@@ -38,8 +40,11 @@ pub fn first_page<T: Copy + Owned, Key: Json + Owned>(
   limit: PageSize,
   key: fn(T) -> Key,
 ) -> Page<T> {
+  claim identical(result.items, (old items)[..min(limit, (old items).size)])
+  claim (result.next is none) == ((old items).size <= limit)
+
   if items.size <= limit { return Page { items, next: none } }
   items.truncate(limit)
-  next = codec.base64_url(json.encode(key(items[limit - 1])))
+  next = cursor_at(key(items[limit - 1]))
   Page { items, next }
 }

@@ -185,7 +185,7 @@ spec fn Query.accepts(self, variant: Variant) -> Bool {
     }
 }
 
-spec fn allows(wanted: Str, value: Str) -> Bool { wanted.size == 0 or wanted == value }
+pub spec fn allows(wanted: Str, value: Str) -> Bool { wanted.size == 0 or wanted == value }
 
 spec fn Query.is_met_by(self, entry: Entry) -> Bool {
   (if @gloss is some(gloss) { entry.gloss == gloss })
