@@ -25,6 +25,11 @@ pub fn find(
   after: Place?,
   limit: PageSize,
 ) -> Page<Item> {
+  claim result.items.size <= limit
+  claim every item in result.items {
+    any each in confirmed { has_value(each, item.kind, item.value) }
+  }
+
   kinds = Kind.all.filter(kind => wanted is none or wanted == kind)
   var items = kinds.flat_map(kind => items_of(kind, confirmed))
   if after is some(last) { items.retain(item => item.place() > last) }
@@ -32,6 +37,10 @@ pub fn find(
 }
 
 fn items_of(kind: Kind, confirmed: [ConfirmedSign]) -> List<Item> {
+  claim every item in result {
+    item.kind == kind and any each in confirmed { has_value(each, kind, item.value) }
+  }
+
   match kind {
     :handshape => feature_items(kind, confirmed, :handshape)
     :location => feature_items(kind, confirmed, :location)
@@ -43,10 +52,18 @@ fn items_of(kind: Kind, confirmed: [ConfirmedSign]) -> List<Item> {
 
 // A pair that differs in this feature has a value on just one side, so it counts once for each.
 fn feature_items(kind: Kind, confirmed: [ConfirmedSign], feature: Feature) -> List<Item> {
+  claim every item in result {
+    item.kind == kind and any each in confirmed { each.sign.form.value_of(feature) == item.value }
+  }
+
   signs = confirmed.map(each => each.sign)
   partners = count_partners(signs, feature)
   var items = Map<Text, Item>()
   for at, sign in signs {
+    invariant every _, item in items {
+      item.kind == kind and any each in confirmed { each.sign.form.value_of(feature) == item.value }
+    }
+
     value = sign.form.value_of(feature)
     edit item = items.get_or_insert(value, Item { kind, value, signs: 0, pairs: 0 })
     item.signs += 1
@@ -62,9 +79,19 @@ fn label_items(
   confirmed: [ConfirmedSign],
   labels_of: fn(ConfirmedSign) -> List<Text>,
 ) -> List<Item> {
+  claim every item in result {
+    item.kind == kind and any each in confirmed { labels_of(each).has(item.value) }
+  }
+
   var labelled = Map<Text, List<Sign>>()
   for each in confirmed {
-    for label in labels_of(each) { labelled.get_or_insert(label, []).push(each.sign) }
+    invariant every value, _ in labelled { confirmed.any(one => labels_of(one).has(value)) }
+
+    for label in labels_of(each) {
+      invariant every value, _ in labelled { confirmed.any(one => labels_of(one).has(value)) }
+
+      labelled.get_or_insert(label, []).push(each.sign)
+    }
   }
 
   labelled.map((value, signs) => {
@@ -90,4 +117,16 @@ fn count_sharing<K: Key + Copy + Owned>(signs: [Sign], key_of: fn(Sign) -> K) ->
   var counts = Map<K, Int>()
   for key in keys { counts.increment(key) }
   keys.map(key => counts[key])
+}
+
+// ## What the claims mean
+
+spec fn has_value(each: ConfirmedSign, kind: Kind, value: Text) -> Bool {
+  match kind {
+    :handshape => each.sign.form.handshape == value
+    :location => each.sign.form.location == value
+    :movement => each.sign.form.movement == value
+    :community => each.communities.has(value)
+    :age_group => each.age_groups.has(value)
+  }
 }

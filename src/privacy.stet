@@ -1,4 +1,5 @@
-// Proves that an entry depends on nothing but what it's meant to publish. Nothing calls this code.
+// Proves that an entry, and the list of confirmed signs, depend on nothing but what they're meant
+// to publish. Nothing calls this code.
 part of dictionary
 
 // The two stores may differ in anything else, so an entry tells nothing more of who signed, of
@@ -10,6 +11,21 @@ pub proof fn entry_hides_the_rest(one: View, other: View, gloss: Str) {
   if one.evidence_for(gloss) returns a and other.evidence_for(gloss) returns b {
     evidence_looks_alike(one, other, gloss, a, b)
     entries.entry_hides_signers(gloss, a, b, one.min_signers)
+  }
+}
+
+// The minimal pairs and the inventory are worked out from this list alone.
+pub proof fn confirmed_signs_hide_the_rest(one: View, other: View) {
+  require one.state.publishes_signs_together(), other.state.publishes_signs_together()
+  require every gloss: Text { one.publishes_as(other, gloss) }
+  claim if one.confirmed_signs() returns first and other.confirmed_signs() returns second {
+    first == second
+  }
+
+  if one.confirmed_signs() returns a and other.confirmed_signs() returns b {
+    prove every each in a { b.has(each) } by { also_confirmed(one, other, each, b) }
+    prove every each in b { a.has(each) } by { also_confirmed(other, one, each, a) }
+    same_members_sorted(a, b, (x, y) => x.sign < y.sign)
   }
 }
 
@@ -121,5 +137,33 @@ proof fn evidence_confirms_alike(one: View, other: View, gloss: Str, a: [Evidenc
   } by {
     form_counts_agree(one, gloss, a, form)
     form_counts_agree(other, gloss, b, form)
+  }
+}
+
+proof fn also_confirmed(one: View, other: View, listed: ConfirmedSign, others: [ConfirmedSign]) {
+  require other.state.publishes_signs_together(), one.publishes_as(other, listed.sign.gloss)
+  require one.is_true_sign(listed), every each in others { other.is_true_sign(each) }
+  require if other.confirms(listed.sign.gloss, listed.sign.form) {
+    others.any(each => each.sign == listed.sign)
+  }
+
+  claim others.has(listed)
+
+  gloss = listed.sign.gloss
+  prove one.is_true_form(gloss, listed.as_form())
+  prove other.confirms(gloss, listed.sign.form)
+  if others.first_where(each => each.sign == listed.sign) is some(twin) {
+    prove other.is_true_form(gloss, twin.as_form())
+    prove every label: Text { listed.communities.has(label) == twin.communities.has(label) }
+    prove every label: Text { listed.age_groups.has(label) == twin.age_groups.has(label) }
+    same_members_sorted(listed.communities, twin.communities, (x, y) => x < y)
+    same_members_sorted(listed.age_groups, twin.age_groups, (x, y) => x < y)
+    prove every key: ObservationKey {
+      if one.published(key, gloss) is some(shown) {
+        one.shows(gloss, shown) and other.shows(gloss, shown)
+      }
+    }
+
+    prove listed.variant == twin.variant
   }
 }

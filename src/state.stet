@@ -294,7 +294,33 @@ spec fn State.keeps_editions_of(self, before: State) -> Bool {
   }
 }
 
+// In each edition that's out, all the examples of one sign are in one variant.
+pub spec fn State.publishes_signs_together(self) -> Bool {
+  every number: Int {
+    every one: ObservationKey {
+      every other: ObservationKey {
+        if @editions.row(number) is not none
+            and @observations.row(one) is some(a)
+            and @observations.row(other) is some(b)
+            and a.sign == b.sign
+            and a.standing_in(number).review is :approved
+            and b.standing_in(number).review is :approved {
+          a.standing_in(number).variant == b.standing_in(number).variant
+        }
+      }
+    }
+  }
+}
+
+// Every change keeps that true, since the rules above prove the rest of what this requires.
+pub proof fn editions_keep_signs_together(before: State, after: State) {
+  require before.publishes_signs_together(), observations.keeps_signs_together(after.observations)
+  require after.keeps_editions_of(before), after.releases_latest_since(before)
+  claim after.publishes_signs_together()
+}
+
 pub proof fn a_new_store_is_valid() {
+  claim State {}.publishes_signs_together()
   claim State {}.holds_only_consented() and State {}.numbers_editions()
   claim observations.keeps_signs_together(State {}.observations)
   claim observations.keeps_glosses_apart(State {}.observations)
