@@ -66,9 +66,6 @@ pub fn View.confirmed_signs(self) -> List<ConfirmedSign> {
   glosses = @glosses()
   var confirmed = List<ConfirmedSign>()
   for at, gloss in glosses {
-    invariant every each in confirmed { @is_true_sign(each) }
-    invariant every each in confirmed { glosses[..at].has(each.sign.gloss) }
-    invariant is_in_sign_order(confirmed)
     invariant every sign: Sign {
       if glosses[..at].has(sign.gloss) and @confirms(sign.gloss, sign.form) {
         confirmed.any(each => each.sign == sign)
@@ -77,12 +74,6 @@ pub fn View.confirmed_signs(self) -> List<ConfirmedSign> {
 
     prove every each in confirmed { each.sign.gloss < gloss }
     confirmed.append(@confirmed_signs_of(gloss))
-  }
-
-  prove every sign: Sign {
-    if @confirms(sign.gloss, sign.form) { glosses.has(sign.gloss) }
-  } by {
-    confirmed_is_held(self, sign)
   }
 
   confirmed

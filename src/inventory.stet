@@ -85,8 +85,6 @@ fn label_items(
 
   var labelled = Map<Text, List<Sign>>()
   for each in confirmed {
-    invariant every value, _ in labelled { confirmed.any(one => labels_of(one).has(value)) }
-
     for label in labels_of(each) {
       invariant every value, _ in labelled { confirmed.any(one => labels_of(one).has(value)) }
 

@@ -83,7 +83,6 @@ fn gather(
   var found = List<Pair>()
   for at, a in confirmed {
     invariant are_true(found, confirmed, filter, after)
-    invariant is_in_order(found)
     invariant every pair in found {
       every later in confirmed[at..] { pair.place().a < later.sign }
     }

@@ -23,6 +23,7 @@ pub proof fn confirmed_signs_hide_the_rest(one: View, other: View) {
   }
 
   if one.confirmed_signs() returns a and other.confirmed_signs() returns b {
+    // Each list has all of the other's signs, and there's one way to put them in order.
     prove every each in a { b.has(each) } by { also_confirmed(one, other, each, b) }
     prove every each in b { a.has(each) } by { also_confirmed(other, one, each, a) }
     same_members_sorted(a, b, (x, y) => x.sign < y.sign)

@@ -41,13 +41,6 @@ proof fn confirmed_is_true(view: View, gloss: Str, evidence: [Evidence], confirm
   form_counts_agree(view, gloss, evidence, confirmed.form)
 }
 
-proof fn confirmed_is_held(view: View, sign: Sign) {
-  require view.confirms(sign.gloss, sign.form)
-  claim any key: ObservationKey { view.state.observations.row(key)?.sign == sign }
-
-  prove view.has_signed_form(view.backers(sign.gloss, sign.form)[0].0, sign.gloss, sign.form)
-}
-
 // Counting the different signers in the evidence is the same as counting rows of the profiles
 // table.
 proof fn counts_agree(view: View, gloss: Str, evidence: [Evidence], id: Text) {

@@ -33,7 +33,6 @@ proof fn same_variant(
   same_members_sorted(a.communities, b.communities, (x, y) => x < y)
   same_members_sorted(a.age_groups, b.age_groups, (x, y) => x < y)
 
-  prove a.examples == b.examples
   prove every form in a.forms { b.forms.has(form) } by {
     also_listed(form, a, b, one, other, min_signers)
   }
@@ -62,8 +61,6 @@ proof fn also_listed(
   claim b.forms.has(listed)
 
   prove is_confirmed(listed, one, min_signers)
-  prove signers_of(other, listed.form) >= min_signers
-  prove b.forms.any(each => each.form == listed.form)
 
   if b.forms.first_where(each => each.form == listed.form) is some(twin) {
     prove is_confirmed(twin, other, min_signers)
