@@ -20,7 +20,7 @@ None.
 - The contributor is the signer, with an account of their own. Nobody consents for them, not even a guardian.
 - The participant code is the test of one person, so no two accounts may share one. A withdrawal frees it.
 - Supported labels and counts are published, though they can show an example's group.
-- The time that a search takes may hint that a gloss has unpublished observations, though not what or whose they are.
+- The time that a search takes may hint that a gloss or the service has unpublished observations, though not what or whose they are.
 - There's no password reset, since whoever could reset one could consent in the signer's place. A locked-out signer asks an editor to withdraw for them. Their account stays, and only its owner can consent again.
 - An editor who withdraws for a signer has to send that signer's name exactly as `GET /signers` shows it, so even another case gets 409 `wrong_signer`. The service can't tell whether the signer asked.
 - An editor who lists a signer's examples or withdraws for them gets the same 404 for an unknown id as for an account that doesn't consent.

@@ -20,7 +20,7 @@ An edition holds no copy of anything. It's worked out at each request from the o
     stet build
     ADMIN_NAME=admin ADMIN_PASSWORD='a long password' tmp/main
 
-It listens on `HOST` and `PORT` (127.0.0.1:8080), and saves its data in the folder `DATA` (data/). When you deploy it, set `HOSTS` to its public names. 110,000 observations took about 260 MB of memory. Keep the data under half of the memory limit (`STET_MEMORY`), since a full server may refuse a large withdrawal.
+It listens on `HOST` and `PORT` (127.0.0.1:8080), and saves its data in the folder `DATA` (data/). When you deploy it, set `HOSTS` to its public names. 110,000 observations took about 260 MB of memory. Keep the data under half of the memory limit (`STET_MEMORY`), since a full server may refuse a large withdrawal, though only whole. Each page of `minimal-pairs` or `inventory` goes over all the observations, which took 0.1 to 0.5 s for 100,000.
 
 `ADMIN_NAME` adds an admin only the first time that it's given that name, so a restart doesn't restore one who was demoted. When an admin leaves, demote them and any account whose password they know, and look in `GET /roles` for those whom they appointed.
 
@@ -43,6 +43,7 @@ curl -s $api/editions -H "$staff" --json '{"title": "First edition"}'
 
 curl -s "$api/editions/1/entries?handshape=w"                            # agua, as an isolated example
 curl -s "$api/editions/1/pairs?handshape=b&location=chin&movement=tap"   # agua differs in handshape
+curl -s "$api/editions/1/inventory"                                      # empty, until three people sign one form
 curl -s -X DELETE $api/me/consent -H "$ana"
 curl -s "$api/editions/1/entries"                                        # nothing is left
 ```
@@ -101,22 +102,28 @@ The step that merges and splits use to move observations is also proved to leave
 
 **The whole store.** These are true of a new store, and every route keeps them true. Nothing checks them as the server runs, so they don't cover data that was edited by other means.
 - All the observations of one sign are in one variant, and a variant has one gloss. That's about the variants as they stand now, which go into the next edition.
+- Each edition has all of a sign's examples in one variant.
 - Every observation's signer has a profile, and consents.
 - A new edition has each observation as the editors last left it. After that its threshold never changes, it gains no example, and those that are still held keep their sign, note and variant.
 
-**What readers get.** The routes for entries and pairs send just what the search found, in the edition that the path names. Of that (src/dictionary.stet and src/search.stet):
+**What readers get.** The routes for entries, pairs, minimal pairs and the inventory send just what the search found, in the edition that the path names. Of that (src/dictionary.stet, src/search.stet, src/minimal_pairs.stet and src/inventory.stet):
 - Each variant has exactly those of its examples that are still held and were approved for that edition.
 - Its `signers` is the number of different people who signed them. It's established, and has a label, exactly when at least that edition's own `min_signers` of them support that. So three different people who consent today stand behind each label and each established variant.
 - Each variant that a search returns fits the search. Looking up a gloss, with no label, misses no variant that has a published example with the features asked for.
 - Each partner is the sign of a held, approved example, and differs from the form in just the feature that it names. Its `is_established` is true exactly when its variant has enough signers.
+- A sign is confirmed, and has a label, exactly when at least `min_signers` different people with a published example of that very form support that. Its `signers` counts those people. So three different people who consent today signed each confirmed form, and stand behind each of its labels. A variant's `forms` has all of its confirmed signs and no others, with the most signers first and ties by form.
+- Each minimal pair is two confirmed signs with different glosses, which differ in just the feature that it names. It fits the filters, and has each sign's own count and just the labels that both have.
+- A page of minimal pairs has the first pairs after its cursor, in order, with none skipped or repeated and no more than `limit`. If any is left, its `next` reads back as the place of its last pair. So following the cursors lists each pair exactly once, whatever else is withdrawn meanwhile.
+- Each value in the inventory is one that a confirmed sign has, and a page has no more than `limit`. Its counts, and that it misses nothing, are only tested.
 
-**What an entry hides.** Take two stores whose editions have the same threshold and publish the same examples of a gloss, with the same counts of signers and the same labels. They give the very same entry, in the same order, so it tells nothing more of who signed, of their profiles or of what's unpublished (src/privacy.stet). This assumes that no two observations drew the same random id. It covers one entry, and not pages, refusals or timing. The list for signers, above, says what the counts and labels themselves give away.
+**What an entry hides.** Take two stores whose editions have the same threshold and publish the same examples of a gloss, with the same counts of signers and the same labels for each variant and each confirmed sign. They give the very same entry, in the same order, so it tells nothing more of who signed, of their profiles or of what's unpublished (src/privacy.stet). This assumes that no two observations drew the same random id. If they agree in that way on every gloss, they also have the very same list of confirmed signs, which is all that the minimal pairs and the inventory are worked out from. None of this covers the pages of entries, refusals or timing. The list for signers, above, says what the counts and labels themselves give away.
 
 ## What's only tested
-- That a route reads its query correctly, that a search without a gloss or for pairs misses nothing, and that pages come in order and repeat nothing. A plain model (src/model.tests) checks every edition's entries, searches, pages and pairs over generated steps, with three glosses and thresholds of 3 to 5.
+- That a route reads its query correctly, that a search of entries without a gloss, or of `pairs`, misses nothing, and that their pages and the inventory's come in order and repeat nothing. That a minimal pair's labels are in order. A plain model (src/model.tests) checks every edition's entries, searches, pages, pairs, minimal pairs and inventory over generated steps, with three glosses and thresholds of 3 to 5.
 - That no route's reply, cursor or refusal tells a reader or another contributor who signed an example, or that signer's profile. src/privacy.tests compares servers that differ only in that. Timing isn't hidden (see NOTES.md).
 - Who may read what, and that a valid request is accepted and does just what it asks. So it's proved that an editor made each approval or merge, and only tested that it's the one that they asked for.
 - That a search doesn't go over the store again for each gloss. It may go over it once, which took 0.08 s for 100,000 examples that the edition lacked.
+- That a page of minimal pairs or of the inventory takes under a second. test/large_edition.stet runs the built server with 100,000 examples, 2,000 confirmed signs and two million pairs.
 - That no two accounts share a participant code, which the store checks at each change.
 - That a withdrawal, by the signer or by an editor, survives crashes and races, and is erased from the server's files within a day. That an editor's is refused unless it has the signer's exact name.
 - That a demotion applies at once and survives a restart, that admins who demote each other at once leave an admin, and that `GET /roles` lists all the staff and nobody else.
