@@ -57,7 +57,6 @@ pub fn find(
   }
 
   found = gather(confirmed, filter, after, limit)
-
   proof cut_comes_after(found, min(limit, found.size))
   paging.first_page(found, limit, pair => pair.place())
 }
@@ -165,11 +164,12 @@ fn partners_of(
   prove every at, b in confirmed { partners.has(at) == is_listed(a, b, filter) }
   spec unsorted = partners
   partners.sort()
-  partners.dedup()
+  partners.dedup()  // None is there twice, but this saves proving that of `alike`.
   prove every at: Int { partners.has(at) == unsorted.has(at) }
   partners
 }
 
+// The same for one feature, in any order.
 fn partners_by(
   feature: Feature,
   a: ConfirmedSign,
