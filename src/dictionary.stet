@@ -79,22 +79,23 @@ pub fn View.confirmed_signs(self) -> List<ConfirmedSign> {
   confirmed
 }
 
-// Returns the glosses of all the observations, in order, even those that this edition lacks.
+// Returns the glosses of all the observations, as this edition spells them and in order, even those
+// that it lacks.
 fn View.glosses(self) -> List<Term> {
   claim result.strictly_sorted((a, b) => a < b)
   claim every key: ObservationKey {
-    if @state.observations.row(key) is some(row) { result.has(row.sign.gloss) }
+    if @state.observations.row(key) is some(row) { result.has(row.gloss_in(@number)) }
   }
 
   var glosses = Set<Term>()
   for row in @state.observations.all() {
     invariant every key: ObservationKey {
       if @state.observations.row(key) is some(held) {
-        _rest.rows_left().has(key) or glosses.has(held.sign.gloss)
+        _rest.rows_left().has(key) or glosses.has(held.gloss_in(@number))
       }
     }
 
-    glosses.add(row.value().sign.gloss)
+    glosses.add(row.value().gloss_in(@number))
   }
 
   glosses.into_list().sorted()
@@ -136,7 +137,8 @@ fn View.confirmed_signs_of(self, gloss: Term) -> List<ConfirmedSign> {
 // Returns the first gloss after `after` that the edition shows with a form that matches.
 pub fn View.next_gloss(self, pattern: Pattern, after: Str) -> Text? {
   for row in @state.observations.all_by(it => it.search).under(pattern).after((pattern, after)) {
-    if row.read(it => it.standing_in(@number).review is :approved) { return row.value().sign.gloss }
+    (_, gloss) = row.walk_key()
+    if row.read(it => it.is_shown_in(@number, gloss)) { return gloss }
   }
 
   none
@@ -145,7 +147,7 @@ pub fn View.next_gloss(self, pattern: Pattern, after: Str) -> Text? {
 fn View.evidence_for(self, gloss: Str) -> List<Evidence> {
   claim @is_all_evidence(gloss, result) and is_in_id_order(result)
 
-  rows = @state.observations.all_with_key(it => it.gloss, gloss).to_list()
+  rows = @state.observations.all_with_key(it => it.search, (Pattern {}, gloss)).to_list()
   prove rows.all_distinct(row => row.0)
   var evidence = List<Evidence>()
   for at, ((signer, id), observation) in rows {
@@ -160,12 +162,11 @@ fn View.evidence_for(self, gloss: Str) -> List<Evidence> {
       rows[..at].any(row => row.0.0 == each.signer and row.0.1 == each.example.id)
     }
 
-    standing = observation.standing_in(@number)
-    if standing.review is not :approved { continue }
+    if not observation.is_shown_in(@number, gloss) { continue }
     profile = @state.profile_of(signer)
     evidence.push(Evidence {
       example: Example { id, form: observation.sign.form, note: observation.note },
-      variant: standing.variant,
+      variant: observation.standing_in(@number).variant,
       signer,
       community: profile.community,
       age_group: profile.age_group,
@@ -183,12 +184,12 @@ fn View.evidence_for(self, gloss: Str) -> List<Evidence> {
 
 pub data Published { variant: Text, example: Example }
 
-// How the edition has to show this observation. It's none unless the observation is still held, is
-// of this gloss and was approved for this edition.
+// How the edition has to show this observation. It's none unless the observation is still held, and
+// had this gloss and was approved when this edition came out.
 pub spec fn View.published(self, key: ObservationKey, gloss: Str) -> Published? {
   observation = @state.observations.row(key) else return none
   standing = observation.standing_in(@number)
-  if standing.review is not :approved or observation.sign.gloss != gloss { return none }
+  if standing.review is not :approved or observation.gloss_in(@number) != gloss { return none }
   Published {
     variant: standing.variant,
     example: Example { id: key.1, form: observation.sign.form, note: observation.note },

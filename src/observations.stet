@@ -3,6 +3,7 @@
 import json { Json }
 import server/store
 import ./signs { Form, Pattern, Sign }
+import ./terms { Term }
 
 pub type Note = Text where it.size <= 1_000
 
@@ -15,13 +16,17 @@ pub data Standing { variant: Text, review: Review }
 // How an observation stood in the editions up to `last_edition` that no earlier Past covers.
 pub data Past { last_edition: Int, standing: Standing }
 
-// `standing` is how it will go into the next edition.
+// The same, for a gloss that has since been corrected.
+pub data PastGloss { last_edition: Int, gloss: Term }
+
+// `sign` and `standing` are how it will go into the next edition.
 pub data Observation {
   sign: Sign,
   note: Note,
   recorded_at: Moment,
   standing: Standing,
   past: List<Past> = [],
+  past_glosses: List<PastGloss> = [],
 }
 
 pub fn Observation.new(
@@ -58,6 +63,24 @@ pub fn Observation.with_standing(self, take standing: Standing, released: Int) -
   Observation { ..self, standing, past }
 }
 
+pub fn Observation.gloss_in(self, edition: Int) -> read Term {
+  @past_glosses.first_where(past => edition <= past.last_edition)?.gloss else @sign.gloss
+}
+
+// `released` is as for `with_standing`.
+pub fn Observation.with_gloss(self, gloss: Term, released: Int) -> Observation {
+  var past_glosses = copy @past_glosses
+  if not past_glosses.any(each => each.last_edition >= released) {
+    past_glosses.push(PastGloss { last_edition: released, gloss: @sign.gloss })
+  }
+
+  Observation { ..self, sign: Sign { ..@sign, gloss }, past_glosses }
+}
+
+pub fn Observation.is_shown_in(self, edition: Int, gloss: Str) -> Bool {
+  @standing_in(edition).review is :approved and @gloss_in(edition) == gloss
+}
+
 fn Observation.was_ever_approved(self) -> Bool {
   @standing.review is :approved or @past.any(past => past.standing.review is :approved)
 }
@@ -74,7 +97,8 @@ pub data ObservationIndexes {
   gloss: store.Index<Text>,
   variant: store.Index<Text>,
   review: store.Index<(Text, Text, Text)>,
-  // Each pattern that the form matches, and then the gloss. It has only what an edition may show.
+  // Each pattern that the form matches, and then the gloss. It has only what an edition may show,
+  // under each gloss that one may show it by. The other indexes go by today's gloss alone.
   search: store.Index<(Pattern, Text)>,
 }
 
@@ -86,16 +110,21 @@ pub ObservationIndexes is store.Indexes<ObservationKey, Observation> {
     @review.add(observation.place_in_queue())
     if not observation.was_ever_approved() { return }
 
-    Sign { gloss, form: Form { handshape, location, movement } } = observation.sign
-    @search.add((Pattern {}, gloss))
-    @search.add((Pattern { handshape }, gloss))
-    @search.add((Pattern { location }, gloss))
-    @search.add((Pattern { movement }, gloss))
-    @search.add((Pattern { handshape, location }, gloss))
-    @search.add((Pattern { handshape, movement }, gloss))
-    @search.add((Pattern { location, movement }, gloss))
-    @search.add((Pattern { handshape, location, movement }, gloss))
+    @add_search_keys(observation.sign.gloss, observation.sign.form)
+    for past in observation.past_glosses { @add_search_keys(past.gloss, observation.sign.form) }
   }
+}
+
+fn ObservationIndexes.add_search_keys(edit self, gloss: Str, form: Form) {
+  Form { handshape, location, movement } = form
+  @search.add((Pattern {}, gloss))
+  @search.add((Pattern { handshape }, gloss))
+  @search.add((Pattern { location }, gloss))
+  @search.add((Pattern { movement }, gloss))
+  @search.add((Pattern { handshape, location }, gloss))
+  @search.add((Pattern { handshape, movement }, gloss))
+  @search.add((Pattern { location, movement }, gloss))
+  @search.add((Pattern { handshape, location, movement }, gloss))
 }
 
 pub type Observations = store.Table<ObservationKey, Observation, store.InMemory, ObservationIndexes>

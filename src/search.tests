@@ -203,3 +203,32 @@ test "no search goes over what its edition lacks again for each gloss" {
     expect tasks.isolated(limits: one_pass, () => find_entries(view, unmet, wanted)).items == []
   }
 }
+
+// ## Corrected glosses
+
+test "each edition is searched by the spelling that it came out with" {
+  var state = with_ann()
+  state.approve_many("agau", 1, Form { ..asked, handshape: "b" })
+  keys = state.observations.all().keys()
+  _ = state.release()
+
+  // The first of these is never released, and the last was released before.
+  state.set_gloss("auga", keys)
+  state.set_gloss("agua", keys)
+  for _ in 0..2 { _ = state.release() }
+  state.set_gloss("agau0", keys)
+  _ = state.release()
+  state.set_gloss("zumo", keys)
+
+  everything = Query { gloss: none, pattern: Pattern {}, community: none, age_group: none }
+  for at, spelling in ["agau0", "agua", "agua", "agau0"] {
+    view = dictionary.open(state, at + 1) else panic("it was released")
+    [entry] = find_entries(view, everything, Wanted {}).items else panic("there's one entry")
+    expect entry.gloss == spelling and entry.isolated[0].examples.size == 1
+    expect find_partners(view, asked, Feature.all, Wanted {}).items.map(each => each.gloss)
+      == [spelling]
+    for gloss in ["agau0", "agua", "auga", "zumo"] {
+      expect (view.entry(gloss) is not none) == (gloss == spelling)
+    }
+  }
+}

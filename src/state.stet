@@ -86,6 +86,14 @@ pub fn State.move_to(edit self, variant: Str, keys: [ObservationKey]) {
   }
 }
 
+// Gives these observations that gloss, from the next edition on.
+pub fn State.set_gloss(edit self, gloss: Term, keys: [ObservationKey]) {
+  for key in keys {
+    observation = @observations.get(key) else panic("the caller has just found it")
+    @observations.put(key, observation.with_gloss(gloss, @editions.size()))
+  }
+}
+
 // Removes a contributor's consent, and all that was recorded under it.
 pub fn State.withdraw(edit self, signer: Str) {
   claim not @consents.has(signer) and not @profiles.has(signer)
