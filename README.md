@@ -75,6 +75,7 @@ Each role includes those above it. A *form* is `{handshape, location, movement}`
 | Editor | `POST /variants/:id/review` | `{review, observations}` | Decides on the observations with those ids |
 | | `POST /variants/:id/merge` | `{absorb}` | Merges the variant with that id into this one |
 | | `POST /variants/:id/split` | `{form}` | Moves one form to a new variant |
+| | `PUT /variants/:id/gloss` | `{gloss}` | Corrects the gloss of the variant and all of its observations |
 | | `GET /signers/:signer/observations` | | Lists a signer's examples, as they would see them |
 | | `DELETE /signers/:signer/observations/:id` | | Removes a mistaken example from every edition |
 | | `DELETE /signers/:signer/consent` | `{name}`, exactly as `GET /signers` shows it | Withdraws a signer's consent, profile and examples for good, as when they've lost their password |
@@ -83,6 +84,8 @@ Each role includes those above it. A *form* is `{handshape, location, movement}`
 | | `PUT /roles` | `{name, role}` | Makes someone a `contributor`, `researcher`, `editor` or `admin`. They may be another admin, but not yourself |
 
 A list is `{items, next}`. Apart from `similar`, it takes `limit` (50, up to 200), and `from`, which is the last page's `next`, percent-encoded. Go on until `next` is null, since a search's page may be short or empty before then. An error is `{error, message}`. To retry a write safely, send an `idempotency-key` header.
+
+A corrected gloss shows at once to staff and signers, and goes into the next edition. Editions that are already out keep their spelling. A correction gets 409 `sign_exists` if the new gloss already has one of the variant's forms, and 409 `gloss_full` if it would then have over 2,000 observations.
 
 A minimal pair is `{differs_in, a, b, communities, age_groups}`, where `a` and `b` are `{gloss, variant, form, signers}` and `a` has the earlier gloss. Its labels are those that both signs have. Pairs go by `a`'s gloss and form, and then `b`'s. The filters `gloss`, `handshape`, `location` and `movement` must all fit the same one of the two signs, and `community` and `age_group` must be labels of the pair.
 

@@ -12,6 +12,7 @@ import server/saved_state
 import ./accounts
 import ./consent
 import ./editions
+import ./glosses
 import ./merging
 import ./recording
 import ./review
@@ -29,6 +30,7 @@ fn add_routes(edit router: http.Router<Text>) {
   recording.add_routes(edit router)
   review.add_routes(edit router)
   merging.add_routes(edit router)
+  glosses.add_routes(edit router)
   editions.add_routes(edit router)
   router.health("/healthz", () => true)
 }

@@ -6,8 +6,8 @@ import server/request_search
 import server/scenarios { anonymous }
 import server/two_worlds
 import ./scenes {
-  consenting, hire_team, log_in, merge_as, note_profile, observe, review_as, set_role, sign_up,
-  split_as, with_server, withdraw_as,
+  consenting, correct_as, hire_team, log_in, merge_as, note_profile, observe, review_as, set_role,
+  sign_up, split_as, with_server, withdraw_as,
 }
 
 // What the server keeps apart is one contributor's data from another's.
@@ -19,6 +19,7 @@ fn set_up_contributor(name: Str) -> Customer {
   _ = merge_as(team.editor, tap.variant, team.record(signer, "{name} w chin circle").variant)
   _ = split_as(team.editor, tap.variant, "w chin circle")
   _ = team.release()
+  _ = correct_as(team.editor, tap.variant, "{name} again")
   _ = withdraw_as(team.editor, team.enroll("{name}-locked-out").id, "{name}-locked-out")
 
   // These leave by logging out, and by losing their role.
@@ -32,6 +33,7 @@ fn set_up_contributor(name: Str) -> Customer {
     refused: [
       (team.editor, "/roles"),
       (team.researcher, "POST /variants/* /editions"),
+      (team.researcher, "PUT /variants/:id/gloss"),
       (team.researcher, "GET /signers/:signer/observations"),
       (team.researcher, "/signers/:signer/consent"),
     ],

@@ -58,7 +58,11 @@ fn check_room(state: State, signer: Str, gloss: Str) {
     fail error.conflict("A signer may have {max_per_signer} observations.", code: "signer_full")
   }
 
-  if state.observations.count_by(it => it.gloss, gloss) >= max_per_gloss {
+  check_gloss_room(state, gloss, added: 1)
+}
+
+pub fn check_gloss_room(state: State, gloss: Str, added: Size) {
+  if state.observations.count_by(it => it.gloss, gloss) + added > max_per_gloss {
     fail error.conflict("A gloss may have {max_per_gloss} observations.", code: "gloss_full")
   }
 }

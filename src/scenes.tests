@@ -98,6 +98,10 @@ pub fn split_as(by: TestClient, variant: Str, form: Str) -> Reply {
   by.post("/variants/{variant}/split", body.finish())
 }
 
+pub fn correct_as(by: TestClient, variant: Str, gloss: Str) -> Reply {
+  by.put("/variants/{variant}/gloss", json.object().put("gloss", gloss).finish())
+}
+
 // Records an example and approves it for the next edition.
 pub fn Team.publish(self, signer: Signer, sign: Str) -> Recorded {
   recorded = @record(signer, sign)

@@ -174,6 +174,22 @@ pub State is saved_state.Stored {
     kept_recording = tx.keeps_rule("only a researcher records an example", is_recorded_by_staff)
     proved require kept_recording
 
+    keeps_glosses = examples.all_changes(before.observations, (_, was, example) => {
+      was is none or example is none or example?.sign.gloss == was?.sign.gloss
+    })
+
+    kept_glosses = tx.keeps_rule("only an editor changes a gloss", keeps_glosses or is_editor)
+    proved require kept_glosses
+
+    // An editor may remove or approve any example, so the other rules would let a correction do so.
+    only_corrects = keeps_glosses
+      or examples.all_changes(before.observations, (_, was, example) => {
+        example?.standing == was?.standing
+      })
+
+    kept_examples = tx.keeps_rule("a correction loses and decides nothing", only_corrects)
+    proved require kept_examples
+
     is_reviewed_by_editor = examples.all_changes(before.observations, (_, was, example) => {
       is_editor or example is none or (was is none and example?.standing.review == :pending)
     })
@@ -203,11 +219,12 @@ pub State is saved_state.Stored {
       tx.keeps_rule("only an editor adds an edition, and none changes", is_next_edition)
     proved require kept_editions
 
-    // `with_standing` claims that it leaves the released editions as they were.
+    // `with_standing` and `with_gloss` claim that they leave the released editions as they were.
     leaves_the_past = examples.all_changes(before.observations, (_, was, example) => {
       now = example else return true
       match was {
         some(earlier) => now == earlier.with_standing(now.standing, before.editions.size())
+          or now == earlier.with_gloss(now.sign.gloss, before.editions.size())
         none => now.standing.review is :pending and now.past.is_empty()
       }
     })

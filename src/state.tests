@@ -124,6 +124,31 @@ test "a researcher can't merge variants" {
     == "only an editor decides on an example"
 }
 
+test "only an editor changes a gloss" {
+  key: ObservationKey = ("ann", "1")
+  expect refusal(with_ann(), "ed", :editor, state => state.set_gloss("zumo", [key])) is none
+  expect refusal(with_ann(), "rey", :researcher, state => state.set_gloss("zumo", [key]))
+    == "only an editor changes a gloss"
+}
+
+test "a correction loses and decides nothing" {
+  key: ObservationKey = ("ann", "1")
+  other: ObservationKey = ("ann", "2")
+  var before = with_ann()
+  before.observations.put(other, water("w", "v1"))
+  expect refusal(before, "ed", :editor, state => state.set_gloss("zumo", [key, other])) is none
+
+  slip = each(0..3)
+  expect refusal(before, "ed", :editor, state => {
+    state.set_gloss("zumo", [key, other])
+    match slip {
+      0 => state.observations.remove(other)
+      1 => state.set_standing(other, Standing { variant: "v1", review: :approved })
+      else => state.move_to("v2", [key, other])
+    }
+  }) == "a correction loses and decides nothing"
+}
+
 fn titled(title: Title) -> Edition {
   Edition { title, min_signers: 3, released_at: Moment.epoch() }
 }
@@ -154,6 +179,10 @@ test "a released edition's examples aren't rewritten" {
   expect refusal(before, "ed", :editor, state => state.observations.put(key, water("y", "v1")))
     == rule
   expect refusal_to_add(:editor, backdated) == rule
+
+  respelt = water("w", "v1").with_gloss("zumo", released: 0)
+  expect refusal(before, "ed", :editor, state => state.set_gloss("zumo", [key])) is none
+  expect refusal(before, "ed", :editor, state => state.observations.put(key, respelt)) == rule
 }
 
 // Returns the rule that keeps a member who has this role from demoting themselves, or someone else.

@@ -1,0 +1,45 @@
+// The route by which editors correct a misspelt gloss.
+import error
+import json { Json }
+import server/http { Request, Response }
+import server/verbs { Verbs }
+import ./observations
+import ./recording
+import ./review { find_variant }
+import ./roles { Editor }
+import ./signs { Sign }
+import ./state { database, State }
+import ./terms { Term }
+
+pub fn add_routes(edit router: http.Router<Text>) {
+  router.write("PUT /variants/:id/gloss", put_gloss)
+}
+
+data Correction is Json { gloss: Text }
+
+fn put_gloss(by: Editor, request: Request, id: Str, body: Correction) -> Response {
+  gloss = terms.read("gloss", body.gloss)
+  database.write(request, by.caller, (state, tx) => {
+    roles.permit(tx, :editor)
+    correct(edit state, id, gloss)
+    http.empty(204)
+  })
+}
+
+// Gives the gloss to all of a variant's observations.
+fn correct(edit state: State, id: Str, gloss: Term) {
+  rows = find_variant(state, id)
+  if rows[0].1.sign.gloss == gloss { return }
+
+  // That sign would be in two variants, or else they'd be merged without an editor's approval.
+  if rows.any(row => is_observed(state, Sign { gloss, form: row.1.sign.form })) {
+    fail error.conflict("That gloss already has one of this variant's forms.", code: "sign_exists")
+  }
+
+  recording.check_gloss_room(state, gloss, added: rows.size)
+  state.set_gloss(gloss, rows.map(row => row.0))
+}
+
+fn is_observed(state: State, sign: Sign) -> Bool {
+  observations.variant_of(state.observations, sign) is not none
+}
