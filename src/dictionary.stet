@@ -134,11 +134,25 @@ fn View.confirmed_signs_of(self, gloss: Term) -> List<ConfirmedSign> {
   })
 }
 
-// Returns the first gloss after `after` that the edition shows with a form that matches.
+// Returns the first gloss after `after` that the edition shows with a form that matches, in an
+// example that still has that gloss.
 pub fn View.next_gloss(self, pattern: Pattern, after: Str) -> Text? {
   for row in @state.observations.all_by(it => it.search).under(pattern).after((pattern, after)) {
-    (_, gloss) = row.walk_key()
-    if row.read(it => it.is_shown_in(@number, gloss)) { return gloss }
+    if row.read(it => it.is_shown_in(@number, it.sign.gloss)) { return row.value().sign.gloss }
+  }
+
+  none
+}
+
+// The same for any of the patterns, in an example whose gloss has since been corrected.
+pub fn View.next_past_gloss(self, patterns: [Pattern], after: Str) -> Text? {
+  for row in @state.observations.all_by(it => it.past_gloss).after(after) {
+    gloss = row.walk_key()
+    is_found = row.read(it => {
+      it.is_shown_in(@number, gloss) and patterns.any(pattern => pattern.matches(it.sign.form))
+    })
+
+    if is_found { return gloss }
   }
 
   none
@@ -147,7 +161,8 @@ pub fn View.next_gloss(self, pattern: Pattern, after: Str) -> Text? {
 fn View.evidence_for(self, gloss: Str) -> List<Evidence> {
   claim @is_all_evidence(gloss, result) and is_in_id_order(result)
 
-  rows = @state.observations.all_with_key(it => it.search, (Pattern {}, gloss)).to_list()
+  rows = @state.observations.all_with_key(it => it.gloss, gloss).to_list()
+    + @state.observations.all_with_key(it => it.past_gloss, gloss).to_list()
   prove rows.all_distinct(row => row.0)
   var evidence = List<Evidence>()
   for at, ((signer, id), observation) in rows {

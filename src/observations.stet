@@ -97,9 +97,11 @@ pub data ObservationIndexes {
   gloss: store.Index<Text>,
   variant: store.Index<Text>,
   review: store.Index<(Text, Text, Text)>,
-  // Each pattern that the form matches, and then the gloss. It has only what an edition may show,
-  // under each gloss that one may show it by. The other indexes go by today's gloss alone.
+  // Each pattern that the form matches, and then the gloss. It has only what an edition may show.
   search: store.Index<(Pattern, Text)>,
+  // Each other gloss that an edition may show it by. These get one key each, and not a key for each
+  // pattern, since a withdrawal has to remove all of a signer's keys in one change.
+  past_gloss: store.Index<Text>,
 }
 
 pub ObservationIndexes is store.Indexes<ObservationKey, Observation> {
@@ -110,21 +112,19 @@ pub ObservationIndexes is store.Indexes<ObservationKey, Observation> {
     @review.add(observation.place_in_queue())
     if not observation.was_ever_approved() { return }
 
-    @add_search_keys(observation.sign.gloss, observation.sign.form)
-    for past in observation.past_glosses { @add_search_keys(past.gloss, observation.sign.form) }
+    Sign { gloss, form: Form { handshape, location, movement } } = observation.sign
+    @search.add((Pattern {}, gloss))
+    @search.add((Pattern { handshape }, gloss))
+    @search.add((Pattern { location }, gloss))
+    @search.add((Pattern { movement }, gloss))
+    @search.add((Pattern { handshape, location }, gloss))
+    @search.add((Pattern { handshape, movement }, gloss))
+    @search.add((Pattern { location, movement }, gloss))
+    @search.add((Pattern { handshape, location, movement }, gloss))
+    for past in observation.past_glosses {
+      if past.gloss != gloss { @past_gloss.add(past.gloss) }
+    }
   }
-}
-
-fn ObservationIndexes.add_search_keys(edit self, gloss: Str, form: Form) {
-  Form { handshape, location, movement } = form
-  @search.add((Pattern {}, gloss))
-  @search.add((Pattern { handshape }, gloss))
-  @search.add((Pattern { location }, gloss))
-  @search.add((Pattern { movement }, gloss))
-  @search.add((Pattern { handshape, location }, gloss))
-  @search.add((Pattern { handshape, movement }, gloss))
-  @search.add((Pattern { location, movement }, gloss))
-  @search.add((Pattern { handshape, location, movement }, gloss))
 }
 
 pub type Observations = store.Table<ObservationKey, Observation, store.InMemory, ObservationIndexes>

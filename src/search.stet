@@ -128,20 +128,24 @@ fn collect<T: Copy + Owned + Equal>(
   // Finding a pattern's next gloss may mean passing many examples that are only in other editions,
   // so each is kept until it has been read.
   var upcoming = patterns.map(pattern => view.next_gloss(pattern, wanted.from))
+  var upcoming_past = view.next_past_gloss(patterns, wanted.from)
   var items = List<T>(), last = copy wanted.from, examples_read = 0
   loop {
-    gloss = upcoming.filter_map(next => next).min() else return Page { items, next: none }
+    var candidates = upcoming.filter_map(next => next)
+    if upcoming_past is some(past) { candidates.push(past) }
+    gloss = candidates.min() else return Page { items, next: none }
     if items.size >= wanted.limit or examples_read >= examples_per_page {
       return Page { items, next: last }
     }
 
-    entry = view.entry(gloss) else panic("next_gloss found an example of it")
+    entry = view.entry(gloss) else panic("an example of it was just found")
     examples_read += count_examples(entry.established) + count_examples(entry.isolated)
     items.append(items_in(entry))
     for at, pattern in patterns {
       if upcoming[at] == gloss { upcoming[at] = view.next_gloss(pattern, gloss) }
     }
 
+    if upcoming_past == gloss { upcoming_past = view.next_past_gloss(patterns, gloss) }
     last = gloss
   }
 }

@@ -232,3 +232,28 @@ test "each edition is searched by the spelling that it came out with" {
     }
   }
 }
+
+test "no search goes over the corrected examples again for each gloss" {
+  set_time_limit(5m)
+  (is_shown_corrected, is_other_corrected) = (each(false, true), each(false, true))
+  var state = with_ann()
+  state.approve_many("m", 200, Form { ..asked, handshape: "b" })
+  state.approve_many(each("a", "m5-", "z"), 2_000, Form {
+    ..asked,
+    location: "ear",
+    movement: "rub",
+  })
+
+  number = state.release()
+  for key, observation in state.observations.all().to_map() {
+    is_shown = observation.sign.form.handshape == "b"
+    if (if is_shown { is_shown_corrected } else { is_other_corrected }) {
+      state.set_gloss("n{key.1}", [key])
+    }
+  }
+
+  view = dictionary.open(state, number) else panic("it was released")
+  wanted = Wanted { limit: 200 }
+  pairs = tasks.isolated(limits: one_pass, () => find_partners(view, asked, Feature.all, wanted))
+  expect pairs.items.size == 200 and pairs.items.all(each => each.gloss.starts_with("m"))
+}
