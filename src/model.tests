@@ -6,7 +6,8 @@ import ./dictionary
 import ./inventory
 import ./minimal_pairs
 import ./scenes {
-  Signer, Team, consenting, hire_team, merge_as, note_profile, review_as, split_as, with_server,
+  Signer, Team, consenting, correct_as, hire_team, merge_as, note_profile, review_as, split_as,
+  with_server,
 }
 import ./search { Query }
 import ./signs
@@ -38,6 +39,7 @@ type Step =
   | reject(Pick)
   | merge(Pick, Pick)
   | split(Pick)
+  | respell(Pick, Gloss)
   | release(Threshold)
   | correct(Person, Profile)
   | remove(Pick)
@@ -49,7 +51,16 @@ type Step =
 type Steps = List<Step> where it.size <= 16
 
 data Profile { community: Community, age: Age }
-data Row { id: Text, person: Person, sign: Sign, variant: Text, is_approved: Bool = false }
+
+data Row {
+  id: Text,
+  person: Person,
+  sign: Sign,
+  note: Text,
+  variant: Text,
+  is_approved: Bool = false,
+}
+
 data Edition { threshold: Int, rows: List<Row> }
 
 type World {
@@ -92,10 +103,11 @@ fn World.forget(edit self, is_gone: fn(Row) -> Bool) {
 
 fn World.record(edit self, person: Person, sign: Sign) {
   words = "{sign.gloss.word} {sign.form.words()}"
-  recorded = @team.record(@signers[Int(person)], words, note: "Signed as {words}")
+  note = "Signed as {words}"
+  recorded = @team.record(@signers[Int(person)], words, note)
   expect @rows.all(row => row.sign != sign or row.variant == recorded.variant)
   expect @rows.any(row => row.sign == sign) or @rows.all(row => row.variant != recorded.variant)
-  @rows.push(Row { id: recorded.id, person, sign, variant: recorded.variant })
+  @rows.push(Row { id: recorded.id, person, sign, note, variant: recorded.variant })
 }
 
 fn World.decide(edit self, pick: Pick, is_approved: Bool) {
@@ -129,6 +141,30 @@ fn World.split(edit self, picked: Row) {
   }
 }
 
+// The editions' copies are left as they are.
+fn World.respell(edit self, variant: Str, gloss: Gloss) {
+  var respelt = copy @rows
+  for edit row in respelt {
+    if row.variant == variant { row.sign.gloss = gloss }
+  }
+
+  parts_a_sign = respelt.any(a => respelt.any(b => a.sign == b.sign and a.variant != b.variant))
+  expect correct_as(@team.editor, variant, gloss.word).status()
+    == if parts_a_sign { 409 } else { 204 }
+  if not parts_a_sign { @rows = respelt }
+
+  // Each signer sees it at once.
+  for person in Person.all {
+    own = @signers[Int(person)].client.get("/me/observations")
+    seen = List.filled_by(own.int_at("items.size"), at => {
+      (own.text_at("items.{at}.id"), own.text_at("items.{at}.gloss"))
+    })
+
+    held = @rows.filter(row => row.person == person).map(row => (row.id, "{row.sign.gloss.word}"))
+    expect seen.sorted() == held.sorted()
+  }
+}
+
 fn World.take_step(edit self, step: Step) {
   match step {
     :record(person, sign) => @record(person, sign)
@@ -139,6 +175,7 @@ fn World.take_step(edit self, step: Step) {
       @merge(kept, absorbed)
     }
     :split(pick) => if @pick(pick) is some(picked) { @split(picked) }
+    :respell(pick, gloss) => if @pick(pick) is some(picked) { @respell(picked.variant, gloss) }
     :release(threshold) => {
       @editions.push(Edition { threshold, rows: @rows.filter(row => row.is_approved) })
       body = json.object().put("title", "Diccionario").put("min_signers", threshold).finish()
@@ -255,7 +292,7 @@ fn World.expected_variant(self, edition: Edition, id: Str) -> SentVariant {
     examples: rows.map(row => SentExample {
       id: row.id,
       form: row.sign.form.sent(),
-      note: "Signed as {row.sign.gloss.word} {row.sign.form.words()}",
+      note: row.note,
     }),
   }
 }
@@ -600,6 +637,33 @@ test "every edition agrees with a plain model" (
     }
 
     for number in [1, world.editions.size] { world.compare_all_searches(number, reader.limit) }
+  })
+}
+
+// Drawn steps seldom respell one example twice. Here every edition follows some corrections, so a
+// variant may come back to an old spelling, or take one that another variant had.
+test "editions agree with the model when each one follows corrections" (
+  signs: [Sign; 4],
+  rounds: [[(Pick, Gloss); 2]; 4],
+  reader: Reader,
+) with scenarios {
+  set_time_limit(5m)
+  with_server(() => {
+    var world = World()
+    for sign in signs {
+      for person in Person.all[..3] { world.record(person, sign) }
+    }
+
+    for at in 0..world.rows.size { world.decide(at, true) }
+    for round in rounds {
+      for (pick, gloss) in round { world.take_step(:respell(pick, gloss)) }
+      world.compare(reader)
+      world.take_step(:release(3))
+    }
+
+    world.take_step(:crash)
+    world.compare(reader)
+    world.compare_all_searches(2, reader.limit)
   })
 }
 
