@@ -1,7 +1,9 @@
+import tasks
 import server/scenarios { Reply, anonymous, kill, start }
 import ./observations { Observation }
 import ./scenes {
-  Recorded, Signer, Team, correct_as, hire_team, merge_as, review_as, split_as, with_server,
+  Recorded, Signer, Team, correct_as, hire_team, merge_as, observe, review_as, split_as,
+  with_server,
 }
 import ./signs { Form }
 
@@ -236,4 +238,67 @@ test "a correction keeps to the quota of a gloss, and frees room in the old one"
   before = state.observations.all().to_list()
   expect correct(edit state, "w", "agua") succeeds
   expect state.observations.all().to_list() == before
+}
+
+// ## Races and failures
+
+test "a correction that races a recording, a release and a withdrawal is whole" with scenarios {
+  with_server(() => {
+    typo = record_typo()
+    (team, eva) = (typo.team, typo.team.enroll("eva"))
+    gloss = each("agau", "agua")
+    replies = simulate(only: [], () => tasks.map_index(4, task => match task {
+      0 => correct_as(team.editor, typo.v, "agua")
+      1 => observe(team.researcher, eva.id, "{gloss} w chin tap")
+      2 => team.admin.post("/editions", `{"title":"First"}`)
+      else => typo.ana.client.delete("/me/consent")
+    }))
+
+    expect replies[1].status() == 201 and replies[2].status() == 201 and replies[3].status() == 204
+
+    // If Eva's agua came first, it's another variant of that sign. If her agau came second, it's
+    // new.
+    has_joined = replies[1].text_at("variant") == typo.v
+    is_refused = gloss == "agua" and not has_joined
+    expect replies[0].status() == if is_refused { 409 } else { 204 }
+    expect typo.variant().text_at("gloss") == if is_refused { "agau" } else { "agua" }
+    expect typo.variant().int_at("observations.size") == if has_joined { 4 } else { 3 }
+    expect eva.client.get("/me/observations").text_at("items.0.gloss")
+      == if has_joined { "agua" } else { gloss }
+
+    published = anonymous().get("/editions/1/entries?handshape=w")
+    expect published.int_at("items.size") == 1
+      and published.int_at("items.0.isolated.0.signers") == 2
+  })
+}
+
+test "two variants of one form that are given one gloss at once don't both get it" with scenarios {
+  with_server(() => {
+    team = hire_team()
+    ann = team.enroll("ann")
+    variants = ["agau", "auga"].map(gloss => team.record(ann, "{gloss} w chin tap").variant)
+    statuses = simulate(only: [], () => {
+      tasks.map_index(2, at => correct_as(team.editor, variants[at], "agua").status())
+    })
+
+    expect statuses.sorted() == [204, 409]
+  })
+}
+
+// This runs many times, with a crash, a power loss, a full disk or a failed sync at each write.
+test "whatever fails, a correction is whole, and one that was acknowledged stays" with scenarios {
+  with_server(() => {
+    team = hire_team()
+    ann = team.enroll("ann")
+    variant = team.publish(ann, "agau w chin tap").variant
+    _ = team.record(ann, "agau w chin tap")
+    first = read_edition(team.release())
+    before = ann.client.get("/me/observations").body
+    reply = simulate(() => correct_as(team.editor, variant, "agua"))
+
+    after = ann.client.get("/me/observations").body
+    expect after == before.replace("agau", "agua")
+      or (after == before and reply.end is not :status(204))
+    expect read_edition(1) == first
+  })
 }

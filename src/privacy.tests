@@ -2,7 +2,7 @@
 // if any route sends a reader or another contributor anything different.
 import server/scenarios { Reply, anonymous }
 import server/two_worlds
-import ./scenes { Signer, Team, hire_team, merge_as, note_profile, with_server }
+import ./scenes { Signer, Team, correct_as, hire_team, merge_as, note_profile, with_server }
 
 // "agua" is established, with labels that have just enough signers. "madre" is an isolated example
 // that makes a pair with it. Di is the only signer from León, or from the 1970s.
@@ -110,6 +110,25 @@ test "readers can't tell that an example awaits the next edition" with scenarios
     })
 
     worlds.also_get(searches() + lists())
+  })
+}
+
+// The new spelling is before the old one, or among the edition's own.
+test "readers can't tell that a gloss has been corrected since their edition" with scenarios {
+  set_time_limit(5m)
+  gloss = each("abeja", "agua")
+  two_worlds.run(with_server, worlds => {
+    team = hire_team()
+    ann = team.enroll("ann")
+    di = publish_others(team)
+    variant = team.publish(ann, "leche y chin tap").variant
+    _ = team.release()
+    _ = worlds.secretly(
+      owner: ann.client,
+      outsiders: [di.client, anonymous()],
+      () => correct_as(team.editor, variant, gloss),
+    )
+    worlds.also_get(searches() + lists() + ["/editions/1/entries?limit=1"])
   })
 }
 
