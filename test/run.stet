@@ -8,13 +8,11 @@ import tasks
 import unix
 import web
 import ./support/api {
-  Joined, Listed, Recorded, approve, check, client, count, password, send, start,
+  Joined, Listed, Recorded, approve, check, client, count, longest, password, send, start,
 }
 
 const per_gloss = 2_000
 const glosses = 5
-
-fn longest(term: Str) -> Text { term.pad_start(120, 'x') }
 
 // Records a full gloss, and approves it. The forms differ only in their handshape.
 fn fill_gloss(staff: web.Client, signer: Str, gloss: Int) -> List<Recorded> {
@@ -72,6 +70,9 @@ fn main() {
   approve(staff, kept, recorded.map(each => each.id))
   _ = staff.get("/variants/{kept}")
   send(staff, "POST", "/editions", `{"title":"Merged"}`)
+
+  // This is the largest correction, and neither edition may lose a sign by it.
+  send(staff, "PUT", "/variants/{kept}/gloss", json.object().put("gloss", longest("new")).finish())
 
   (location, movement) = (longest("chin"), longest("tap"))
   for edition in 1..=2 {

@@ -10,6 +10,8 @@ pub data Listed is Json { items: List<json.Tree>, next: Text? }
 
 pub const password = "a long password"
 
+pub fn longest(term: Str) -> Text { term.pad_start(120, 'x') }
+
 pub fn check(holds: Bool, what: Str) {
   if not holds { panic("expected that {what}") }
 }
