@@ -3,7 +3,7 @@ import error
 import json { Json }
 import server/http { Request, Response }
 import server/verbs { Verbs }
-import ./observations
+import ./observations { ObservationKey }
 import ./recording
 import ./review { find_variant }
 import ./roles { Editor }
@@ -28,6 +28,24 @@ fn put_gloss(by: Editor, request: Request, id: Str, body: Correction) -> Respons
 
 // Gives the gloss to all of a variant's observations.
 fn correct(edit state: State, id: Str, gloss: Term) {
+  claim if fails { identical(state, old state) }
+  claim if succeeds and observations.keeps_glosses_apart((old state).observations) {
+    every key: ObservationKey {
+      if state.observations.row(key) is some(row) and row.standing.variant == id {
+        row.sign.gloss == gloss
+      }
+    }
+  }
+
+  // The harm to rule out is that an example is lost, approved, moved or otherwise rewritten.
+  claim every key: ObservationKey {
+    if (old state).observations.row(key) is some(was) and was.standing.variant == id {
+      state.observations.row(key) is some(now) and now.is_respelling_of(was)
+    } else {
+      state.observations.row(key) == (old state).observations.row(key)
+    }
+  }
+
   rows = find_variant(state, id)
   if rows[0].1.sign.gloss == gloss { return }
 

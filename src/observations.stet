@@ -48,7 +48,7 @@ pub fn Observation.standing_in(self, edition: Int) -> read Standing {
 // `released` is the number of the latest edition, or 0 before the first.
 pub fn Observation.with_standing(self, take standing: Standing, released: Int) -> Observation {
   claim result.standing == old standing
-  claim result.sign == @sign and result.note == @note
+  claim result.sign == @sign and result.note == @note and result.past_glosses == @past_glosses
   claim every edition: Int {
     if edition <= released { result.standing_in(edition) == @standing_in(edition) }
   }
@@ -64,11 +64,23 @@ pub fn Observation.with_standing(self, take standing: Standing, released: Int) -
 }
 
 pub fn Observation.gloss_in(self, edition: Int) -> read Term {
+  claim if @past_glosses.all(past => past.last_edition < edition) { result == @sign.gloss }
+  claim result == @sign.gloss or @past_glosses.any(past => past.gloss == result)
+
   @past_glosses.first_where(past => edition <= past.last_edition)?.gloss else @sign.gloss
 }
 
 // `released` is as for `with_standing`.
 pub fn Observation.with_gloss(self, gloss: Term, released: Int) -> Observation {
+  claim result.sign.gloss == gloss and result.is_respelling_of(self)
+  claim every edition: Int {
+    if edition <= released { result.gloss_in(edition) == @gloss_in(edition) }
+  }
+
+  claim every past in result.past_glosses {
+    past.last_edition == released or @past_glosses.has(past)
+  }
+
   var past_glosses = copy @past_glosses
   if not past_glosses.any(each => each.last_edition >= released) {
     past_glosses.push(PastGloss { last_edition: released, gloss: @sign.gloss })
@@ -121,9 +133,20 @@ pub ObservationIndexes is store.Indexes<ObservationKey, Observation> {
     @search.add((Pattern { handshape, movement }, gloss))
     @search.add((Pattern { location, movement }, gloss))
     @search.add((Pattern { handshape, location, movement }, gloss))
-    for past in observation.past_glosses {
-      if past.gloss != gloss { @past_gloss.add(past.gloss) }
-    }
+    add_past_glosses(edit @past_gloss, observation)
+  }
+}
+
+fn add_past_glosses(edit index: store.Index<Text>, observation: Observation) {
+  claim every gloss: Text {
+    index.has(gloss)
+      == ((old index).has(gloss)
+        or (gloss != observation.sign.gloss
+          and observation.past_glosses.any(past => past.gloss == gloss)))
+  }
+
+  for past in observation.past_glosses {
+    if past.gloss != observation.sign.gloss { index.add(past.gloss) }
   }
 }
 
@@ -143,6 +166,15 @@ pub fn variant_of(table: Observations, sign: Sign) -> Text? {
   }
 
   table.all_with_key(it => it.sign, sign).limit(1).values().first()?.standing.variant
+}
+
+// The two differ in nothing but their glosses.
+pub spec fn Observation.is_respelling_of(self, was: Observation) -> Bool {
+  @sign.form == was.sign.form
+    and @note == was.note
+    and @recorded_at == was.recorded_at
+    and @standing == was.standing
+    and @past == was.past
 }
 
 // All the observations of one sign are in one variant, so its signers are counted together.

@@ -28,6 +28,7 @@ pub fn find_variant(state: State, id: Str) -> List<(ObservationKey, Observation)
     }
   }
 
+  claim if succeeds { result.all_distinct(row => row.0) }
   claim if succeeds {
     every key: ObservationKey {
       if state.observations.row(key) is some(row) and row.standing.variant == id {

@@ -88,7 +88,18 @@ pub fn State.move_to(edit self, variant: Str, keys: [ObservationKey]) {
 
 // Gives these observations that gloss, from the next edition on.
 pub fn State.set_gloss(edit self, gloss: Term, keys: [ObservationKey]) {
-  for key in keys {
+  proved require keys.all_distinct(key => key)
+
+  for done, key in keys {
+    invariant every other: ObservationKey {
+      if keys[..done].has(other) {
+        (old self).observations.row(other) is some(was)
+          and @observations.row(other) == was.with_gloss(gloss, @editions.size())
+      } else {
+        @observations.row(other) == (old self).observations.row(other)
+      }
+    }
+
     observation = @observations.get(key) else panic("the caller has just found it")
     @observations.put(key, observation.with_gloss(gloss, @editions.size()))
   }
@@ -283,7 +294,8 @@ spec fn State.numbers_editions(self) -> Bool {
   })
     and every key: ObservationKey {
       if @observations.row(key) is some(row) {
-        every past in row.past { past.last_edition <= @editions.size() }
+        (every past in row.past { past.last_edition <= @editions.size() })
+          and every past in row.past_glosses { past.last_edition <= @editions.size() }
       }
     }
 }
@@ -293,7 +305,9 @@ spec fn State.releases_latest_since(self, before: State) -> Bool {
   every number: Int {
     if before.editions.row(number) is none and @editions.row(number) is not none {
       every key: ObservationKey {
-        if @observations.row(key) is some(row) { row.standing_in(number) == row.standing }
+        if @observations.row(key) is some(row) {
+          row.standing_in(number) == row.standing and row.gloss_in(number) == row.sign.gloss
+        }
       }
     }
   }
@@ -308,7 +322,8 @@ spec fn State.keeps_editions_of(self, before: State) -> Bool {
         if @observations.row(key) is some(now) {
           if before.observations.row(key) is some(was) {
             now.standing_in(number) == was.standing_in(number)
-              and now.sign == was.sign
+              and now.gloss_in(number) == was.gloss_in(number)
+              and now.sign.form == was.sign.form
               and now.note == was.note
           } else {
             now.standing_in(number).review is :pending
@@ -327,7 +342,8 @@ pub spec fn State.publishes_signs_together(self) -> Bool {
         if @editions.row(number) is not none
             and @observations.row(one) is some(a)
             and @observations.row(other) is some(b)
-            and a.sign == b.sign
+            and a.gloss_in(number) == b.gloss_in(number)
+            and a.sign.form == b.sign.form
             and a.standing_in(number).review is :approved
             and b.standing_in(number).review is :approved {
           a.standing_in(number).variant == b.standing_in(number).variant
