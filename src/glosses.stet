@@ -55,7 +55,14 @@ fn correct(edit state: State, id: Str, gloss: Term) {
   }
 
   recording.check_gloss_room(state, gloss, added: rows.size)
-  state.set_gloss(gloss, rows.map(row => row.0))
+  keys = rows.map(row => row.0)
+
+  // No observation of the variant is missed.
+  prove every key: ObservationKey {
+    keys.has(key) == (state.observations.row(key)?.standing.variant == id)
+  }
+
+  state.set_gloss(gloss, keys)
 }
 
 fn is_observed(state: State, sign: Sign) -> Bool {

@@ -81,6 +81,7 @@ pub fn Observation.with_gloss(self, gloss: Term, released: Int) -> Observation {
     past.last_edition == released or @past_glosses.has(past)
   }
 
+  if gloss == @sign.gloss { return self }
   var past_glosses = copy @past_glosses
   if not past_glosses.any(each => each.last_edition >= released) {
     past_glosses.push(PastGloss { last_edition: released, gloss: @sign.gloss })

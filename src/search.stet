@@ -30,6 +30,16 @@ pub fn find_entries(view: View, query: Query, wanted: Wanted) -> Page<Entry> {
 
   if query.gloss is some(gloss) {
     entry = view.entry(gloss) else return Page { items: [], next: none }
+
+    // The variant of each published example has that example, so the search can't pass it over.
+    prove every key: ObservationKey {
+      if view.published(key, gloss) is some(shown) {
+        (entry.established + entry.isolated).any(variant => {
+          variant.id == shown.variant and variant.examples.has(shown.example)
+        })
+      }
+    }
+
     return Page { items: query.narrow(entry), next: none }
   }
 

@@ -89,6 +89,7 @@ pub fn State.move_to(edit self, variant: Str, keys: [ObservationKey]) {
 // Gives these observations that gloss, from the next edition on.
 pub fn State.set_gloss(edit self, gloss: Term, keys: [ObservationKey]) {
   proved require keys.all_distinct(key => key)
+  claim every key in keys { @observations.row(key)?.sign.gloss == gloss }
 
   for done, key in keys {
     invariant every other: ObservationKey {
@@ -234,8 +235,10 @@ pub State is saved_state.Stored {
     leaves_the_past = examples.all_changes(before.observations, (_, was, example) => {
       now = example else return true
       match was {
+        some(earlier) if now.sign.gloss != earlier.sign.gloss => {
+          now == earlier.with_gloss(now.sign.gloss, before.editions.size())
+        }
         some(earlier) => now == earlier.with_standing(now.standing, before.editions.size())
-          or now == earlier.with_gloss(now.sign.gloss, before.editions.size())
         none => now.standing.review is :pending and now.past.is_empty()
       }
     })
