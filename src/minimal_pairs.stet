@@ -86,6 +86,7 @@ fn gather(
       every later in confirmed[at..] { pair.place().a < later.sign }
     }
 
+    // No pair of an earlier sign has been skipped.
     invariant every done in confirmed[..at] {
       every b in confirmed {
         if is_due(done, b, filter, after) { lists(found, done, b) }
