@@ -40,7 +40,7 @@
 - An observation's note, of up to 1,000 bytes, is published as written. The editor has to see that it doesn't identify anyone.
 - A decision that names an observation which has since been withdrawn or moved is refused whole, with 409, or with 404 if that left the variant empty.
 - Consenting again brings nothing back. Withdrawing one example doesn't stop a researcher from recording that sign anew.
-- A server whose memory is full may refuse a large withdrawal with 507, but only whole.
+- A server whose memory is full may refuse a large withdrawal with 507, but only whole. One may also get 413 if thousands of the signer's examples have each been respelt between dozens of editions. They can then be withdrawn one at a time.
 - A withdrawal can't reach the operator's backups, or what a reader has already saved.
 - In `pairs`, a partner may have any gloss, and may be an isolated example. Each partner says whether it's established.
 - All text is in byte order, so "ñu" comes after "zorro". A page of `pairs` never splits a gloss, so it may run over its `limit`. A page of `minimal-pairs` or `inventory` never does.

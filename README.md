@@ -2,7 +2,7 @@
 
 An HTTP service that publishes a sign language dictionary from consented observations.
 
-Signers give consent, and researchers record their signs by handshape, location and movement. Observations of the same sign are clustered into a proposed variant. Editors review and merge variants, and release editions that anyone can search. A variant is *established*, and gets a community or an age group as a label, only while at least three different signers support that. The others are shown as *isolated* examples.
+Signers give consent, and researchers record their signs by handshape, location and movement. Observations of the same sign are clustered into a proposed variant. Editors review and merge variants, correct their glosses, and release editions that anyone can search. A variant is *established*, and gets a community or an age group as a label, only while at least three different signers support that. The others are shown as *isolated* examples.
 
 A gloss and a form are a *confirmed sign* while that many different people have signed that very form. A merge doesn't pool them, and the sign's labels need that many of those people. Each variant lists its confirmed signs in `forms`, as `{form, signers, communities, age_groups}`. The first has the most signers, and is its headline. Even an established variant may have none.
 
@@ -96,10 +96,11 @@ The proofs trust the server library's sign-in, store and JSON. They're about req
 
 **Each change.** These hold for every route, and are also checked as each change is saved (`State.rules` in src/state.stet).
 - Only a contributor gives their own consent, and only they or an editor withdraw it. No profile or observation is added without consent, and none is left when it's withdrawn. A withdrawal changes nobody else's consent, profile or observations.
-- Only an editor approves an observation, moves one to another variant or releases an edition. A new observation joins a variant only if that has the very same sign.
-- No change alters which variant an observation had in a released edition, or whether it was approved there, other than by removing it.
+- Only an editor approves an observation, moves one to another variant, changes its gloss or releases an edition. A new observation joins a variant only if that has the very same sign.
+- A change that corrects a gloss adds and removes no observation, and alters no review or variant.
+- No change alters which gloss or variant an observation had in a released edition, or whether it was approved there, other than by removing it.
 
-The step that merges and splits use to move observations is also proved to leave each one's review as it was. An editor's withdrawal is proved to be for the signer that its path names.
+The step that merges and splits use to move observations is also proved to leave each one's review as it was. An editor's withdrawal is proved to be for the signer that its path names. The step that corrects a gloss (src/glosses.stet) is proved to give it to all of the variant's observations, or else to refuse and change nothing. Each keeps its id, signer, form, note, time and review, and no other variant's is touched.
 
 **Roles.** No route sets a role unless its caller is an admin and the role is someone else's, so that caller is still an admin afterward (`assign_role` in src/accounts.stet). That's also checked as each change is saved. It trusts the library to refuse a caller who was demoted while their request waited.
 
@@ -107,7 +108,7 @@ The step that merges and splits use to move observations is also proved to leave
 - All the observations of one sign are in one variant, and a variant has one gloss. That's about the variants as they stand now, which go into the next edition.
 - Each edition has all of a sign's examples in one variant.
 - Every observation's signer has a profile, and consents.
-- A new edition has each observation as the editors last left it. After that its threshold never changes, it gains no example, and those that are still held keep their sign, note and variant.
+- A new edition has each observation as the editors last left it. After that its threshold never changes, it gains no example, and those that are still held keep the gloss, form, note and variant that they have in it.
 
 **What readers get.** The routes for entries, pairs, minimal pairs and the inventory send just what the search found, in the edition that the path names. Of that (src/dictionary.stet, src/search.stet, src/minimal_pairs.stet and src/inventory.stet):
 - Each variant has exactly those of its examples that are still held and were approved for that edition.
@@ -124,11 +125,12 @@ The step that merges and splits use to move observations is also proved to leave
 ## What's only tested
 - That a route reads its query correctly, that a search of entries without a gloss, or of `pairs`, misses nothing, and that their pages and the inventory's come in order and repeat nothing. That a minimal pair's labels are in order. A plain model (src/model.tests) checks every edition's entries, searches, pages, pairs, minimal pairs and inventory over generated steps, with three glosses and thresholds of 3 to 5.
 - That no route's reply, cursor or refusal tells a reader or another contributor who signed an example, or that signer's profile. src/privacy.tests compares servers that differ only in that. Timing isn't hidden (see NOTES.md).
-- Who may read what, and that a valid request is accepted and does just what it asks. So it's proved that an editor made each approval or merge, and only tested that it's the one that they asked for.
+- Who may read what, and that a valid request is accepted and does just what it asks. So it's proved that an editor made each approval, merge or correction, and only tested that it's the one that they asked for.
 - That a search doesn't go over the store again for each gloss. It may go over it once, which took 0.08 s for 100,000 examples that the edition lacked.
 - That a page of minimal pairs or of the inventory takes under a second. test/large_edition.stet runs the built server with 100,000 examples, 2,000 confirmed signs and two million pairs.
 - That no two accounts share a participant code, which the store checks at each change.
 - That a withdrawal, by the signer or by an editor, survives crashes and races, and is erased from the server's files within a day. That an editor's is refused unless it has the signer's exact name.
+- That a correction is whole after a crash or a race, and that a signer can still withdraw after many. test/corrections.stet respells all 10,000 of a signer's examples after each of ten editions. Each old spelling makes a withdrawal a little larger. With the longest texts, it still worked after 40 such rounds, and was refused whole, with 413, after 90.
 - That a demotion applies at once and survives a restart, that admins who demote each other at once leave an admin, and that `GET /roles` lists all the staff and nobody else.
 - That the last admin can't delete their account, even in a race. That's also checked as each change is saved.
 - The spelling of terms, the merge suggestions and the quotas. test/run.stet runs the built server at those quotas.
