@@ -20,7 +20,7 @@ An edition holds no copy of anything. It's worked out at each request from the o
     stet build
     ADMIN_NAME=admin ADMIN_PASSWORD='a long password' tmp/main
 
-It listens on `HOST` and `PORT` (127.0.0.1:8080), and saves its data in the folder `DATA` (data/). When you deploy it, set `HOSTS` to its public names. 110,000 observations took about 260 MB of memory. Keep the data under half of the memory limit (`STET_MEMORY`), since a full server may refuse a large withdrawal, though only whole. Each page of `minimal-pairs` or `inventory` goes over all the observations, which took 0.1 to 0.5 s for 100,000.
+It listens on `HOST` and `PORT` (127.0.0.1:8080), and saves its data in the folder `DATA` (data/). When you deploy it, set `HOSTS` to its public names. 110,000 observations took about 260 MB of memory. Keep the data under half of the memory limit (`STET_MEMORY`), since a full server may refuse a large withdrawal, though only whole. Half wasn't enough under a limit of 256 MB or less (see REVIEWS.md). Each page of `minimal-pairs` or `inventory` goes over all the observations, which took 0.1 to 0.5 s for 100,000.
 
 `ADMIN_NAME` adds an admin only the first time that it's given that name, so a restart doesn't restore one who was demoted. When an admin leaves, demote them and any account whose password they know, and look in `GET /roles` for those whom they appointed.
 
@@ -92,35 +92,51 @@ A minimal pair is `{differs_in, a, b, communities, age_groups}`, where `a` and `
 An item of the inventory is `{kind, value, signs, pairs}`. The kinds are `handshape`, `location`, `movement`, `community` and `age_group`, in that order, and then it goes by value. `signs` counts the confirmed signs with that value. `pairs` counts the minimal pairs that filtering by it gives, with `differs_in` set to its kind if that's a feature.
 
 ## What's proved
-The proofs trust the server library's sign-in, store and JSON. They're about requests that finish, and don't rule out a panic. A person here is an account.
+The proofs trust the server library's sign-in, store and JSON. A person here is an account, and an admin counts as an editor.
+
+They say what a request can never do, and not that it succeeds. Any request, even a withdrawal, could still be refused, panic or run out of memory. That a valid one is accepted, and does just what it asks, is only tested.
 
 **Each change.** These hold for every route, and are also checked as each change is saved (`State.rules` in src/state.stet).
-- Only a contributor gives their own consent, and only they or an editor withdraw it. No profile or observation is added without consent, and none is left when it's withdrawn. A withdrawal changes nobody else's consent, profile or observations.
-- Only an editor approves an observation, moves one to another variant, changes its gloss or releases an edition. A new observation joins a variant only if that has the very same sign.
-- A change that corrects a gloss adds and removes no observation, and alters no review or variant.
-- No change alters which gloss or variant an observation had in a released edition, or whether it was approved there, other than by removing it.
+- Only you can give your consent. Only you or an editor can withdraw it, or remove one of your examples.
+- No profile or observation of yours is added without your consent, and none is left once that's withdrawn.
+- Withdrawing your consent changes nobody else's consent, profile or observations.
+- Only an editor approves an observation, moves one to another variant, changes its gloss or releases an edition.
+- A new observation joins a variant only if that already has the very same sign.
+- Correcting a gloss adds, removes, moves and approves no observation.
+- Only removing an observation changes the gloss, variant or approval that it has in a released edition.
 
-The step that merges and splits use to move observations is also proved to leave each one's review as it was. An editor's withdrawal is proved to be for the signer that its path names. The step that corrects a gloss (src/glosses.stet) is proved to give it to all of the variant's observations, or else to refuse and change nothing. Each keeps its id, signer, form, note, time and review, and no other variant's is touched.
+**Editors' steps.**
+- The step that moves observations, in a merge or a split, leaves each one's review as it was.
+- An editor's withdrawal is for the signer that its path names.
+- The step that corrects a gloss (src/glosses.stet) gives it to all of the variant's observations, or else refuses and changes nothing. Each keeps its id, signer, form, note, time and review, and no other variant is touched.
 
-**Roles.** No route sets a role unless its caller is an admin and the role is someone else's, so that caller is still an admin afterward (`assign_role` in src/accounts.stet). That's also checked as each change is saved. It trusts the library to refuse a caller who was demoted while their request waited.
+**Roles.** Only an admin sets a role, and never their own, so they're still an admin afterward (`assign_role` in src/accounts.stet). That's also checked as each change is saved. It trusts the library to refuse a caller who was demoted while their request waited.
 
 **The whole store.** These are true of a new store, and every route keeps them true. Nothing checks them as the server runs, so they don't cover data that was edited by other means.
-- All the observations of one sign are in one variant, and a variant has one gloss. That's about the variants as they stand now, which go into the next edition.
+- As the variants stand now, all the observations of one sign are in one variant, and a variant has one gloss.
 - Each edition has all of a sign's examples in one variant.
 - Every observation's signer has a profile, and consents.
-- A new edition has each observation as the editors last left it. After that its threshold never changes, it gains no example, and those that are still held keep the gloss, form, note and variant that they have in it.
+- A new edition has each observation as the editors last left it.
+- A released edition keeps its threshold and gains no example. Each example that's still held keeps its gloss, form, note and variant there. Labels aren't fixed in that way: they go by today's profiles, so correcting a profile can change them.
 
-**What readers get.** The routes for entries, pairs, minimal pairs and the inventory send just what the search found, in the edition that the path names. Of that (src/dictionary.stet, src/search.stet, src/minimal_pairs.stet and src/inventory.stet):
-- Each variant has exactly those of its examples that are still held and were approved for that edition.
-- Its `signers` is the number of different people who signed them. It's established, and has a label, exactly when at least that edition's own `min_signers` of them support that. So three different people who consent today stand behind each label and each established variant.
+**What readers get.** The routes for entries, pairs, minimal pairs and the inventory send just what the search found, in the edition that the path names. The rules below are proved of the search (src/dictionary.stet, src/search.stet, src/minimal_pairs.stet and src/inventory.stet). That a route hands it the filters, `limit` and cursor that the reader sent is only tested. "Enough" means that edition's `min_signers` or more.
+- Each variant has exactly those of its examples that are still held and were approved for that edition. Its `signers` is the number of different people who signed them.
+- A variant is established exactly when it has enough signers, and has a label exactly when enough of them have that label.
+- The same goes for a confirmed sign, its `signers` and its labels, counting only the people with a published example of that very form.
+- So at least three different people who consent today stand behind each established variant, confirmed sign and label.
+- A variant's `forms` has all of its confirmed signs and no others, with the most signers first and ties by form.
 - Each variant that a search returns fits the search. Looking up a gloss, with no label, misses no variant that has a published example with the features asked for.
-- Each partner is the sign of a held, approved example, and differs from the form in just the feature that it names. Its `is_established` is true exactly when its variant has enough signers.
-- A sign is confirmed, and has a label, exactly when at least `min_signers` different people with a published example of that very form support that. Its `signers` counts those people. So three different people who consent today signed each confirmed form, and stand behind each of its labels. A variant's `forms` has all of its confirmed signs and no others, with the most signers first and ties by form.
+- Each sign that `pairs` returns has a published example, and differs from the form asked about in just the feature that it names. Its `is_established` is true exactly when its variant is established.
 - Each minimal pair is two confirmed signs with different glosses, which differ in just the feature that it names. It fits the filters, and has each sign's own count and just the labels that both have.
-- A page of minimal pairs has the first pairs after its cursor, in order, with none skipped or repeated and no more than `limit`. If any is left, its `next` reads back as the place of its last pair. So following the cursors lists each pair exactly once, whatever else is withdrawn meanwhile.
+- Following the cursors lists each minimal pair exactly once, in order and no more than `limit` to a page, even if others are withdrawn meanwhile.
 - Each value in the inventory is one that a confirmed sign has, and a page has no more than `limit`. Its counts, and that it misses nothing, are only tested.
 
-**What an entry hides.** Take two stores whose editions have the same threshold and publish the same examples of a gloss, with the same counts of signers and the same labels for each variant and each confirmed sign. They give the very same entry, in the same order, so it tells nothing more of who signed, of their profiles or of what's unpublished (src/privacy.stet). This assumes that no two observations drew the same random id. If they agree in that way on every gloss, they also have the very same list of confirmed signs, which is all that the minimal pairs and the inventory are worked out from. None of this covers the pages of entries, refusals or timing. The list for signers, above, says what the counts and labels themselves give away.
+**What's hidden from readers** (src/privacy.stet). An entry depends only on the edition's threshold, its published examples and their variants, and the count of signers and the labels of each variant and each confirmed sign. So nothing else about who signed, their profiles or what's unpublished can show in it, even in its order. The same holds for the list of confirmed signs, which is all that the minimal pairs and the inventory are worked out from.
+
+That doesn't prove that a signer can't be identified:
+- The counts and labels give some things away, as the list for signers says above.
+- An example's note and id count as published. Only an editor can see that a note names nobody. That ids don't show the order of recording is only tested, and the proof assumes that no two are the same.
+- It doesn't cover `pairs`, how entries are split into pages, refusals or timing.
 
 ## What's only tested
 - That a route reads its query correctly, that a search of entries without a gloss, or of `pairs`, misses nothing, and that their pages and the inventory's come in order and repeat nothing. That a minimal pair's labels are in order. A plain model (src/model.tests) checks every edition's entries, searches, pages, pairs, minimal pairs and inventory over generated steps, with three glosses and thresholds of 3 to 5.
