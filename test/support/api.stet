@@ -17,11 +17,11 @@ pub fn check(holds: Bool, what: Str) {
 }
 
 // Starts the server, and waits until it says that it's ready.
-pub fn start() -> exec.Child {
+pub fn start(variables: List<exec.EnvVar> = []) -> exec.Child {
   program = settings.program("PROGRAM") else panic("PROGRAM isn't set")
   options = exec.Start {
     output: :pipe,
-    settings: [
+    settings: variables + [
       exec.EnvVar { name: "ADMIN_NAME", value: "admin" },
       exec.EnvVar { name: "ADMIN_PASSWORD", value: password },
     ],
@@ -43,6 +43,16 @@ pub fn client(url: Url, member: Joined) -> web.Client {
 
 pub fn send(api: web.Client, method: Str, path: Url, body: Str = "") {
   _ = api.request(path, web.Request { method, body: :bytes("application/json", body) })
+}
+
+// Like `send`, for a request that may be refused.
+pub fn status_of(api: web.Client, method: Str, path: Url, body: Str = "") -> Int {
+  sent = api.send(path, web.Request { method, body: :bytes("application/json", body) })
+  sent.status() else panic("expected an answer, but {sent}")
+}
+
+pub fn check_status(status: Int, expected: Int, what: Str) {
+  check(status == expected, "{what} gets {expected}, and not {status}")
 }
 
 pub fn approve(editor: web.Client, variant: Str, ids: List<Text>) {

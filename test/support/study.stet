@@ -1,0 +1,154 @@
+// A large study on the built server, which has a limit on its memory.
+import exec
+import io
+import json
+import settings
+import tasks
+import web
+import ./api { Joined, Recorded, check_status, longest, password, send, status_of }
+
+// Ana signs each of these once, which is all that a signer may have.
+pub const gloss_count = 10_000
+
+// A long observation has the longest texts that are allowed.
+pub type Length = short | long
+
+pub data Person { name: Text, id: Text, client: web.Client }
+
+pub type Study {
+  server: exec.Child,
+  memory: Setting,
+  url: Url,
+  pub reader: web.Client,
+  pub staff: web.Client,
+}
+
+fn start_server(memory: Setting) -> exec.Child {
+  api.start([exec.EnvVar { name: "STET_MEMORY", value: memory }])
+}
+
+fn credentials(name: Str) -> Text {
+  json.object().put("name", name).put("password", password).finish()
+}
+
+// Runs `steps` on a new server.
+pub fn run<E>(memory: Setting, steps: fn(edit Study) fails E) {
+  url = settings.url("URL") else panic("URL isn't set")
+  server = start_server(memory)
+  reader = web.Client { site: web.site(url), timeout: 60s }
+  staff = api.client(url, reader.post_json<Joined>("/login", credentials("admin")))
+  var study = Study { server, memory, url, reader, staff }
+  steps(edit study)
+  _ = exec.stop(study.server, :kill, 0s)
+  io.remove_tree("data")
+}
+
+pub fn Study.restart(edit self) {
+  _ = exec.stop(@server, :kill, 0s)
+  @server = start_server(@memory)
+}
+
+fn Study.enter(self, path: Url, name: Str) -> Person {
+  joined = @reader.post_json<Joined>(path, credentials(name))
+  Person { name, id: joined.id, client: api.client(@url, joined) }
+}
+
+pub fn Study.join(self, name: Str) -> Person { @enter("/join", name) }
+pub fn Study.log_in(self, name: Str) -> Person { @enter("/login", name) }
+
+pub fn Person.profile(self) -> Text {
+  json.object().put("code", @name).put("community", "managua").put("age_group", "1980s").finish()
+}
+
+pub fn Study.enroll(self, name: Str) -> Person {
+  signer = @join(name)
+  send(signer.client, "PUT", "/me/consent")
+  send(@staff, "PUT", "/signers/{signer.id}", signer.profile())
+  signer
+}
+
+pub fn Study.enroll_others(self, count: Size) -> List<Person> {
+  List.filled_by(count, at => @enroll("signer{at}"))
+}
+
+fn Length.term(self, text: Str) -> Text { if self is :long { longest(text) } else { text } }
+
+// Each gloss has one form, which is its own.
+pub fn observation(gloss: Int, length: Length) -> Text {
+  form = json.object()
+    .put("handshape", length.term("h{gloss % 40}"))
+    .put("location", length.term("l{gloss / 40 % 25}"))
+    .put("movement", length.term("m{gloss / 1_000}"))
+  json.object()
+    .put("gloss", length.term("g{gloss}"))
+    .object("form", form)
+    .put("note", "n".repeat(if length is :long { 1_000 } else { 20 }))
+    .finish()
+}
+
+// Several requests are sent at a time.
+pub const lanes = 20
+
+// Records and approves each gloss, as signed by the people with those ids.
+pub fn Study.publish(self, length: Length, signers_of: concurrent fn(Int) -> List<Text>) {
+  tasks.each_index(lanes, lane => {
+    for gloss in lane..gloss_count by lanes {
+      recorded = signers_of(gloss).map(id => {
+        @staff.post_json<Recorded>("/signers/{id}/observations", observation(gloss, length))
+      })
+
+      api.approve(@staff, recorded[0].variant, recorded.map(each => each.id))
+    }
+  })
+}
+
+// Records these signers until the server is full, and returns what it accepted.
+pub fn Study.record_until_full(self, signers: [Person], length: Length) -> List<Recorded> {
+  by_signer = tasks.map(signers, signer => {
+    var accepted = List<Recorded>()
+    for gloss in 0..gloss_count {
+      request = web.Request { method: "POST", body: :bytes("application/json", observation(gloss, length)) }
+      sent = @staff.send("/signers/{signer.id}/observations", request)
+      :response(response) = sent else panic("expected an answer, but {sent}")
+      if response.status == 507 { return accepted }
+      accepted.push(response.parse_json<Recorded>())
+    }
+
+    panic("expected that the server is full before a signer's quota is")
+  })
+
+  by_signer.flatten()
+}
+
+pub fn Study.release(self) { send(@staff, "POST", "/editions", `{"title":"Large"}`) }
+
+pub type Way = own | by_editor | leaving
+
+// The signer logs in first, unless an editor acts for them.
+pub fn Study.withdraw(self, signer: Person, way: Way = :own) {
+  named = json.object().put("name", signer.name).finish()
+  status = match way {
+    :own => status_of(@log_in(signer.name).client, "DELETE", "/me/consent")
+    :by_editor => status_of(@log_in("admin").client, "DELETE", "/signers/{signer.id}/consent", named)
+    :leaving => status_of(@log_in(signer.name).client, "DELETE", "/me")
+  }
+
+  check_status(status, 204, "a withdrawal ({way})")
+}
+
+data Variant { examples: List<json.Tree> }
+data Entry { established: List<Variant>, isolated: List<Variant> }
+data Entries is json.Json { items: List<Entry>, next: Text? }
+
+// Counts the examples in edition 1.
+pub fn Study.count_examples(self) -> Int {
+  var total = 0, from = ""
+  loop {
+    page = @reader.get_json<Entries>("/editions/1/entries?limit=200&from={from}")
+    for entry in page.items {
+      total += (entry.established + entry.isolated).sum(variant => variant.examples.size)
+    }
+
+    from = page.next else return total
+  }
+}
