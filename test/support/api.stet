@@ -46,8 +46,10 @@ pub fn send(api: web.Client, method: Str, path: Url, body: Str = "") {
 }
 
 // Like `send`, for a request that may be refused.
-pub fn status_of(api: web.Client, method: Str, path: Url, body: Str = "") -> Int {
-  sent = api.send(path, web.Request { method, body: :bytes("application/json", body) })
+pub fn status_of(api: web.Client, method: Str, path: Url, body: Str = "", key: Str? = none) -> Int {
+  var headers = List<(Str, Str)>()
+  if key is some(text) { headers.push(("idempotency-key", text)) }
+  sent = api.send(path, web.Request { method, headers, body: :bytes("application/json", body) })
   sent.status() else panic("expected an answer, but {sent}")
 }
 
@@ -55,9 +57,12 @@ pub fn check_status(status: Int, expected: Int, what: Str) {
   check(status == expected, "{what} gets {expected}, and not {status}")
 }
 
+pub fn approval(ids: List<Text>) -> Text {
+  json.object().put("review", "approved").put("observations", ids).finish()
+}
+
 pub fn approve(editor: web.Client, variant: Str, ids: List<Text>) {
-  body = json.object().put("review", "approved").put("observations", ids)
-  send(editor, "POST", "/variants/{variant}/review", body.finish())
+  send(editor, "POST", "/variants/{variant}/review", approval(ids))
 }
 
 // Counts the items on all the pages of a list.

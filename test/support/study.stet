@@ -36,7 +36,11 @@ pub fn run<E>(memory: Setting, steps: fn(edit Study) fails E) {
   url = settings.url("URL") else panic("URL isn't set")
   server = start_server(memory)
   reader = web.Client { site: web.site(url), timeout: 60s }
-  staff = api.client(url, reader.post_json<Joined>("/login", credentials("admin")))
+  admin = api.client(url, reader.post_json<Joined>("/login", credentials("admin")))
+
+  // The store lets an admin's small changes through when it's full, so an editor does the work.
+  staff = api.client(url, reader.post_json<Joined>("/join", credentials("editor")))
+  send(admin, "PUT", "/roles", `{"name":"editor","role":"editor"}`)
   var study = Study { server, memory, url, reader, staff }
   steps(edit study)
   _ = exec.stop(study.server, :kill, 0s)
@@ -129,7 +133,7 @@ pub fn Study.withdraw(self, signer: Person, way: Way = :own) {
   named = json.object().put("name", signer.name).finish()
   status = match way {
     :own => status_of(@log_in(signer.name).client, "DELETE", "/me/consent")
-    :by_editor => status_of(@log_in("admin").client, "DELETE", "/signers/{signer.id}/consent", named)
+    :by_editor => status_of(@log_in("editor").client, "DELETE", "/signers/{signer.id}/consent", named)
     :leaving => status_of(@log_in(signer.name).client, "DELETE", "/me")
   }
 

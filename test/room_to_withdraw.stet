@@ -1,0 +1,54 @@
+// Whatever the server has accepted, everyone can still log in and withdraw. This has staff add data
+// in each way that they can, until they're refused, and then has all the signers withdraw at once.
+import json
+import tasks
+import ./support/api { approval, check, longest, status_of }
+import ./support/study { Length, lanes }
+
+// Sends up to `count` requests, and stops once the server is full.
+fn send_until_full(count: Int, send: concurrent fn(Int) -> Int) {
+  tasks.each_index(lanes, lane => {
+    for at in lane..count by lanes {
+      status = send(at)
+      if status == 507 { return }
+      check(status is 201 | 204, "a write is accepted or gets 507, and not {status}")
+    }
+  })
+}
+
+fn fill_and_withdraw(length: Length) {
+  study.run("256M", trial => {
+    (ana, others) = (trial.enroll("ana"), trial.enroll_others(60))
+    trial.publish(length, _ => [ana.id])
+    recorded = trial.record_until_full(others, length)
+
+    // An observation takes more room once it's approved, and again with each old spelling.
+    send_until_full(recorded.size, at => {
+      path: Url = "/variants/{recorded[at].variant}/review"
+      status_of(trial.staff, "POST", path, approval([recorded[at].id]))
+    })
+
+    _ = status_of(trial.staff, "POST", "/editions", `{"title":"Full"}`)
+    send_until_full(recorded.size, at => {
+      variant = recorded[at].variant
+      body = json.object().put("gloss", longest(variant)).finish()
+      status_of(trial.staff, "PUT", "/variants/{variant}/gloss", body)
+    })
+
+    // Each idempotency key is stored, even for a write that changes nothing.
+    send_until_full(100_000, at => {
+      status_of(trial.staff, "PUT", "/signers/{ana.id}", ana.profile(), key: "key{at}")
+    })
+
+    everyone = [ana] + others
+    tasks.each_index(everyone.size, at => trial.withdraw(everyone[at]))
+    for review in ["pending", "approved"] {
+      left = api.count(trial.staff, from => "/variants?review={review}&from={from}")
+      check(left == 0, "no observation is left")
+    }
+  })
+}
+
+fn main() {
+  for length in Length.all { fill_and_withdraw(length) }
+}
