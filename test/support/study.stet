@@ -156,3 +156,12 @@ pub fn Study.count_examples(self) -> Int {
     from = page.next else return total
   }
 }
+
+// Records and approves Ana's example of each gloss, and as many more by some of the others.
+pub fn Study.publish_with(self, ana: Person, others: [Person], per_gloss: Size, length: Length) {
+  @publish(length, gloss => {
+    [ana.id] + List.filled_by(per_gloss, at => others[(gloss * per_gloss + at) % others.size].id)
+  })
+
+  @release()
+}
