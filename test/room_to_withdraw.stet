@@ -6,7 +6,7 @@ import ./support/api { approval, check, longest, status_of }
 import ./support/study { Length, lanes }
 
 // Sends up to `count` requests, and stops once the server is full.
-fn send_until_full(count: Int, send: concurrent fn(Int) -> Int) {
+fn send_until_full<E: Copy>(count: Int, send: concurrent fn(Int) -> Int fails E) {
   tasks.each_index(lanes, lane => {
     for at in lane..count by lanes {
       status = send(at)

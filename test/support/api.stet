@@ -1,4 +1,5 @@
 // What the scripts share, to start the built server and call it.
+import error
 import exec
 import json { Json }
 import settings
@@ -50,7 +51,7 @@ pub fn status_of(api: web.Client, method: Str, path: Url, body: Str = "", key: S
   var headers = List<(Str, Str)>()
   if key is some(text) { headers.push(("idempotency-key", text)) }
   sent = api.send(path, web.Request { method, headers, body: :bytes("application/json", body) })
-  sent.status() else panic("expected an answer, but {sent}")
+  sent.status() else fail error.other("expected an answer, but {sent}")
 }
 
 pub fn check_status(status: Int, expected: Int, what: Str) {
