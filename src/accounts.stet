@@ -6,7 +6,6 @@ import server/http { Anyone, NoLimit, Request, Response, SignedIn, Staff }
 import server/members
 import server/saved_state { Tx }
 import server/verbs { Verbs }
-import ./consent
 import ./paging { Page, Wanted }
 import ./roles { Role }
 import ./state { database }
@@ -20,10 +19,10 @@ pub fn add_routes(edit router: http.Router<Text>) {
   router.with(members.slow, group => {
     group.write("POST /join", join)
     group.write("POST /login", log_in)
-    group.with(consent.time_to_withdraw, inner => inner.write("DELETE /me", leave))
+    group.write("DELETE /me", leave)
   })
 
-  // `leave` has already withdrawn everything. This also clears the member's stored responses.
+  // `leave` has already made the withdrawal. This also clears the member's stored responses.
   members.on_removed(edit router, database, (state, tx, _) => state.withdraw(tx.user_id))
 }
 

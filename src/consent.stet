@@ -6,31 +6,27 @@ import server/http { Request, Response, SignedIn }
 import server/verbs { Verbs }
 import ./paging { Page, Wanted }
 import ./roles { Editor }
+import ./room
 import ./signers { ProfileBody }
 import ./signs { Form }
 import ./state { database, State }
 
-// The largest withdrawal takes about a second, which is all that a change usually gets. A signer
-// mustn't be refused for having given a lot, even on a slow machine.
-pub const time_to_withdraw: http.Options = http.Options { cpu: 20s }
-
 pub fn add_routes(edit router: http.Router<Text>) {
   router.read("GET /me", show)
   router.write("PUT /me/consent", give)
-  router.with(time_to_withdraw, group => group.write("DELETE /me/consent", withdraw))
+  router.write("DELETE /me/consent", withdraw)
   router.read("GET /me/observations", list_observations)
   router.write("DELETE /me/observations/:id", withdraw_observation)
   router.read("GET /signers/:signer/observations", list_for_signer)
-  router.with(time_to_withdraw, group => {
-    group.write("DELETE /signers/:signer/consent", withdraw_for_signer)
-  })
+  router.write("DELETE /signers/:signer/consent", withdraw_for_signer)
+  router.background(room.erase_withdrawn)
 }
 
 data Me { id: Text, consented_at: Moment?, profile: ProfileBody? }
 Me is Json { writes_null = true }
 
 fn show(caller: SignedIn<Text>, request: Request) -> Me {
-  database.read(request, state => Me {
+  room.read(request, state => Me {
     id: caller.id,
     consented_at: state.consents.get(caller.id),
     profile: state.profiles.get(caller.id).map(signers.show_profile),
@@ -38,7 +34,7 @@ fn show(caller: SignedIn<Text>, request: Request) -> Me {
 }
 
 fn give(caller: SignedIn<Text>, request: Request) -> Response {
-  database.write(request, caller, (state, tx) => {
+  room.write(request, caller, (state, tx) => {
     if not state.consents.has(tx.user_id) { state.consents.insert(tx.user_id, tx.now) }
     http.empty(204)
   })
@@ -78,7 +74,7 @@ fn list_observations(
   request: Request,
   wanted: Wanted,
 ) -> Page<OwnObservation> {
-  database.read(request, state => observations_of(state, caller.id, wanted))
+  room.read(request, state => observations_of(state, caller.id, wanted))
 }
 
 fn list_for_signer(
@@ -87,7 +83,7 @@ fn list_for_signer(
   signer: Str,
   wanted: Wanted,
 ) -> Page<OwnObservation> {
-  database.read(request, state => {
+  room.read(request, state => {
     signers.check_consent(state, signer)
     observations_of(state, signer, wanted)
   })
@@ -106,7 +102,7 @@ fn observations_of(state: State, signer: Str, wanted: Wanted) -> Page<OwnObserva
 
 fn withdraw_observation(caller: SignedIn<Text>, request: Request, id: Str) -> Response {
   database.write(request, caller, (state, tx) => {
-    if not state.observations.has((tx.user_id, id)) { fail error.not_found() }
+    if not state.has_example(tx.user_id, id) { fail error.not_found() }
     tx.allow_when_full()
     state.observations.remove((tx.user_id, id))
     http.empty(204)

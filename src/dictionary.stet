@@ -12,8 +12,10 @@ import ./state { Profile, State }
 // reach a signer, a profile or an unpublished observation.
 pub type View { state: read State, pub readonly number: Int, min_signers: MinSigners }
   claim @state.editions.row(@number) is some(edition) and edition.min_signers == @min_signers
+  claim not @state.is_erasing()  // So every example that's held is one that hasn't been withdrawn.
 
 pub fn open(state: State, number: Int) -> View? {
+  require not state.is_erasing()
   claim (result is not none) == state.editions.has(number)
   claim if result is some(view) { view.number == number and identical(view.state, state) }
 

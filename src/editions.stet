@@ -9,9 +9,10 @@ import ./inventory
 import ./minimal_pairs
 import ./paging { Page, PageSize, Wanted }
 import ./roles { Editor }
+import ./room
 import ./search
 import ./signs { Feature, Pattern, TypedForm }
-import ./state { database, Edition, State, Title }
+import ./state { Edition, State, Title }
 import ./terms
 
 pub fn add_routes(edit router: http.Router<Text>) {
@@ -33,7 +34,7 @@ fn show(number: Int, edition: Edition) -> Released {
 
 // Nothing is copied. Each observation remembers how it stood when each edition came out.
 fn release(by: Editor, request: Request, body: NewEdition) -> Response {
-  database.write(request, by.caller, (state, tx) => {
+  room.write(request, by.caller, (state, tx) => {
     roles.permit(tx, :editor)
     number = state.editions.size() + 1
     edition = Edition { title: body.title, min_signers: body.min_signers, released_at: tx.now }
@@ -43,7 +44,7 @@ fn release(by: Editor, request: Request, body: NewEdition) -> Response {
 }
 
 fn list(_: Anyone, request: Request, wanted: Wanted) -> Page<Released> {
-  database.read(request, state => {
+  room.read(request, state => {
     paging.of(state.editions.all().reversed().page(wanted.from, wanted.limit, show))
   })
 }
@@ -81,7 +82,7 @@ fn find_entries(_: Anyone, request: Request, number: Int, filters: Filters) -> R
 
   query = filters.query()
   wanted = Wanted { from: filters.from, limit: filters.limit }
-  uncached(database.read(request, state => {
+  uncached(room.read(request, state => {
     search.find_entries(find_edition(state, number), query, wanted)
   }))
 }
@@ -104,7 +105,7 @@ fn find_pairs(_: Anyone, request: Request, number: Int, query: PairsWith) -> Res
   PairsWith { handshape, location, movement, differs_in, from, limit } = query
   form = TypedForm { handshape, location, movement }.read()
   features = Feature.all.filter(feature => differs_in is none or differs_in == feature)
-  uncached(database.read(request, state => {
+  uncached(room.read(request, state => {
     search.find_partners(find_edition(state, number), form, features, Wanted { from, limit })
   }))
 }
@@ -129,7 +130,7 @@ fn list_minimal_pairs(
 
   filter = minimal_pairs.Filter { query: filters.query(), differs_in: contrast.differs_in }
   after = paging.read_cursor<minimal_pairs.Place>(filters.from)
-  uncached(database.read(request, state => {
+  uncached(room.read(request, state => {
     minimal_pairs.find(find_edition(state, number).confirmed_signs(), filter, after, filters.limit)
   }))
 }
@@ -147,7 +148,7 @@ fn list_inventory(_: Anyone, request: Request, number: Int, query: OfKind) -> Re
   }
 
   after = paging.read_cursor<inventory.Place>(query.from)
-  uncached(database.read(request, state => {
+  uncached(room.read(request, state => {
     inventory.find(find_edition(state, number).confirmed_signs(), query.kind, after, query.limit)
   }))
 }

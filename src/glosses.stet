@@ -7,8 +7,9 @@ import ./observations { ObservationKey }
 import ./recording
 import ./review { find_variant }
 import ./roles { Editor }
+import ./room
 import ./signs { Sign }
-import ./state { database, State }
+import ./state { State }
 import ./terms { Term }
 
 pub fn add_routes(edit router: http.Router<Text>) {
@@ -19,7 +20,7 @@ data Correction is Json { gloss: Text }
 
 fn put_gloss(by: Editor, request: Request, id: Str, body: Correction) -> Response {
   gloss = terms.read("gloss", body.gloss)
-  database.write(request, by.caller, (state, tx) => {
+  room.write(request, by.caller, (state, tx) => {
     roles.permit(tx, :editor)
     correct(edit state, id, gloss)
     http.empty(204)

@@ -6,6 +6,7 @@ import server/http { Created, Reply, Request, Response }
 import server/verbs { Verbs }
 import ./observations { Note, Observation, ObservationKey }
 import ./roles { Editor, Researcher }
+import ./room
 import ./signers
 import ./signs { Sign, TypedForm }
 import ./state { database, State }
@@ -27,7 +28,7 @@ data Recorded is Json { id: Text, variant: Text }
 
 fn record(by: Researcher, request: Request, signer: Str, body: NewObservation) -> Response {
   sign = Sign { gloss: terms.read("gloss", body.gloss), form: body.form.read() }
-  database.write(request, by.caller, (state, tx) => {
+  room.write(request, by.caller, (state, tx) => {
     roles.permit(tx, :researcher)
     signers.check_consent(state, signer)
     if not state.profiles.has(signer) {
@@ -46,7 +47,7 @@ fn record(by: Researcher, request: Request, signer: Str, body: NewObservation) -
 fn remove(by: Editor, request: Request, signer: Str, id: Str) -> Response {
   database.write(request, by.caller, (state, tx) => {
     roles.permit(tx, :editor)
-    if not state.observations.has((signer, id)) { fail error.not_found() }
+    if not state.has_example(signer, id) { fail error.not_found() }
     tx.allow_when_full()
     state.observations.remove((signer, id))
     http.empty(204)

@@ -5,6 +5,7 @@ import server/http { Request, Response }
 import server/verbs { Verbs }
 import ./paging { Page, Wanted }
 import ./roles { Researcher }
+import ./room
 import ./state { database, Profile, State }
 import ./terms
 
@@ -21,7 +22,9 @@ pub fn show_profile(profile: Profile) -> ProfileBody {
 
 // Staff get the same answer for an unknown id as for an account that doesn't consent.
 pub fn check_consent(state: State, signer: Str) {
-  if not state.consents.has(signer) { fail error.not_found("No such signer has consented.") }
+  if not state.consents.has(signer) or state.withdrawals.has(signer) {
+    fail error.not_found("No such signer has consented.")
+  }
 }
 
 data Signer { id: Text, name: Text?, profile: ProfileBody? }
@@ -30,7 +33,7 @@ Signer is Json { writes_null = true }
 // Someone who hasn't consented isn't listed.
 fn list(_: Researcher, request: Request, wanted: Wanted) -> Page<Signer> {
   accounts = database.members()
-  database.read(request, state => {
+  room.read(request, state => {
     paging.of(state.consents.all().page(wanted.from, wanted.limit, (id, _) => Signer {
       id,
       name: accounts.get(id)?.name,
@@ -46,7 +49,7 @@ fn put_profile(by: Researcher, request: Request, signer: Str, body: ProfileBody)
     age_group: terms.read("age_group", body.age_group),
   }
 
-  database.write(request, by.caller, (state, tx) => {
+  room.write(request, by.caller, (state, tx) => {
     roles.permit(tx, :researcher)
     check_consent(state, signer)
 

@@ -19,12 +19,16 @@ pub ProfileIndexes is store.Indexes<Text, Profile> {
 pub type Title = Text where not it.is_blank() and it.size <= 200, "must be 1 to 200 bytes"
 pub data Edition { title: Title, min_signers: MinSigners, released_at: Moment }
 
+// A withdrawal that has been accepted, and whose examples are still being erased.
+pub data Withdrawal {}
+
 pub type State {
   // When each contributor consented, by their account's id. A withdrawal removes the row.
   pub consents: store.Table<Text, Moment> = store.Table(),
   pub profiles: store.Table<Text, Profile, store.InMemory, ProfileIndexes> = store.Table(),
   pub observations: Observations = store.Table(),
-  pub editions: store.Table<Int, Edition> = store.Table(),  // numbered from 1
+  pub editions: store.Table<Int, Edition> = store.Table(),         // numbered from 1
+  pub withdrawals: store.Table<Text, Withdrawal> = store.Table(),  // by signer
 }
 
 pub State is store.Tables
@@ -106,16 +110,34 @@ pub fn State.set_gloss(edit self, gloss: Term, keys: [ObservationKey]) {
   }
 }
 
-// Removes a contributor's consent, and all that was recorded under it.
+// Removes a contributor's consent, and all that was recorded under it. If they have examples, this
+// only begins that, and `erase_some` finishes it.
 pub fn State.withdraw(edit self, signer: Str) {
-  claim not @consents.has(signer) and not @profiles.has(signer)
-  claim every id: Text { @observations.row((signer, id)) is none }
+  claim @withdrawals.has(signer)
+    or (not @consents.has(signer)
+      and not @profiles.has(signer)
+      and every id: Text { @observations.row((signer, id)) is none })
 
   // A new table won't compile until it's listed here.
-  State { consents: _, profiles: _, observations: _, editions: _ } = self
-  _ = @observations.remove_range(:under(signer))
+  State { consents: _, profiles: _, observations: _, editions: _, withdrawals: _ } = self
+  if @observations.count_under(signer) > 0 { return @withdrawals.put(signer, Withdrawal {}) }
   @profiles.remove(signer)
   @consents.remove(signer)
+  @withdrawals.remove(signer)
+}
+
+pub fn State.is_erasing(self) -> Bool { @withdrawals.size() > 0 }
+
+// Takes one withdrawal up to `count` examples further.
+pub fn State.erase_some(edit self, count: Size) {
+  [signer] = @withdrawals.all().limit(1).keys() else return
+  _ = @observations.remove_range(:under(signer), limit: count)
+  @withdraw(signer)
+}
+
+// An example that's waiting to be erased doesn't count.
+pub fn State.has_example(self, signer: Str, id: Str) -> Bool {
+  @observations.has((signer, id)) and not @withdrawals.has(signer)
 }
 
 pub State is saved_state.Stored {
@@ -124,12 +146,15 @@ pub State is saved_state.Stored {
   // These are checked at every change, and proved for every route, including any added later.
   fn rules(before: State, after: State, edit tx: Tx) {
     // A new table won't compile until it's listed here.
-    State { consents, profiles, observations: examples, editions } = after
+    State { consents, profiles, observations: examples, editions, withdrawals } = after
     is_editor = roles.acts_as(tx, :editor)
 
     is_own_consent = consents.all_changes(before.consents, (signer, _, consent) => {
-      signer == tx.user_id or (is_editor and consent is none)
+      signer == tx.user_id or (consent is none and (is_editor or before.withdrawals.has(signer)))
     })
+      and withdrawals.all_changes(before.withdrawals, (signer, was, _) => {
+        was is not none or signer == tx.user_id or is_editor
+      })
 
     kept_own_consent = tx.keeps_rule(
       "only its signer gives consent, and they or an editor withdraw it",
@@ -150,14 +175,26 @@ pub State is saved_state.Stored {
     kept_consent = tx.keeps_rule("nothing is held without consent", has_consent)
     proved require kept_consent
 
+    // If it ended any sooner, readers would see it half done. Any later, and it would take a new
+    // consent too.
+    ends_with_consent = withdrawals.all_changes(before.withdrawals, (signer, _, withdrawal) => {
+      withdrawal is not none or not consents.has(signer)
+    })
+      and consents.all_changes(before.consents, (signer, _, consent) => {
+        consent is not none or not withdrawals.has(signer)
+      })
+
+    kept_ending = tx.keeps_rule("a withdrawal lasts until the consent is gone", ends_with_consent)
+    proved require kept_ending
+
     // An editor may remove anyone's example, so the other rules would let a withdrawal take too
     // much.
     spares_others = consents.all_changes(before.consents, (signer, _, consent) => {
-      if consent is not none { return true }
-      consents.all_changes(before.consents, (owner, _, _) => owner == signer)
-        and profiles.all_changes(before.profiles, (owner, _, _) => owner == signer)
-        and examples.all_changes(before.observations, ((owner, _), _, _) => owner == signer)
+      consent is not none or after.differs_only_for(before, signer)
     })
+      and withdrawals.all_changes(before.withdrawals, (signer, _, _) => {
+        after.differs_only_for(before, signer)
+      })
 
     kept_others = tx.keeps_rule("a withdrawal touches nobody else", spares_others)
     proved require kept_others
@@ -172,7 +209,7 @@ pub State is saved_state.Stored {
     proved require kept_profiles
 
     is_own_withdrawal = examples.all_changes(before.observations, ((signer, _), _, example) => {
-      example is not none or signer == tx.user_id or is_editor
+      example is not none or signer == tx.user_id or is_editor or before.withdrawals.has(signer)
     })
 
     kept_withdrawals =
@@ -276,6 +313,13 @@ pub State is saved_state.Stored {
       proved require if before.numbers_editions() { after.releases_latest_since(before) }
     }
   }
+}
+
+fn State.differs_only_for(self, before: State, signer: Str) -> Bool {
+  @consents.all_changes(before.consents, (owner, _, _) => owner == signer)
+    and @profiles.all_changes(before.profiles, (owner, _, _) => owner == signer)
+    and @observations.all_changes(before.observations, ((owner, _), _, _) => owner == signer)
+    and @withdrawals.all_changes(before.withdrawals, (owner, _, _) => owner == signer)
 }
 
 // ## What the proofs of whole states mean

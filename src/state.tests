@@ -28,15 +28,45 @@ fn with_ann() -> State {
   state
 }
 
+// Takes all the steps of a withdrawal in one change.
+fn State.erase(edit self, signer: Str) {
+  @withdraw(signer)
+  while @is_erasing() { @erase_some(1) }
+}
+
 test "only its signer gives consent, and they or an editor withdraw it" {
   rule = "only its signer gives consent, and they or an editor withdraw it"
-  expect refusal(with_ann(), "ann", :contributor, state => state.withdraw("ann")) is none
-  expect refusal(with_ann(), "ed", :editor, state => state.withdraw("ann")) is none
-  expect refusal(with_ann(), "rey", :researcher, state => state.withdraw("ann")) == rule
+  expect refusal(with_ann(), "ann", :contributor, state => state.erase("ann")) is none
+  expect refusal(with_ann(), "ed", :editor, state => state.erase("ann")) is none
+  expect refusal(with_ann(), "rey", :researcher, state => state.erase("ann")) == rule
   expect refusal(with_ann(), "bo", :admin, state => state.consents.put("ann", Moment.epoch() + 1h))
     == rule
   expect refusal(with_ann(), "ann", :admin, state => state.consents.put("bo", Moment.epoch()))
     == rule
+}
+
+test "only its signer or an editor begins a withdrawal, and it then needs nobody" {
+  rule = "only its signer gives consent, and they or an editor withdraw it"
+  var before = with_ann()
+  before.observations.put(("ann", "2"), water("w", "v1"))
+  expect refusal(before, "ann", :contributor, state => state.withdraw("ann")) is none
+  expect refusal(before, "ed", :editor, state => state.withdraw("ann")) is none
+  expect refusal(before, "rey", :researcher, state => state.withdraw("ann")) == rule
+  expect refusal(before, "", :contributor, state => state.withdraw("ann")) == rule
+
+  before.withdraw("ann")
+  expect refusal(before, "", :contributor, state => state.erase_some(each(1, 2))) is none
+}
+
+test "a withdrawal lasts until the consent is gone" {
+  rule = "a withdrawal lasts until the consent is gone"
+  var before = with_ann()
+  before.withdraw("ann")
+  expect refusal(before, "ann", :admin, state => state.withdrawals.remove("ann")) == rule
+  expect refusal(before, "ann", :admin, state => {
+    state.erase_some(1)
+    state.withdrawals.put("ann", Withdrawal {})
+  }) == rule
 }
 
 test "a profile isn't held without consent" {
@@ -49,16 +79,22 @@ test "a profile isn't held without consent" {
 test "a withdrawal touches nobody else" {
   var before = with_ann()
   for signer in ["bo", "cy"] { before.consents.put(signer, Moment.epoch()) }
-  expect refusal(before, "ed", :editor, state => state.withdraw("bo")) is none
+  expect refusal(before, "ed", :editor, state => state.erase("bo")) is none
 
-  slip = each(0..3)
+  slip = each(0..4)
   expect refusal(before, "ed", :editor, state => {
-    state.withdraw("bo")
+    state.erase("bo")
     match slip {
-      0 => state.withdraw("cy")
+      0 => state.erase("cy")
       1 => state.profiles.put("ann", living_in("león"))
+      2 => state.withdraw("ann")
       else => state.observations.remove(("ann", "1"))
     }
+  }) == "a withdrawal touches nobody else"
+
+  expect refusal(before, "ed", :editor, state => {
+    state.withdraw("ann")
+    state.consents.put("ed", Moment.epoch())
   }) == "a withdrawal touches nobody else"
 }
 

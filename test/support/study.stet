@@ -75,7 +75,9 @@ pub fn Study.enroll_others(self, count: Size) -> List<Person> {
   List.filled_by(count, at => @enroll("signer{at}"))
 }
 
-fn Length.term(self, text: Str) -> Text { if self is :long { longest(text) } else { text } }
+fn Length.term(self, text: Str) -> Text {
+  if self is :long { longest(text) } else { text }
+}
 
 // Each gloss has one form, which is its own.
 pub fn observation(gloss: Int, length: Length) -> Text {
@@ -111,7 +113,11 @@ pub fn Study.record_until_full(self, signers: [Person], length: Length) -> List<
   by_signer = tasks.map(signers, signer => {
     var accepted = List<Recorded>()
     for gloss in 0..gloss_count {
-      request = web.Request { method: "POST", body: :bytes("application/json", observation(gloss, length)) }
+      request = web.Request {
+        method: "POST",
+        body: :bytes("application/json", observation(gloss, length)),
+      }
+
       sent = @staff.send("/signers/{signer.id}/observations", request)
       :response(response) = sent else panic("expected an answer, but {sent}")
       if response.status == 507 { return accepted }
@@ -133,7 +139,8 @@ pub fn Study.withdraw(self, signer: Person, way: Way = :own) {
   named = json.object().put("name", signer.name).finish()
   status = match way {
     :own => status_of(@log_in(signer.name).client, "DELETE", "/me/consent")
-    :by_editor => status_of(@log_in("editor").client, "DELETE", "/signers/{signer.id}/consent", named)
+    :by_editor =>
+      status_of(@log_in("editor").client, "DELETE", "/signers/{signer.id}/consent", named)
     :leaving => status_of(@log_in(signer.name).client, "DELETE", "/me")
   }
 
