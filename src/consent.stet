@@ -52,7 +52,7 @@ fn withdraw(caller: SignedIn<Text>, request: Request) -> Response {
 data Named is Json { name: Text }
 
 fn withdraw_for_signer(by: Editor, request: Request, signer: Str, body: Named) -> Response {
-  claim before State.withdraw(_, withdrawn) { withdrawn == signer }
+  claim before State.withdraw(_, withdrawn, _) { withdrawn == signer }
 
   database.write(request, by.caller, (state, tx) => {
     roles.permit(tx, :editor)

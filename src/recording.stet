@@ -28,7 +28,7 @@ data Recorded is Json { id: Text, variant: Text }
 
 fn record(by: Researcher, request: Request, signer: Str, body: NewObservation) -> Response {
   sign = Sign { gloss: terms.read("gloss", body.gloss), form: body.form.read() }
-  room.write(request, by.caller, (state, tx) => {
+  room.write(request, by.caller, :recording, (state, tx) => {
     roles.permit(tx, :researcher)
     signers.check_consent(state, signer)
     if not state.profiles.has(signer) {

@@ -1,9 +1,11 @@
-// How requests share the store and its memory, so that there's always room to withdraw.
+// How requests share the store and its memory, so that there's always room to log in and
+// withdraw.
 //
 // A change copies each part of an index that it touches, so removing 10,000 examples in one would
-// take most of the store's size again. A withdrawal only saves that it has begun, and the examples
-// are erased in batches. Other requests wait for that, so they find it whole.
+// take most of the store's size again. A withdrawal saves that it has begun, and the examples
+// are then erased in batches. Other requests wait for that, so they find it whole.
 import error
+import serving
 import tasks
 import server/http { Request, Response, SignedIn }
 import server/marks
@@ -11,6 +13,13 @@ import server/rules
 import server/saved_state
 import server/store
 import ./state { database, State }
+
+// The percentage of the memory limit at which each kind of write stops. The library refuses logins
+// from 77. Recording stops first, so that editors can still work on what has been recorded.
+pub table Growth | stops_at: Int {
+  recording      | 60
+  other          | 65
+}
 
 const batch_size = 100
 
@@ -27,9 +36,10 @@ pub fn erase_withdrawn() {
   }
 }
 
+// Another may begin as soon as this returns, so the caller has to look again in its own State.
 fn wait_for_erasure() {
   if not store.on_sync.wait_until(max_wait, () => not database.state().is_erasing()) {
-    fail error.unavailable("a withdrawal is still being erased")
+    fail erasing()
   }
 }
 
@@ -41,8 +51,6 @@ pub fn read<T: Copy + Owned>(
   tasks.limit_waits(max_wait, () => {
     loop {
       wait_for_erasure()
-
-      // Another withdrawal may have just begun.
       found =
         database.read(request, state => if state.is_erasing() { none } else { some(f(state)) })
       if found is some(value) { return value }
@@ -50,12 +58,40 @@ pub fn read<T: Copy + Owned>(
   })
 }
 
-// Makes a route's change. A removal calls `database.write` instead, since it mustn't wait.
+fn is_full(growth: Growth) -> Bool { serving.lasts_past(growth.stops_at, 0) }
+
+// Makes a change that may add data. A removal calls `database.write` instead, since it mustn't wait
+// or be refused.
 pub fn write(
   request: Request,
   caller: SignedIn<Text>,
+  growth: Growth = :other,
   f: saved_state.Edit<State, Response>,
 ) -> Response {
-  wait_for_erasure()
-  database.write(request, caller, f)
+  loop {
+    wait_for_erasure()
+    has_room = not is_full(growth)
+    return database.write(request, caller, (state, tx) => {
+      if state.is_erasing() {
+        tx.rollback()  // This lets the request write again.
+        fail erasing()
+      }
+
+      // It's refused in here, so that a repeat of a saved write still gets its response.
+      response = f(edit state, edit tx)
+      if not has_room { fail full() }
+      response
+    }) catch error.Error { code: "erasing", .. } {
+      continue
+    }
+  }
+}
+
+fn erasing() -> error.Error {
+  error.unavailable("a withdrawal is still being erased", code: "erasing")
+}
+
+fn full() -> error.Error {
+  refusal = error.new(507, "the rest of memory is kept for withdrawals", code: "memory")
+  error.with_client_message(refusal, "The service is full, so nothing was saved.")
 }

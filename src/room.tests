@@ -1,8 +1,9 @@
+import runtime
 import server/scenarios { anonymous, kill, set_disk_fault, start, wait }
 import ./scenes { Signer, Team, hire_team, observe, review_as, with_server, withdraw_as }
 
 // Erasing this many takes two batches.
-const many = batch_size + 1
+const many = batch_size + 2
 
 // Returns one example's id.
 fn publish_many(team: Team, signer: Signer) -> Text {
@@ -76,6 +77,34 @@ test "nothing is served until a withdrawal that the disk held up is finished" wi
 
     set_disk_fault(:ok)
     wait(2m)
+    expect count_published() == 0
+  })
+}
+
+test "a full server refuses a recording, but answers a repeat of one that it took" with scenarios {
+  with_server(() => {
+    team = hire_team()
+    ann = team.enroll("ann")
+    retrying = team.researcher.with_header("idempotency-key", "k")
+    first = observe(retrying, ann.id, "agua w chin tap")
+
+    runtime.simulate_memory_shortage(true)
+    refused = observe(team.admin, ann.id, "agua w chin tap")
+    expect refused.status() == 507 and refused.text_at("error") == "memory"
+    expect observe(retrying, ann.id, "agua w chin tap").body == first.body
+    expect ann.client.get("/me/observations").int_at("items.size") == 1
+  })
+}
+
+// Data that was saved under a higher limit may take more than this server would have let it.
+test "a withdrawal works when even the store is short of memory" with scenarios {
+  by_editor = each(false, true)
+  with_server(() => {
+    team = hire_team()
+    ann = team.enroll("ann")
+    _ = publish_many(team, ann)
+    runtime.simulate_memory_shortage(true)
+    expect team.withdraw(ann, by_editor).status() == 204
     expect count_published() == 0
   })
 }

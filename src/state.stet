@@ -110,9 +110,10 @@ pub fn State.set_gloss(edit self, gloss: Term, keys: [ObservationKey]) {
   }
 }
 
-// Removes a contributor's consent, and all that was recorded under it. If they have examples, this
-// only begins that, and `erase_some` finishes it.
-pub fn State.withdraw(edit self, signer: Str) {
+// Removes a contributor's consent, and all that was recorded under it. If that's over `count`
+// examples, `erase_some` has to finish it. The first step removes one, since a store that's short
+// of memory takes only a change that frees more than it adds.
+pub fn State.withdraw(edit self, signer: Str, count: Size = 1) {
   claim @withdrawals.has(signer)
     or (not @consents.has(signer)
       and not @profiles.has(signer)
@@ -120,6 +121,7 @@ pub fn State.withdraw(edit self, signer: Str) {
 
   // A new table won't compile until it's listed here.
   State { consents: _, profiles: _, observations: _, editions: _, withdrawals: _ } = self
+  _ = @observations.remove_range(:under(signer), limit: count)
   if @observations.count_under(signer) > 0 { return @withdrawals.put(signer, Withdrawal {}) }
   @profiles.remove(signer)
   @consents.remove(signer)
@@ -131,8 +133,7 @@ pub fn State.is_erasing(self) -> Bool { @withdrawals.size() > 0 }
 // Takes one withdrawal up to `count` examples further.
 pub fn State.erase_some(edit self, count: Size) {
   [signer] = @withdrawals.all().limit(1).keys() else return
-  _ = @observations.remove_range(:under(signer), limit: count)
-  @withdraw(signer)
+  @withdraw(signer, count)
 }
 
 // An example that's waiting to be erased doesn't count.

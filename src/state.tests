@@ -28,17 +28,18 @@ fn with_ann() -> State {
   state
 }
 
-// Takes all the steps of a withdrawal in one change.
-fn State.erase(edit self, signer: Str) {
-  @withdraw(signer)
-  while @is_erasing() { @erase_some(1) }
+// Withdrawing these takes more than one step.
+fn with_three_examples() -> State {
+  var state = with_ann()
+  for id in ["2", "3"] { state.observations.put(("ann", id), water("w", "v1")) }
+  state
 }
 
 test "only its signer gives consent, and they or an editor withdraw it" {
   rule = "only its signer gives consent, and they or an editor withdraw it"
-  expect refusal(with_ann(), "ann", :contributor, state => state.erase("ann")) is none
-  expect refusal(with_ann(), "ed", :editor, state => state.erase("ann")) is none
-  expect refusal(with_ann(), "rey", :researcher, state => state.erase("ann")) == rule
+  expect refusal(with_ann(), "ann", :contributor, state => state.withdraw("ann")) is none
+  expect refusal(with_ann(), "ed", :editor, state => state.withdraw("ann")) is none
+  expect refusal(with_ann(), "rey", :researcher, state => state.withdraw("ann")) == rule
   expect refusal(with_ann(), "bo", :admin, state => state.consents.put("ann", Moment.epoch() + 1h))
     == rule
   expect refusal(with_ann(), "ann", :admin, state => state.consents.put("bo", Moment.epoch()))
@@ -47,8 +48,7 @@ test "only its signer gives consent, and they or an editor withdraw it" {
 
 test "only its signer or an editor begins a withdrawal, and it then needs nobody" {
   rule = "only its signer gives consent, and they or an editor withdraw it"
-  var before = with_ann()
-  before.observations.put(("ann", "2"), water("w", "v1"))
+  var before = with_three_examples()
   expect refusal(before, "ann", :contributor, state => state.withdraw("ann")) is none
   expect refusal(before, "ed", :editor, state => state.withdraw("ann")) is none
   expect refusal(before, "rey", :researcher, state => state.withdraw("ann")) == rule
@@ -60,11 +60,11 @@ test "only its signer or an editor begins a withdrawal, and it then needs nobody
 
 test "a withdrawal lasts until the consent is gone" {
   rule = "a withdrawal lasts until the consent is gone"
-  var before = with_ann()
+  var before = with_three_examples()
   before.withdraw("ann")
   expect refusal(before, "ann", :admin, state => state.withdrawals.remove("ann")) == rule
   expect refusal(before, "ann", :admin, state => {
-    state.erase_some(1)
+    state.erase_some(2)
     state.withdrawals.put("ann", Withdrawal {})
   }) == rule
 }
@@ -77,17 +77,17 @@ test "a profile isn't held without consent" {
 }
 
 test "a withdrawal touches nobody else" {
-  var before = with_ann()
+  var before = with_three_examples()
   for signer in ["bo", "cy"] { before.consents.put(signer, Moment.epoch()) }
-  expect refusal(before, "ed", :editor, state => state.erase("bo")) is none
+  expect refusal(before, "ed", :editor, state => state.withdraw("bo")) is none
 
   slip = each(0..4)
   expect refusal(before, "ed", :editor, state => {
-    state.erase("bo")
+    state.withdraw("bo")
     match slip {
-      0 => state.erase("cy")
+      0 => state.withdraw("cy")
       1 => state.profiles.put("ann", living_in("león"))
-      2 => state.withdraw("ann")
+      2 => state.withdrawals.put("ann", Withdrawal {})
       else => state.observations.remove(("ann", "1"))
     }
   }) == "a withdrawal touches nobody else"
