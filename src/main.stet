@@ -17,6 +17,7 @@ import ./merging
 import ./recording
 import ./review
 import ./roles { Role }
+import ./room
 import ./signers
 import ./state { database }
 
@@ -45,7 +46,15 @@ pub fn main() {
   host = settings.host("HOST") else "127.0.0.1"
   port = settings.port("PORT") else 8080
 
-  http_config = http.Config { max_body: 65_536, staff_role: Role.admin.rank }
+  http_config = http.Config {
+    max_body: 65_536,
+    max_body_memory: room.max_body_memory(),
+    staff_role: Role.admin.rank,
+
+    // A list may go over every observation. At this limit it would get 500, so `room.read` gives up
+    // first, with 503.
+    cpu: 30s,
+  }
 
   // Check the settings first, since opening the data may upgrade it, and that can't be undone.
   http_config.validate(host)

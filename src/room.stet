@@ -5,12 +5,14 @@
 // take most of the store's size again. A withdrawal saves that it has begun, and the examples
 // are then erased in batches. Other requests wait for that, so they find it whole.
 import error
+import runtime
 import serving
 import tasks
 import server/http { Request, Response, SignedIn }
 import server/marks
 import server/rules
 import server/saved_state
+import server/slots
 import server/store
 import ./state { database, State }
 
@@ -26,9 +28,31 @@ const batch_size = 100
 // This is under a request's time limit, so that one which waits too long gets 503.
 const max_wait = 25s
 
+// The memory limit, or 1 GB where none is known.
+fn memory_limit() -> Size { runtime.read(:memory_limit) else (1 << 30) }
+
+// The most that the large responses which are waiting for slow readers may hold.
+pub fn max_body_memory() -> Size { memory_limit() / 16 }
+
+// A read holds its own work, and whatever has been replaced in the store since it began.
+fn max_readers() -> Size { max(memory_limit() / (128 << 20), 1) }
+
+// Runs `f` in that many of the readers' slots, or returns none if it waits too long for them.
+fn in_slots<T, E>(count: Size, f: fn() -> T fails E) -> T? {
+  slots.run_when_free_by_size("readers", count, max_readers(), max_wait, f)
+}
+
+fn is_past(growth: Growth) -> Bool { serving.lasts_past(growth.stops_at, 0) }
+
+// If memory is that full, this lets the reads that are under way end, and so free what they hold.
+fn make_room(growth: Growth) {
+  if is_past(growth) { _ = in_slots(max_readers(), () => ()) }
+}
+
 // Runs for as long as the server does, and so also finishes what a crash cut short.
 pub fn erase_withdrawn() {
   while store.on_sync.wait_until(() => database.state().is_erasing()) {
+    make_room(:recording)
     database.change(rules.no_caller(), (state, tx) => {
       tx.allow_when_full()
       state.erase_some(batch_size)
@@ -51,14 +75,14 @@ pub fn read<T: Copy + Owned>(
   tasks.limit_waits(max_wait, () => {
     loop {
       wait_for_erasure()
-      found =
+      found = in_slots(1, () => {
         database.read(request, state => if state.is_erasing() { none } else { some(f(state)) })
+      }) else fail error.unavailable("too many reads are waiting")
+
       if found is some(value) { return value }
     }
   })
 }
-
-fn is_full(growth: Growth) -> Bool { serving.lasts_past(growth.stops_at, 0) }
 
 // Makes a change that may add data. A removal calls `database.write` instead, since it mustn't wait
 // or be refused.
@@ -70,7 +94,8 @@ pub fn write(
 ) -> Response {
   loop {
     wait_for_erasure()
-    has_room = not is_full(growth)
+    make_room(growth)
+    is_full = is_past(growth)
     return database.write(request, caller, (state, tx) => {
       if state.is_erasing() {
         tx.rollback()  // This lets the request write again.
@@ -79,7 +104,7 @@ pub fn write(
 
       // It's refused in here, so that a repeat of a saved write still gets its response.
       response = f(edit state, edit tx)
-      if not has_room { fail full() }
+      if is_full { fail full() }
       response
     }) catch error.Error { code: "erasing", .. } {
       continue
