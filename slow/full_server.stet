@@ -1,7 +1,7 @@
 // Fills the built server at the lowest memory limit that README.md allows, and checks that the
 // signer with the most examples can still log in and withdraw.
-import ./support/api { check }
-import ./support/study { Way, gloss_count }
+import /test/support/api { check }
+import /test/support/study { Way, gloss_count }
 
 fn withdraw_long_examples(way: Way, others_have: Int) {
   study.run("256M", trial => {

@@ -1,0 +1,28 @@
+// Has every signer log in and withdraw from a server that's full of the longest examples, and has a
+// crowd of readers at every large list.
+import ./support/api { check, longest }
+import ./support/readers { while_reading }
+import ./support/study
+
+fn main() {
+  study.run("256M", trial => {
+    (ana, others) = (trial.enroll("ana"), trial.enroll_others(20))
+    trial.publish_with(ana, others, per_gloss: 1, :long)
+    _ = trial.record_until_full(others, :long)
+    (handshape, location, movement) = (longest("h0"), longest("l0"), longest("m0"))
+    lists: List<Url> = [
+      "/editions",
+      "/editions/1/entries?limit=200",
+      "/editions/1/pairs?handshape={handshape}&location={location}&movement={movement}",
+      "/editions/1/minimal-pairs?limit=200",
+      "/editions/1/inventory?limit=200",
+      "/signers?limit=200",
+      "/variants?limit=200",
+    ]
+
+    while_reading(trial.staff, lists.flat_map(path => List.filled(16, path)), stalled: 200, () => {
+      for signer in [ana] + others { trial.withdraw(signer) }
+      check(trial.count_examples() == 0, "the edition is empty")
+    })
+  })
+}
