@@ -36,12 +36,10 @@ pub fn run<E>(memory: Setting, steps: fn(edit Study) fails E) {
   url = settings.url("URL") else panic("URL isn't set")
   server = start_server(memory)
   reader = web.Client { site: web.site(url), timeout: 60s }
-  admin = api.client(url, reader.post_json<Joined>("/login", credentials("admin")))
+  var study = Study { server, memory, url, reader: copy reader, staff: copy reader }
 
   // The store lets an admin's small changes through when it's full, so an editor does the work.
-  staff = api.client(url, reader.post_json<Joined>("/join", credentials("editor")))
-  send(admin, "PUT", "/roles", `{"name":"editor","role":"editor"}`)
-  var study = Study { server, memory, url, reader, staff }
+  study.staff = study.hire("editor")
   steps(edit study)
   _ = exec.stop(study.server, :kill, 0s)
   io.remove_tree("data")
@@ -59,6 +57,14 @@ fn Study.enter(self, path: Url, name: Str) -> Person {
 
 pub fn Study.join(self, name: Str) -> Person { @enter("/join", name) }
 pub fn Study.log_in(self, name: Str) -> Person { @enter("/login", name) }
+
+// The new account is named after its role.
+pub fn Study.hire(self, role: Str) -> web.Client {
+  member = @join(role)
+  body = json.object().put("name", role).put("role", role).finish()
+  send(@log_in("admin").client, "PUT", "/roles", body)
+  member.client
+}
 
 pub fn Person.profile(self) -> Text {
   json.object().put("code", @name).put("community", "managua").put("age_group", "1980s").finish()
