@@ -24,10 +24,13 @@ pub type Study {
 }
 
 fn start_server(memory: Setting) -> exec.Child {
-  api.start([exec.EnvVar { name: "STET_MEMORY", value: memory }])
+  api.start([
+    exec.EnvVar { name: "STET_MEMORY", value: memory },
+    exec.EnvVar { name: "STET_BEHIND_PROXY", value: "http" },  // so that a client can name its address
+  ])
 }
 
-fn credentials(name: Str) -> Text {
+pub fn credentials(name: Str) -> Text {
   json.object().put("name", name).put("password", password).finish()
 }
 
