@@ -41,7 +41,7 @@ fn give(caller: SignedIn<Text>, request: Request) -> Response {
 }
 
 fn withdraw(caller: SignedIn<Text>, request: Request) -> Response {
-  database.write(request, caller, (state, tx) => {
+  database.write(request, room.withdrawer(caller), (state, tx) => {
     tx.allow_when_full()
     state.withdraw(tx.user_id)
     http.empty(204)
@@ -101,7 +101,7 @@ fn observations_of(state: State, signer: Str, wanted: Wanted) -> Page<OwnObserva
 }
 
 fn withdraw_observation(caller: SignedIn<Text>, request: Request, id: Str) -> Response {
-  database.write(request, caller, (state, tx) => {
+  database.write(request, room.withdrawer(caller), (state, tx) => {
     if not state.has_example(tx.user_id, id) { fail error.not_found() }
     tx.allow_when_full()
     state.observations.remove((tx.user_id, id))

@@ -14,6 +14,7 @@ import server/rules
 import server/saved_state
 import server/slots
 import server/store
+import ./roles { Role }
 import ./state { database, State }
 
 // The percentage of the memory limit at which each kind of write stops. The library refuses logins
@@ -33,6 +34,10 @@ fn memory_limit() -> Size { runtime.read(:memory_limit) else (1 << 30) }
 
 // The most that the large responses which are waiting for slow readers may hold.
 pub fn max_body_memory() -> Size { memory_limit() / 16 }
+
+// Anyone may join, and an account takes up to about 11 KB with its sessions. This keeps them all
+// under a tenth of memory.
+pub fn max_accounts() -> saved_state.Count { memory_limit() / (128 << 10) }
 
 // A read holds its own work, and whatever has been replaced in the store since it began.
 fn max_readers() -> Size { max(memory_limit() / (128 << 20), 1) }
@@ -84,6 +89,18 @@ pub fn read<T: Copy + Owned>(
   })
 }
 
+// An idempotency key is stored for a day, so a contributor's are ignored. All that they can write
+// is safe to do twice.
+fn author(caller: SignedIn<Text>) -> rules.Actor<Text> {
+  by = rules.caller(caller)
+  if caller.role == Role.contributor.rank { by.ignore_idempotency_key() } else { by }
+}
+
+// Someone's own withdrawal is never refused, so once memory is full it can't store a key either.
+pub fn withdrawer(caller: SignedIn<Text>) -> rules.Actor<Text> {
+  if is_past(:other) { rules.caller(caller).ignore_idempotency_key() } else { author(caller) }
+}
+
 // Makes a change that may add data. A removal calls `database.write` instead, since it mustn't wait
 // or be refused.
 pub fn write(
@@ -96,7 +113,7 @@ pub fn write(
     wait_for_erasure()
     make_room(growth)
     is_full = is_past(growth)
-    return database.write(request, caller, (state, tx) => {
+    return database.write(request, author(caller), (state, tx) => {
       if state.is_erasing() {
         tx.rollback()  // This lets the request write again.
         fail erasing()

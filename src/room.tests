@@ -3,7 +3,7 @@ import runtime
 import server/scenarios {
   anonymous, as_user, fill_in_path, kill, served_routes, set_disk_fault, start, stored_rows, wait,
 }
-import ./scenes { Signer, Team, hire_team, observe, review_as, with_server, withdraw_as }
+import ./scenes { Signer, Team, hire_team, observe, review_as, sign_up, with_server, withdraw_as }
 
 // Erasing this many takes two batches.
 const many = batch_size + 2
@@ -156,5 +156,20 @@ test "once memory is full, a researcher's withdrawals work and store nothing" wi
     before = stored_rows().size
     expect team.researcher.with_header("idempotency-key", "k").delete("/me/consent").status() == 204
     expect stored_rows().size == before
+  })
+}
+
+test "a contributor's idempotency key is ignored, and a researcher's is kept" with scenarios {
+  is_staff = each(false, true)
+  with_server(() => {
+    team = hire_team()
+    member = if is_staff { team.researcher } else { sign_up("ann") }
+    retrying = member.with_header("idempotency-key", "k")
+    for _ in 0..2 {
+      expect member.put("/me/consent", "").status() == 204
+      expect retrying.delete("/me/consent").status() == 204
+    }
+
+    expect (member.get("/me").json_at("consented_at") != "null") == is_staff
   })
 }

@@ -26,7 +26,8 @@ pub type Study {
 fn start_server(memory: Setting) -> exec.Child {
   api.start([
     exec.EnvVar { name: "STET_MEMORY", value: memory },
-    exec.EnvVar { name: "STET_BEHIND_PROXY", value: "http" },  // so that a client can name its address
+    // so that a client can name its address
+    exec.EnvVar { name: "STET_BEHIND_PROXY", value: "http" },
   ])
 }
 
