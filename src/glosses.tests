@@ -240,6 +240,126 @@ test "a correction keeps to the quota of a gloss, and frees room in the old one"
   expect state.observations.all().to_list() == before
 }
 
+// ## Joining a variant of the new gloss
+
+// Edition 1 is out. `t` is agau in the same form as `w`, and only dora's example of it is pending.
+data Twins { team: Team, ana: Signer, carla: Signer, w: Text, v: Text, t: Text, m: Text }
+
+fn record_twins() -> Twins {
+  team = hire_team()
+  (ana, bea, carla) = (team.enroll("ana"), team.enroll("bea"), team.enroll("carla"))
+  dora = team.enroll("dora")
+  w = [ana, bea].map(signer => team.publish(signer, "agua w chin tap"))[0].variant
+  v = team.publish(dora, "agua v chin tap").variant
+  t = [bea, carla].map(signer => team.publish(signer, "agau w chin tap"))[0].variant
+  _ = team.record(dora, "agau w chin tap", note: "slow")
+  m = [ana, bea, carla].map(signer => team.publish(signer, "madre b chin tap"))[0].variant
+  expect team.release() == 1
+  Twins { team, ana, carla, w, v, t, m }
+}
+
+fn Twins.correct(self, join: Str?) -> Reply { correct_as(@team.editor, @t, "agua", join) }
+fn Twins.show(self, variant: Str) -> Reply { @team.editor.get("/variants/{variant}") }
+fn Twins.show_all(self) -> List<Text> { [@w, @v, @t, @m].map(id => @show(id).body) }
+
+// The refusal has to name just these variants.
+fn Twins.expect_clash(self, join: Str?, holders: [Text]) {
+  before = @show_all()
+  refused = @correct(join)
+  expect refused.status() == 409 and refused.text_at("error") == "sign_exists"
+  for id in [@w, @v, @t, @m] {
+    expect refused.text_at("message").count(id) == if holders.has(id) { 1 } else { 0 }
+  }
+
+  expect @show_all() == before
+}
+
+fn observations_in(variant: Reply) -> List<Text> {
+  List.filled_by(variant.int_at("observations.size"), at => variant.json_at("observations.{at}"))
+}
+
+test "a correction joins the variant that already has its sign" with scenarios {
+  with_server(() => {
+    twins = record_twins()
+    twins.expect_clash(none, [twins.w])
+
+    first = read_edition(1)
+    held = observations_in(twins.show(twins.w)) + observations_in(twins.show(twins.t))
+    expect twins.correct(twins.w).status() == 204
+    expect twins.show(twins.t).status() == 404
+    joined = twins.show(twins.w)
+    expect held.size == 5 and observations_in(joined).sorted() == held.sorted()
+    expect joined.int_at("signers") == 4 and joined.body.count("pending") == 1
+
+    expect read_edition(1) == first
+    for gloss in ["agua", "agau"] {
+      entry = anonymous().get("/editions/1/entries?gloss={gloss}&handshape=w")
+      expect entry.int_at("items.0.isolated.0.signers") == 2
+    }
+
+    expect twins.team.release() == 2
+    expect anonymous().get("/editions/2/entries?gloss=agau").json_at("items") == "[]"
+    agua = anonymous().get("/editions/2/entries?gloss=agua")
+    expect agua.text_at("items.0.established.0.id") == twins.w
+    expect agua.int_at("items.0.established.0.examples.size") == 4
+    expect agua.int_at("items.0.established.0.signers") == 3
+    expect agua.json_at("items.0.established.0.communities") == `["managua"]`
+    expect agua.json_at("items.0.established.0.age_groups") == `["1980s"]`
+
+    expect twins.carla.client.delete("/me/consent").status() == 204
+    left = anonymous().get("/editions/2/entries?gloss=agua&handshape=w")
+    expect left.text_at("items.0.isolated.0.id") == twins.w
+    expect left.int_at("items.0.isolated.0.signers") == 2
+    agau = anonymous().get("/editions/1/entries?gloss=agau")
+    expect agau.int_at("items.0.isolated.0.examples.size") == 1
+  })
+}
+
+test "a correction is refused while a third variant has one of its forms" with scenarios {
+  with_server(() => {
+    twins = record_twins()
+    second_form = twins.team.record(twins.ana, "agau v chin tap").variant
+    expect merge_as(twins.team.editor, twins.t, second_form).status() == 204
+    twins.expect_clash(none, [twins.w, twins.v])
+    twins.expect_clash(twins.w, [twins.v])
+
+    expect merge_as(twins.team.editor, twins.w, twins.v).status() == 204
+    expect twins.correct(twins.w).status() == 204
+    expect twins.show(twins.w).int_at("observations.size") == 7
+  })
+}
+
+test "a correction joins only another variant of its new gloss, for an editor" with scenarios {
+  with_server(() => {
+    twins = record_twins()
+    before = twins.show_all()
+    for unknown in ["missing", "", "x".repeat(60_000)] {
+      expect twins.correct(unknown).status() == 404
+    }
+
+    expect twins.correct(twins.t).status() == 400
+    other_gloss = twins.correct(twins.m)
+    expect other_gloss.status() == 409 and other_gloss.text_at("error") == "different_gloss"
+    twins.expect_clash(twins.v, [twins.w])
+    expect correct_as(twins.team.researcher, twins.t, "agua", twins.w).status() == 403
+    expect twins.show_all() == before
+  })
+}
+
+// `v` has the gloss already, and `m` has yet to get it.
+test "a correction may join a variant that it shares no form with" with scenarios {
+  with_server(() => {
+    twins = record_twins()
+    for id in [twins.v, twins.m] {
+      expect correct_as(twins.team.editor, id, " AGUA", twins.w).status() == 204
+      expect twins.show(id).status() == 404
+    }
+
+    expect twins.show(twins.w).int_at("observations.size") == 6
+    expect twins.team.record(twins.ana, "agua b chin tap").variant == twins.w
+  })
+}
+
 // ## Races and failures
 
 test "a correction that races a recording, a release and a withdrawal is whole" with scenarios {

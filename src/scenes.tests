@@ -98,8 +98,10 @@ pub fn split_as(by: TestClient, variant: Str, form: Str) -> Reply {
   by.post("/variants/{variant}/split", body.finish())
 }
 
-pub fn correct_as(by: TestClient, variant: Str, gloss: Str) -> Reply {
-  by.put("/variants/{variant}/gloss", json.object().put("gloss", gloss).finish())
+pub fn correct_as(by: TestClient, variant: Str, gloss: Str, join: Str? = none) -> Reply {
+  var body = json.object().put("gloss", gloss)
+  if join is some(id) { body = body.put("join", id) }
+  by.put("/variants/{variant}/gloss", body.finish())
 }
 
 // Records an example and approves it for the next edition.
