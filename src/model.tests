@@ -40,6 +40,8 @@ type Step =
   | merge(Pick, Pick)
   | split(Pick)
   | respell(Pick, Gloss)
+  | join(Pick, Gloss, Pick)
+  | insist(Pick, Gloss)
   | release(Threshold)
   | correct(Person, Profile)
   | remove(Pick)
@@ -141,17 +143,36 @@ fn World.split(edit self, picked: Row) {
   }
 }
 
-// The editions' copies are left as they are.
-fn World.respell(edit self, variant: Str, gloss: Gloss) {
+// The editions' copies are left as they are. Returns the variants that were in the way.
+fn World.respell(edit self, variant: Str, gloss: Gloss, join: Row? = none) -> List<Row> {
+  kept = join?.variant else variant
   var respelt = copy @rows
   for edit row in respelt {
-    if row.variant == variant { row.sign.gloss = gloss }
+    if row.variant == variant {
+      row.sign.gloss = gloss
+      row.variant = kept
+    }
   }
 
-  parts_a_sign = respelt.any(a => respelt.any(b => a.sign == b.sign and a.variant != b.variant))
-  expect correct_as(@team.editor, variant, gloss.word).status()
-    == if parts_a_sign { 409 } else { 204 }
-  if not parts_a_sign { @rows = respelt }
+  in_the_way = respelt.filter(a => {
+    a.variant != kept and respelt.any(b => b.variant == kept and b.sign == a.sign)
+  })
+
+  reply = correct_as(@team.editor, variant, gloss.word, join?.variant)
+  if join?.variant == variant {
+    expect reply.status() == 400
+  } else if join is some(joined) and joined.sign.gloss != gloss {
+    expect reply.status() == 409 and reply.text_at("error") == "different_gloss"
+  } else if in_the_way.is_empty() {
+    expect reply.status() == 204
+    @rows = respelt
+  } else {
+    expect reply.status() == 409 and reply.text_at("error") == "sign_exists"
+    for row in @rows {
+      is_named = reply.text_at("message").contains(row.variant)
+      expect is_named == in_the_way.any(other => other.variant == row.variant)
+    }
+  }
 
   // Each signer sees it at once.
   for person in Person.all {
@@ -163,6 +184,22 @@ fn World.respell(edit self, variant: Str, gloss: Gloss) {
     held = @rows.filter(row => row.person == person).map(row => (row.id, "{row.sign.gloss.word}"))
     expect seen.sorted() == held.sorted()
   }
+
+  in_the_way
+}
+
+// No variant is stranded. An editor merges those that the refusal names, and joins them.
+fn World.insist(edit self, picked: Row, gloss: Gloss) {
+  in_the_way = @respell(picked.variant, gloss)
+  if in_the_way.first() is some(kept) {
+    for variant in Set.of(in_the_way.map(row => row.variant)) {
+      @merge(kept, Row { ..kept, variant })
+    }
+
+    _ = @respell(picked.variant, gloss, join: kept)
+  }
+
+  expect @rows.any(row => row.id == picked.id and row.sign.gloss == gloss)
 }
 
 fn World.take_step(edit self, step: Step) {
@@ -175,7 +212,11 @@ fn World.take_step(edit self, step: Step) {
       @merge(kept, absorbed)
     }
     :split(pick) => if @pick(pick) is some(picked) { @split(picked) }
-    :respell(pick, gloss) => if @pick(pick) is some(picked) { @respell(picked.variant, gloss) }
+    :respell(pick, gloss) => if @pick(pick) is some(picked) { _ = @respell(picked.variant, gloss) }
+    :join(pick, gloss, other) => if @pick(pick) is some(picked) {
+      _ = @respell(picked.variant, gloss, @pick(other))
+    }
+    :insist(pick, gloss) => if @pick(pick) is some(picked) { @insist(picked, gloss) }
     :release(threshold) => {
       @editions.push(Edition { threshold, rows: @rows.filter(row => row.is_approved) })
       body = json.object().put("title", "Diccionario").put("min_signers", threshold).finish()
@@ -664,6 +705,34 @@ test "editions agree with the model when each one follows corrections" (
     world.take_step(:crash)
     world.compare(reader)
     world.compare_all_searches(2, reader.limit)
+  })
+}
+
+// With so few forms, most corrections meet a variant that has the same sign.
+test "any variant can be given any gloss, and every edition then agrees with the model" (
+  signs: [(Person, Gloss, Handshape); 8],
+  rounds: [(Pick, Pick, Pick, Gloss); 4],
+  reader: Reader,
+) with scenarios {
+  set_time_limit(5m)
+  with_server(() => {
+    var world = World()
+    for (person, gloss, handshape) in signs {
+      world.record(person, Sign {
+        gloss,
+        form: Form { handshape, location: :chin, movement: :tap },
+      })
+    }
+
+    for at in 1..world.rows.size { world.decide(at, true) }
+    for (first, second, third, gloss) in rounds {
+      for step in [Step.release(3), :join(first, gloss, second), :insist(third, gloss)] {
+        world.take_step(step)
+      }
+    }
+
+    world.take_step(:release(3))
+    world.compare(reader)
   })
 }
 
