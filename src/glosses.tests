@@ -231,6 +231,7 @@ test "a correction keeps to the quota of a gloss, and frees room in the old one"
   fill(edit state, "agau", "w", 2)
   fill(edit state, "agau", "s", 3)
   expect correct(edit state, "s", "agua") fails error.Error { status: 409, .. }
+  expect correct(edit state, "s", "agua", join: "v") fails error.Error { code: "gloss_full", .. }
   expect correct(edit state, "w", "agua") succeeds
   expect recording.check_gloss_room(state, "agau", added: 1_997) succeeds
 
@@ -238,6 +239,7 @@ test "a correction keeps to the quota of a gloss, and frees room in the old one"
   before = state.observations.all().to_list()
   expect correct(edit state, "w", "agua") succeeds
   expect state.observations.all().to_list() == before
+  expect correct(edit state, "w", "agua", join: "v") succeeds
 }
 
 // ## Joining a variant of the new gloss
@@ -420,5 +422,40 @@ test "whatever fails, a correction is whole, and one that was acknowledged stays
     expect after == before.replace("agau", "agua")
       or (after == before and reply.end is not :status(204))
     expect read_edition(1) == first
+  })
+}
+
+test "whatever fails, a correction that joins a variant is whole" with scenarios {
+  with_server(() => {
+    team = hire_team()
+    ann = team.enroll("ann")
+    kept = team.publish(ann, "agua w chin tap").variant
+    typo = team.publish(ann, "agau w chin tap").variant
+    _ = team.record(ann, "agau w chin tap")
+    first = read_edition(team.release())
+    reply = simulate(() => correct_as(team.editor, typo, "agua", join: kept))
+
+    left = team.editor.get("/variants/{typo}")
+    is_joined = left.status() == 404
+    expect is_joined or (left.text_at("gloss") == "agau" and reply.end is not :status(204))
+    expect team.editor.get("/variants/{kept}").int_at("observations.size")
+      == if is_joined { 3 } else { 1 }
+    expect read_edition(1) == first
+  })
+}
+
+test "two variants that join each other at once end up as one" with scenarios {
+  with_server(() => {
+    team = hire_team()
+    ann = team.enroll("ann")
+    glosses = ["agau", "agua"]
+    variants = glosses.map(gloss => team.record(ann, "{gloss} w chin tap").variant)
+    statuses = simulate(only: [], () => tasks.map_index(2, at => {
+      correct_as(team.editor, variants[1 - at], glosses[at], join: variants[at]).status()
+    }))
+
+    expect statuses.sorted() == [204, 404]
+    kept = team.editor.get("/variants/{variants[if statuses[0] == 204 { 0 } else { 1 }]}")
+    expect kept.int_at("observations.size") == 2
   })
 }

@@ -20,6 +20,13 @@ fn set_up_contributor(name: Str) -> Customer {
   _ = split_as(team.editor, tap.variant, "w chin circle")
   _ = team.release()
   _ = correct_as(team.editor, tap.variant, "{name} again")
+  typo = team.record(signer, "{name}-typo w chin tap").variant
+  _ = correct_as(
+    team.editor,
+    typo,
+    "{name}",
+    join: team.record(signer, "{name} b chin tap").variant,
+  )
   _ = withdraw_as(team.editor, team.enroll("{name}-locked-out").id, "{name}-locked-out")
 
   // These leave by logging out, and by losing their role.

@@ -169,13 +169,17 @@ pub fn variant_of(table: Observations, sign: Sign) -> Text? {
   table.all_with_key(it => it.sign, sign).limit(1).values().first()?.standing.variant
 }
 
-// The two differ in nothing but their glosses.
-pub spec fn Observation.is_respelling_of(self, was: Observation) -> Bool {
+// The two differ in nothing but their glosses and variants.
+pub spec fn Observation.is_same_example_as(self, was: Observation) -> Bool {
   @sign.form == was.sign.form
     and @note == was.note
     and @recorded_at == was.recorded_at
-    and @standing == was.standing
-    and @past == was.past
+    and @standing.review == was.standing.review
+}
+
+// The two differ in nothing but their glosses.
+pub spec fn Observation.is_respelling_of(self, was: Observation) -> Bool {
+  @is_same_example_as(was) and @standing == was.standing and @past == was.past
 }
 
 // All the observations of one sign are in one variant, so its signers are counted together.

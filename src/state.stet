@@ -232,9 +232,13 @@ pub State is saved_state.Stored {
     proved require kept_glosses
 
     // An editor may remove or approve any example, so the other rules would let a correction do so.
+    // It may only move one to a variant that's already there.
     only_corrects = keeps_glosses
       or examples.all_changes(before.observations, (_, was, example) => {
-        example?.standing == was?.standing
+        now = example else return false
+        now.standing.review == was?.standing.review
+          and (now.standing.variant == was?.standing.variant
+            or before.observations.count_by(it => it.variant, now.standing.variant) > 0)
       })
 
     kept_examples = tx.keeps_rule("a correction loses and decides nothing", only_corrects)
@@ -274,7 +278,8 @@ pub State is saved_state.Stored {
       now = example else return true
       match was {
         some(earlier) if now.sign.gloss != earlier.sign.gloss => {
-          now == earlier.with_gloss(now.sign.gloss, before.editions.size())
+          respelt = earlier.with_gloss(now.sign.gloss, before.editions.size())
+          now == respelt or now == respelt.with_standing(now.standing, before.editions.size())
         }
         some(earlier) => now == earlier.with_standing(now.standing, before.editions.size())
         none => now.standing.review is :pending and now.past.is_empty()

@@ -173,13 +173,19 @@ test "a correction loses and decides nothing" {
   var before = with_ann()
   before.observations.put(other, water("w", "v1"))
   expect refusal(before, "ed", :editor, state => state.set_gloss("zumo", [key, other])) is none
+  before.observations.put(("ann", "3"), water("y", "v3").with_gloss("zumo", released: 0))
+  expect refusal(before, "ed", :editor, state => {
+    state.set_gloss("zumo", [key, other])
+    state.move_to("v3", [key, other])
+  }) is none
 
-  slip = each(0..3)
+  slip = each(0..4)
   expect refusal(before, "ed", :editor, state => {
     state.set_gloss("zumo", [key, other])
     match slip {
       0 => state.observations.remove(other)
       1 => state.set_standing(other, Standing { variant: "v1", review: :approved })
+      2 => state.set_standing(other, Standing { variant: "v3", review: :approved })
       else => state.move_to("v2", [key, other])
     }
   }) == "a correction loses and decides nothing"
