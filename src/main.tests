@@ -20,14 +20,12 @@ fn set_up_contributor(name: Str) -> Customer {
   _ = split_as(team.editor, tap.variant, "w chin circle")
   _ = team.release()
   _ = correct_as(team.editor, tap.variant, "{name} again")
-  typo = team.record(signer, "{name}-typo w chin tap").variant
-  _ = correct_as(
-    team.editor,
-    typo,
-    "{name}",
-    join: team.record(signer, "{name} b chin tap").variant,
-  )
+
+  // These work only once, so they come after the researcher's last step.
+  kept = team.record(signer, "{name} b chin tap").variant
+  typo = team.record(signer, "typo-{name} b chin tap").variant
   _ = withdraw_as(team.editor, team.enroll("{name}-locked-out").id, "{name}-locked-out")
+  _ = correct_as(team.editor, typo, name, join: kept)
 
   // These leave by logging out, and by losing their role.
   (spare, demoted) = (log_in(team.editor.name), sign_up("{name}-demoted"))
