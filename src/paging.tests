@@ -1,5 +1,5 @@
-import server/scenarios { anonymous }
-import ./scenes { hire_team, with_server }
+import server/scenarios { anonymous, served_routes }
+import ./scenes { Trial, hire_team, note_profile, observe, publish_trial, with_server }
 
 fn expect_refused(reply: scenarios.Reply, name: Str) {
   expect reply.status() == 400 and reply.text_at("message").contains(name)
@@ -22,5 +22,54 @@ test "a misspelt filter is refused by name" with scenarios {
     expect anonymous().get("/editions/1/entries?community=leon").json_at("items") == "[]"
     found = anonymous().get("/editions/1/entries?community=managua&limit=5")
     expect found.int_at("items.size") == 1 and found.text_at("items.0.gloss") == "madre"
+  })
+}
+
+// These are every filter that some list takes, and some that none does. Nothing matches `zzz`, so a
+// list that answers as it would have anyway has ignored it. This finds a new list by itself.
+test "no list ignores anything in its query" with scenarios {
+  names: List<Str> = [
+    "gloss", "handshape", "location", "movement", "community", "age_group", "differs_in", "kind",
+    "review", "limit", "Gloss", "gloss[]", "comunity", "región", "number", "id",
+  ]
+  with_server(() => {
+    Trial { team, signers } = publish_trial()
+    variant = team.record(signers[0], "agua y chin tap").variant
+    admin = team.admin.get("/me").text_at("id")
+    expect team.admin.put("/me/consent", "").status() == 204
+    expect note_profile(team.editor, admin, "admin", "rivas", "1970s").status() == 204
+    expect observe(team.editor, admin, "sol b chest tap").status() == 201
+
+    var lists = 0, ignored = List<Text>()
+    for (method, pattern) in served_routes() {
+      form = if pattern.ends_with("/pairs") {
+        "handshape=b&location=chin&movement=tap&"
+      } else {
+        ""
+      }
+
+      path = pattern.replace(":number", "1").replace(":signer", admin).replace(":id", variant)
+      if method != "GET" { continue }
+      plain = team.admin.get("{path}?{form}")
+      expect plain.status() == 200
+      if not plain.body.starts_with(`{"items":`) { continue }
+      expect plain.int_at("items.size") > 0
+      lists += 1
+
+      for name in names {
+        reply = team.admin.get("{path}?{form}{name.percent_encode()}=zzz")
+        if reply.body == plain.body {
+          ignored.push("{pattern}?{name}")
+        } else if reply.status() != 200 {
+          expect_refused(reply, name)
+        }
+      }
+
+      // A name is refused even with no value, and ahead of a filter that it leaves missing.
+      stray = team.admin.get("{path}?hand_shape")
+      if stray.status() != 400 or not stray.contains("hand_shape") { ignored.push(pattern) }
+    }
+
+    expect lists >= 11 and ignored == []
   })
 }
