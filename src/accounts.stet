@@ -2,7 +2,7 @@
 import error
 import json { Json }
 import server/account
-import server/http { Anyone, NoLimit, Request, Response, SignedIn, Staff }
+import server/http { Anyone, Later, NoLimit, Request, Response, SignedIn, Staff }
 import server/members
 import server/saved_state { Tx }
 import server/verbs { Verbs }
@@ -82,7 +82,8 @@ pub fn assign_role(edit tx: Tx, id: Str, role: Role) {
   members.set_role(edit tx, id, role.rank, members.allowed_by_app(), database)
 }
 
-fn list_roles(_: Staff<Text>, request: Request, wanted: Wanted) -> Page<MemberRole> {
+fn list_roles(_: Staff<Text>, request: Request, query: Later<Wanted>) -> Page<MemberRole> {
+  wanted = paging.read_query(request, query)
   accounts = database.members()
   request.compute(() => find_staff(accounts, wanted))
 }

@@ -2,7 +2,7 @@
 // acts for one who can't log in.
 import error
 import json { Json }
-import server/http { Request, Response, SignedIn }
+import server/http { Later, Request, Response, SignedIn }
 import server/verbs { Verbs }
 import ./paging { Page, Wanted }
 import ./roles { Editor }
@@ -72,8 +72,9 @@ data OwnObservation is Json { id: Text, gloss: Text, form: Form, note: Text, rec
 fn list_observations(
   caller: SignedIn<Text>,
   request: Request,
-  wanted: Wanted,
+  query: Later<Wanted>,
 ) -> Page<OwnObservation> {
+  wanted = paging.read_query(request, query)
   room.read(request, state => observations_of(state, caller.id, wanted))
 }
 
@@ -81,8 +82,9 @@ fn list_for_signer(
   _: Editor,
   request: Request,
   signer: Str,
-  wanted: Wanted,
+  query: Later<Wanted>,
 ) -> Page<OwnObservation> {
+  wanted = paging.read_query(request, query)
   room.read(request, state => {
     signers.check_consent(state, signer)
     observations_of(state, signer, wanted)

@@ -1,7 +1,8 @@
 // The routes by which editors release editions, and anyone reads them.
 import error
+import format
 import json { Json }
-import server/http { Anyone, Created, Reply, Request, Response }
+import server/http { Anyone, Created, Later, Reply, Request, Response }
 import server/verbs { Verbs }
 import ./dictionary
 import ./entries { MinSigners }
@@ -43,7 +44,8 @@ fn release(by: Editor, request: Request, body: NewEdition) -> Response {
   })
 }
 
-fn list(_: Anyone, request: Request, wanted: Wanted) -> Page<Released> {
+fn list(_: Anyone, request: Request, query: Later<Wanted>) -> Page<Released> {
+  wanted = paging.read_query(request, query)
   room.read(request, state => {
     paging.of(state.editions.all().reversed().page(wanted.from, wanted.limit, show))
   })
@@ -73,13 +75,14 @@ fn Filters.query(self) -> search.Query {
   }
 }
 
-fn find_entries(_: Anyone, request: Request, number: Int, filters: Filters) -> Response {
+fn find_entries(_: Anyone, request: Request, number: Int, sent: Later<Filters>) -> Response {
   // The reply is just what the search found, in the edition that the path names.
   claim before search.find_entries(view, _, _) { view.number == number }
   claim if succeeds {
     any search.find_entries(_, _, _) returned page { identical(result, uncached(page)) }
   }
 
+  filters = paging.read_query(request, sent)
   query = filters.query()
   wanted = Wanted { from: filters.from, limit: filters.limit }
   uncached(room.read(request, state => {
@@ -96,13 +99,14 @@ data PairsWith is http.Query {
   limit: PageSize = 50,
 }
 
-fn find_pairs(_: Anyone, request: Request, number: Int, query: PairsWith) -> Response {
+fn find_pairs(_: Anyone, request: Request, number: Int, query: Later<PairsWith>) -> Response {
   claim before search.find_partners(view, _, _, _) { view.number == number }
   claim if succeeds {
     any search.find_partners(_, _, _, _) returned page { identical(result, uncached(page)) }
   }
 
-  PairsWith { handshape, location, movement, differs_in, from, limit } = query
+  PairsWith { handshape, location, movement, differs_in, from, limit } =
+    paging.read_query(request, query)
   form = TypedForm { handshape, location, movement }.read()
   features = Feature.all.filter(feature => differs_in is none or differs_in == feature)
   uncached(room.read(request, state => {
@@ -110,14 +114,13 @@ fn find_pairs(_: Anyone, request: Request, number: Int, query: PairsWith) -> Res
   }))
 }
 
-data Contrast is http.Query { differs_in: Feature? }
+data Contrast is http.Query { filters: format.Flat<Filters>, differs_in: Feature? }
 
 fn list_minimal_pairs(
   _: Anyone,
   request: Request,
   number: Int,
-  filters: Filters,
-  contrast: Contrast,
+  query: Later<Contrast>,
 ) -> Response {
   claim before dictionary.View.confirmed_signs(view) { view.number == number }
   claim before minimal_pairs.find(confirmed, _, _, _) {
@@ -128,6 +131,8 @@ fn list_minimal_pairs(
     any minimal_pairs.find(_, _, _, _) returned page { identical(result, uncached(page)) }
   }
 
+  contrast = paging.read_query(request, query)
+  filters = contrast.filters.value
   filter = minimal_pairs.Filter { query: filters.query(), differs_in: contrast.differs_in }
   after = paging.read_cursor<minimal_pairs.Place>(filters.from)
   uncached(room.read(request, state => {
@@ -137,7 +142,7 @@ fn list_minimal_pairs(
 
 data OfKind is http.Query { kind: inventory.Kind?, from: Text = "", limit: PageSize = 50 }
 
-fn list_inventory(_: Anyone, request: Request, number: Int, query: OfKind) -> Response {
+fn list_inventory(_: Anyone, request: Request, number: Int, sent: Later<OfKind>) -> Response {
   claim before dictionary.View.confirmed_signs(view) { view.number == number }
   claim before inventory.find(confirmed, _, _, _) {
     any dictionary.View.confirmed_signs(_) returned all { identical(confirmed, all[..]) }
@@ -147,6 +152,7 @@ fn list_inventory(_: Anyone, request: Request, number: Int, query: OfKind) -> Re
     any inventory.find(_, _, _, _) returned page { identical(result, uncached(page)) }
   }
 
+  query = paging.read_query(request, sent)
   after = paging.read_cursor<inventory.Place>(query.from)
   uncached(room.read(request, state => {
     inventory.find(find_edition(state, number).confirmed_signs(), query.kind, after, query.limit)

@@ -1,9 +1,10 @@
 // The routes that suggest which variants to merge, and by which editors merge and split them.
 import error
 import json { Json }
-import server/http { Created, Reply, Request, Response }
+import server/http { Created, Later, Reply, Request, Response }
 import server/verbs { Verbs }
 import ./observations { ObservationKey, Observations }
+import ./paging
 import ./recording
 import ./review { find_variant }
 import ./roles { Editor, Researcher }
@@ -16,11 +17,13 @@ pub fn add_routes(edit router: http.Router<Text>) {
   router.write("POST /variants/:id/split", split)
 }
 
+data NoFilters is http.Query {}
 data Suggestion is Json { variant: Text, form: Form, differs_in: Feature }
 data Suggestions is Json { items: List<Suggestion> }
 
 // Lists the forms of the gloss's other variants that are one feature away from a form of this one.
-fn suggest(_: Researcher, request: Request, id: Str) -> Suggestions {
+fn suggest(_: Researcher, request: Request, id: Str, query: Later<NoFilters>) -> Suggestions {
+  _ = paging.read_query(request, query)
   room.read(request, state => {
     rows = find_variant(state, id)
     own_forms = Set.of(rows.map(row => row.1.sign.form))

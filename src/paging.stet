@@ -1,7 +1,9 @@
 // How every list is asked for and sent.
 import codec
 import error
+import format
 import json { Json }
+import url
 import server/http
 import server/store
 
@@ -10,6 +12,23 @@ pub type PageSize = Int where 1 <= it <= 200
 // `from` is the `next` of the page before.
 pub data Wanted { from: Text = "", limit: PageSize = 50 }
 pub Wanted is http.Query
+
+// Reads a list's query. The library would skip a name that it doesn't know, and so answer a
+// misspelt filter with everything.
+pub fn read_query<T: http.Query + Owned + http.Input>(
+  request: http.Request,
+  query: http.Later<T>,
+) -> T {
+  for sent in url.parse_query(request.target().cut('?').1 else "") {
+    if not names_in<T>.has(sent.name) {
+      fail error.with_field(error.bad_request("isn't a name that this list takes"), sent.name)
+    }
+  }
+
+  query.read()
+}
+
+const names_in<T: http.Query>: List<Str> = format.names_of<T, http.InQuery>()
 
 pub data Page<T> { items: List<T>, next: Text? }
 pub Page<T: Json> is Json { writes_null = true }

@@ -1,7 +1,7 @@
 // The routes by which staff see the proposed variants, and editors decide on them.
 import error
 import json { Json }
-import server/http { Request, Response }
+import server/http { Later, Request, Response }
 import server/verbs { Verbs }
 import ./observations { Observation, ObservationKey, Review, Standing }
 import ./paging { Page, PageSize }
@@ -53,7 +53,8 @@ data Queue is http.Query {
 // `observations` counts those with the review that was asked for.
 data Queued is Json { id: Text, gloss: Text, observations: Int }
 
-fn list(_: Researcher, request: Request, queue: Queue) -> Page<Queued> {
+fn list(_: Researcher, request: Request, query: Later<Queue>) -> Page<Queued> {
+  queue = paging.read_query(request, query)
   gloss = terms.read_optional("gloss", queue.gloss)
   room.read(request, state => {
     all = state.observations.all_by(it => it.review)

@@ -1,7 +1,7 @@
 // The routes by which researchers note who each consenting signer is.
 import error
 import json { Json }
-import server/http { Request, Response }
+import server/http { Later, Request, Response }
 import server/verbs { Verbs }
 import ./paging { Page, Wanted }
 import ./roles { Researcher }
@@ -31,7 +31,8 @@ data Signer { id: Text, name: Text?, profile: ProfileBody? }
 Signer is Json { writes_null = true }
 
 // Someone who hasn't consented isn't listed.
-fn list(_: Researcher, request: Request, wanted: Wanted) -> Page<Signer> {
+fn list(_: Researcher, request: Request, query: Later<Wanted>) -> Page<Signer> {
+  wanted = paging.read_query(request, query)
   accounts = database.members()
   room.read(request, state => {
     paging.of(state.consents.all().page(wanted.from, wanted.limit, (id, _) => Signer {
