@@ -52,6 +52,10 @@ fn correct(edit state: State, id: Str, gloss: Term, join: Text? = none) {
     }
   }
 
+  claim if observations.keeps_signs_together((old state).observations) {
+    observations.keeps_signs_together(state.observations)
+  }
+
   // The harm to rule out is that an example is lost, approved or otherwise rewritten, or is moved
   // anywhere but to the variant that was named.
   claim every key: ObservationKey {

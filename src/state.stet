@@ -60,6 +60,8 @@ pub fn State.move_to(edit self, variant: Str, keys: [ObservationKey]) {
     if @observations.row(key) is some(row) {
       if keys.has(key) {
         row.standing.variant == variant
+          and (old self).observations.row(key) is some(was)
+          and row.is_same_example_as(was)
       } else {
         (old self).observations.row(key) == row
       }
@@ -79,6 +81,8 @@ pub fn State.move_to(edit self, variant: Str, keys: [ObservationKey]) {
       if @observations.row(key) is some(row) {
         if keys[..done].has(key) {
           row.standing.variant == variant
+            and (old self).observations.row(key) is some(was)
+            and row.is_same_example_as(was)
         } else {
           (old self).observations.row(key) == row
         }
@@ -94,6 +98,15 @@ pub fn State.move_to(edit self, variant: Str, keys: [ObservationKey]) {
 pub fn State.set_gloss(edit self, gloss: Term, keys: [ObservationKey]) {
   proved require keys.all_distinct(key => key)
   claim every key in keys { @observations.row(key)?.sign.gloss == gloss }
+  claim every key: ObservationKey {
+    if keys.has(key) {
+      (old self).observations.row(key) is some(was)
+        and @observations.row(key) is some(now)
+        and now.is_respelling_of(was)
+    } else {
+      @observations.row(key) == (old self).observations.row(key)
+    }
+  }
 
   for done, key in keys {
     invariant every other: ObservationKey {
