@@ -19,7 +19,10 @@ test "a misspelt filter is refused by name" with scenarios {
     expect_refused(anonymous().get("/editions/1/inventory?community=managua"), "community")
     expect_refused(team.editor.get("/variants?reviews=approved"), "reviews")
 
-    expect anonymous().get("/editions/1/entries?community=leon").json_at("items") == "[]"
+    for name in ["community", "%63ommunity"] {
+      expect anonymous().get("/editions/1/entries?{name}=leon").json_at("items") == "[]"
+    }
+
     found = anonymous().get("/editions/1/entries?community=managua&limit=5")
     expect found.int_at("items.size") == 1 and found.text_at("items.0.gloss") == "madre"
   })

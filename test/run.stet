@@ -14,6 +14,9 @@ import ./support/api {
 const per_gloss = 2_000
 const glosses = 5
 
+data Split is json.Json { id: Text }
+data Variant is json.Json { observations: List<json.Tree> }
+
 // Records a full gloss, and approves it. The forms differ only in their handshape.
 fn fill_gloss(staff: web.Client, signer: Str, gloss: Int) -> List<Recorded> {
   batches = tasks.map_index(20, batch => List.filled_by(per_gloss / 20, at => {
@@ -74,7 +77,22 @@ fn main() {
   // This is the largest correction, and neither edition may lose a sign by it.
   send(staff, "PUT", "/variants/{kept}/gloss", json.object().put("gloss", longest("new")).finish())
 
+  // Nor by the largest that joins another variant, which is one of its own forms.
   (location, movement) = (longest("chin"), longest("tap"))
+  form = json.object()
+    .put("handshape", longest("0-0"))
+    .put("location", location)
+    .put("movement", movement)
+  apart =
+    staff.post_json<Split>("/variants/{kept}/split", json.object().object("form", form).finish()).id
+  newest = json.object().put("gloss", longest("newest"))
+  send(staff, "PUT", "/variants/{apart}/gloss", (copy newest).finish())
+  send(staff, "PUT", "/variants/{kept}/gloss", newest.put("join", apart).finish())
+  check(
+    staff.get_json<Variant>("/variants/{apart}").observations.size == per_gloss,
+    "all have joined",
+  )
+
   for edition in 1..=2 {
     entries = count(reader, from => "/editions/{edition}/entries?from={from}")
     check(entries == glosses, "every gloss is published")
