@@ -1,7 +1,7 @@
 # Notes
 
 ## Open questions
-- **Should correcting a gloss be able to merge two variants?** If agau (w, chin, tap) is corrected to agua, and another variant already has agua (w, chin, tap), rule 4 allows neither leaving that sign in two variants nor merging them unasked. So the correction gets 409 `sign_exists`. The editor can split that form off and correct the rest, but its own observations still have to be removed and recorded again. Letting the request name the variant to join would be an editor's approval, and would cure that.
+- **Should an admin be able to remove strangers' accounts?** Accounts take memory, so rule 12 needs a limit on them, which is one for each 128 KB of the memory limit. At `256M` that's 2,048, which one address can use up in under three hours. Nobody else can then join until the operator raises the limit, since only its owner can delete an account.
 
 ## What must always hold
 1. Only I can give my consent, and only I or an editor can withdraw it. Nothing is recorded about me without it.
@@ -14,7 +14,9 @@
 8. Only an admin changes a role, and neither a change of roles nor a deleted account leaves the service without an admin.
 9. A sign is confirmed, labelled or in a minimal pair only while enough different consenting people back that very form. A merge doesn't pool them.
 10. Every minimal pair of an edition is listed exactly once. A withdrawal between pages never makes a remaining pair, or a remaining value of the inventory, repeat or go missing.
-11. Only an editor or an admin changes a gloss. A correction is made whole or not at all. It loses no observation, and approves none.
+11. Only an editor or an admin changes a gloss. A correction is made whole or not at all. It loses no observation, approves none, and merges only into the variant that its editor named.
+12. I can always log in and withdraw, whatever researchers, readers or strangers have sent. No contributor can stop recording by repeating a request.
+13. A list never ignores a filter that it was sent.
 
 ## Other rules
 - Enough signers is 3. An editor may ask for more in an edition, but never for fewer.
@@ -35,15 +37,18 @@
 - A signer has one community and one age group, so use groups that people don't age out of, such as a decade of birth. Only an editor may correct a profile, and that recalculates the labels in every edition.
 - An observation's form and note can't be edited. An editor removes or rejects it, and a researcher records it again.
 - A corrected gloss shows at once to staff and signers, and to readers from the next edition. Editions that are already out keep the spelling that they had, and are searched by it (rule 5).
-- A correction gets 409 `sign_exists` if the new gloss already has one of the variant's forms, even in a rejected observation.
+- Even a rejected observation of the new gloss can get a correction 409 `sign_exists`.
+- A correction with `join` whose variant already has that gloss is just a merge.
 - A variant's old spelling plays no part in later recordings, in merges or in the quota of a gloss.
 - An observation's note, of up to 1,000 bytes, is published as written. The editor has to see that it doesn't identify anyone.
 - A decision that names an observation which has since been withdrawn or moved is refused whole, with 409, or with 404 if that left the variant empty.
 - Consenting again brings nothing back. Withdrawing one example doesn't stop a researcher from recording that sign anew.
-- A server whose memory is full may refuse a large withdrawal with 507, but only whole. One may also get 413 if thousands of the signer's examples have each been respelt between dozens of editions. They can then be withdrawn one at a time.
+- A withdrawal that has been saved is never undone. If the disk fails or fills before its examples are erased, reads and most writes get 503 until they have been.
+- Once the server is full, a key on a member of staff's own withdrawal is ignored too.
 - A withdrawal can't reach the operator's backups, or what a reader has already saved.
 - In `pairs`, a partner may have any gloss, and may be an isolated example. Each partner says whether it's established.
 - All text is in byte order, so "ñu" comes after "zorro". A page of `pairs` never splits a gloss, so it may run over its `limit`. A page of `minimal-pairs` or `inventory` never does.
+- A filter with an empty value, as a form's blank field sends, filters nothing. A name that the list doesn't take gets 400 even then, and the message names the first such one.
 - In `minimal-pairs` and `inventory`, a `from` that isn't one of that list's cursors gets 400.
 - With 100,000 examples and 2,000 confirmed signs, any page of `minimal-pairs` or `inventory` takes under a second, even if they make a million pairs.
 - A signer may have 10,000 observations, and a gloss 2,000. One more gets 409, and so does a correction that would take a gloss over that.

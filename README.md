@@ -20,7 +20,13 @@ An edition holds no copy of anything. It's worked out at each request from the o
     stet build
     ADMIN_NAME=admin ADMIN_PASSWORD='a long password' tmp/main
 
-It listens on `HOST` and `PORT` (127.0.0.1:8080), and saves its data in the folder `DATA` (data/). When you deploy it, set `HOSTS` to its public names. 110,000 observations took about 260 MB of memory. Keep the data under half of the memory limit (`STET_MEMORY`), since a full server may refuse a large withdrawal, though only whole. Half wasn't enough under a limit of 256 MB or less (see REVIEWS.md). Each page of `minimal-pairs` or `inventory` goes over all the observations, which took 0.1 to 0.5 s for 100,000.
+It listens on `HOST` and `PORT` (127.0.0.1:8080), and saves its data in the folder `DATA` (data/). When you deploy it, set `HOSTS` to its public names. Each page of `minimal-pairs` or `inventory` goes over all the observations, which took 0.1 to 0.5 s for 100,000.
+
+The memory limit (`STET_MEMORY`, or else the machine's) has to be `256M` or more. The server keeps part of it free, so that anyone can always log in and withdraw.
+- **Recording gets 507 once 60% is in use.** At `256M` that took about 200,000 short pending observations, 80,000 approved ones, or 30,000 with the longest texts. Approvals, corrections, releases, profiles and consents go on until 65%. To go further, raise the limit.
+- **Joining gets 507** once there's an account for each 128 KB of the limit.
+- **Readers take turns,** one at a time for each 128 MB. One who hasn't been answered in 25 s, or for whom there's no memory, gets 503.
+- **A withdrawal is answered as soon as it's saved,** and its examples are then erased in batches, which took under a second for 10,000. Reads and most other writes wait for that, even after a crash, so none finds it half done.
 
 `ADMIN_NAME` adds an admin only the first time that it's given that name, so a restart doesn't restore one who was demoted. When an admin leaves, demote them and any account whose password they know, and look in `GET /roles` for those whom they appointed.
 
@@ -75,7 +81,7 @@ Each role includes those above it. A *form* is `{handshape, location, movement}`
 | Editor | `POST /variants/:id/review` | `{review, observations}` | Decides on the observations with those ids |
 | | `POST /variants/:id/merge` | `{absorb}` | Merges the variant with that id into this one |
 | | `POST /variants/:id/split` | `{form}` | Moves one form to a new variant |
-| | `PUT /variants/:id/gloss` | `{gloss}` | Corrects the gloss of the variant and all of its observations |
+| | `PUT /variants/:id/gloss` | `{gloss, join?}` | Corrects the gloss of the variant and all of its observations, and merges it into the variant with the id `join` |
 | | `GET /signers/:signer/observations` | | Lists a signer's examples, as they would see them |
 | | `DELETE /signers/:signer/observations/:id` | | Removes a mistaken example from every edition |
 | | `DELETE /signers/:signer/consent` | `{name}`, exactly as `GET /signers` shows it | Withdraws a signer's consent, profile and examples for good, as when they've lost their password |
@@ -83,9 +89,13 @@ Each role includes those above it. A *form* is `{handshape, location, movement}`
 | Admin | `GET /roles` | | Lists every researcher, editor and admin as `{name, role}` |
 | | `PUT /roles` | `{name, role}` | Makes someone a `contributor`, `researcher`, `editor` or `admin`. They may be another admin, but not yourself |
 
-A list is `{items, next}`. Apart from `similar`, it takes `limit` (50, up to 200), and `from`, which is the last page's `next`, percent-encoded. Go on until `next` is null, since a search's page may be short or empty before then. An error is `{error, message}`. To retry a write safely, send an `idempotency-key` header.
+A list is `{items, next}`. Apart from `similar`, it takes `limit` (50, up to 200), and `from`, which is the last page's `next`, percent-encoded. Go on until `next` is null, since a search's page may be short or empty before then. A query name that a list doesn't take gets 400, and is named in the message. An error is `{error, message}`.
 
-A corrected gloss shows at once to staff and signers, and goes into the next edition. Editions that are already out keep their spelling. A correction gets 409 `sign_exists` if the new gloss already has one of the variant's forms, and 409 `gloss_full` if it would then have over 2,000 observations.
+To retry a write safely, staff send an `idempotency-key` header. A contributor's key is ignored, so a repeat of their request is done again.
+
+A corrected gloss shows at once to staff and signers, and goes into the next edition. Editions that are already out keep their spelling. A correction gets 409 `gloss_full` if the new gloss would then have over 2,000 observations.
+
+It gets 409 `sign_exists` if a variant of the new gloss, other than `join`, has one of its forms. The message gives the id of each. Send it again with that id as `join`, after merging them if there are several. The joined variant keeps its id, and needn't share a form. An unknown `join` gets 404, the variant's own id gets 400, and one of another gloss gets 409 `different_gloss`.
 
 A minimal pair is `{differs_in, a, b, communities, age_groups}`, where `a` and `b` are `{gloss, variant, form, signers}` and `a` has the earlier gloss. Its labels are those that both signs have. Pairs go by `a`'s gloss and form, and then `b`'s. The filters `gloss`, `handshape`, `location` and `movement` must all fit the same one of the two signs, and `community` and `age_group` must be labels of the pair.
 
@@ -97,18 +107,18 @@ The proofs trust the server library's sign-in, store and JSON. A person here is 
 They say what a request can never do, and not that it succeeds. Any request, even a withdrawal, could still be refused, panic or run out of memory. That a valid one is accepted, and does just what it asks, is only tested.
 
 **Each change.** These hold for every route, and are also checked as each change is saved (`State.rules` in src/state.stet).
-- Only you can give your consent. Only you or an editor can withdraw it, or remove one of your examples.
-- No profile or observation of yours is added without your consent, and none is left once that's withdrawn.
+- Only you can give your consent. Only you or an editor can begin to withdraw it, or remove one of your examples before then.
+- No profile or observation of yours is added without your consent. A withdrawal that has begun ends only when your consent is gone, and none of them is left by then. That it does end is only tested.
 - Withdrawing your consent changes nobody else's consent, profile or observations.
 - Only an editor approves an observation, moves one to another variant, changes its gloss or releases an edition.
 - A new observation joins a variant only if that already has the very same sign.
-- Correcting a gloss adds, removes, moves and approves no observation.
+- Correcting a gloss adds, removes and approves no observation, and moves one only to a variant that's already there.
 - Only removing an observation changes the gloss, variant or approval that it has in a released edition.
 
 **Editors' steps.**
 - The step that moves observations, in a merge or a split, leaves each one's review as it was.
 - An editor's withdrawal is for the signer that its path names.
-- The step that corrects a gloss (src/glosses.stet) gives it to all of the variant's observations, or else refuses and changes nothing. Each keeps its id, signer, form, note, time and review, and no other variant is touched.
+- The step that corrects a gloss (src/glosses.stet) gives it to all of the variant's observations, or else refuses and changes nothing. Each keeps its id, signer, form, note, time and review. They all move to the variant that the request named in `join`, or stay if it named none, and no other observation is touched.
 
 **Roles.** Only an admin sets a role, and never their own, so they're still an admin afterward (`assign_role` in src/accounts.stet). That's also checked as each change is saved. It trusts the library to refuse a caller who was demoted while their request waited.
 
@@ -119,7 +129,7 @@ They say what a request can never do, and not that it succeeds. Any request, eve
 - A new edition has each observation as the editors last left it.
 - A released edition keeps its threshold and gains no example. Each example that's still held keeps its gloss, form, note and variant there. Labels aren't fixed in that way: they go by today's profiles, so correcting a profile can change them.
 
-**What readers get.** The routes for entries, pairs, minimal pairs and the inventory send just what the search found, in the edition that the path names. The rules below are proved of the search (src/dictionary.stet, src/search.stet, src/minimal_pairs.stet and src/inventory.stet). That a route hands it the filters, `limit` and cursor that the reader sent is only tested. "Enough" means that edition's `min_signers` or more.
+**What readers get.** The routes for entries, pairs, minimal pairs and the inventory send just what the search found, in the edition that the path names. The rules below are proved of the search (src/dictionary.stet, src/search.stet, src/minimal_pairs.stet and src/inventory.stet). That a route hands it the filters, `limit` and cursor that the reader sent is only tested. "Enough" means that edition's `min_signers` or more. That no withdrawal is half done is checked on every search.
 - Each variant has exactly those of its examples that are still held and were approved for that edition. Its `signers` is the number of different people who signed them.
 - A variant is established exactly when it has enough signers, and has a label exactly when enough of them have that label.
 - The same goes for a confirmed sign, its `signers` and its labels, counting only the people with a published example of that very form.
@@ -139,16 +149,23 @@ That doesn't prove that a signer can't be identified:
 - It doesn't cover `pairs`, how entries are split into pages, refusals or timing.
 
 ## What's only tested
-- That a route reads its query correctly, that a search of entries without a gloss, or of `pairs`, misses nothing, and that their pages and the inventory's come in order and repeat nothing. That a minimal pair's labels are in order. A plain model (src/model.tests) checks every edition's entries, searches, pages, pairs, minimal pairs and inventory over generated steps, with three glosses and thresholds of 3 to 5.
+- That a route reads its query correctly and refuses a name that it doesn't take, that a search of entries without a gloss, or of `pairs`, misses nothing, and that their pages and the inventory's come in order and repeat nothing. That a minimal pair's labels are in order. A plain model (src/model.tests) checks every edition's entries, searches, pages, pairs, minimal pairs and inventory over generated steps, with three glosses and thresholds of 3 to 5.
 - That no route's reply, cursor or refusal tells a reader or another contributor who signed an example, or that signer's profile. src/privacy.tests compares servers that differ only in that. Timing isn't hidden (see NOTES.md).
-- Who may read what, and that a valid request is accepted and does just what it asks. So it's proved that an editor made each approval, merge or correction, and only tested that it's the one that they asked for.
+- Who may read what, and that a valid request is accepted and does just what it asks. So it's proved that an editor made each approval, merge or correction, and, apart from a correction's variant and `join`, only tested that it's the one that they asked for.
 - That a search doesn't go over the store again for each gloss. It may go over it once, which took 0.08 s for 100,000 examples that the edition lacked.
 - That a page of minimal pairs or of the inventory takes under a second. test/large_edition.stet runs the built server with 100,000 examples, 2,000 confirmed signs and two million pairs.
 - That no two accounts share a participant code, which the store checks at each change.
 - That a withdrawal, by the signer or by an editor, survives crashes and races, and is erased from the server's files within a day. That an editor's is refused unless it has the signer's exact name.
-- That a correction is whole after a crash or a race, and that a signer can still withdraw after many. test/corrections.stet respells all 10,000 of a signer's examples after each of ten editions. Each old spelling makes a withdrawal a little larger. With the longest texts, it still worked after 40 such rounds, and was refused whole, with 413, after 90.
+- That a correction is whole after a crash or a race, and that a signer can still withdraw after many. test/corrections.stet respells all 10,000 of a signer's examples after each of ten editions. By hand, it still worked after 95 such rounds.
+- That any variant can be given any gloss with room for it, by merging and joining the variants that a refusal names.
+- That there's always room to log in and withdraw, and that a reader gets 200 or 503. test/room_to_withdraw.stet and test/crowd.stet fill the built server at `256M`, and then have every signer withdraw. src/room.tests checks that no request makes the store grow when a contributor repeats it.
 - That a demotion applies at once and survives a restart, that admins who demote each other at once leave an admin, and that `GET /roles` lists all the staff and nobody else.
 - That the last admin can't delete their account, even in a race. That's also checked as each change is saved.
 - The spelling of terms, the merge suggestions and the quotas. test/run.stet runs the built server at those quotas.
+
+The scripts in slow/ try larger stores, readers and floods of requests. Each takes about a minute, so `stet test` leaves them out. To run one:
+
+    stet build && stet build slow/readers.stet -o tmp/script
+    tmp=$PWD/tmp; (cd "$(mktemp -d)" && PROGRAM=$tmp/main PORT=8099 URL=http://127.0.0.1:8099 $tmp/script 2>log || tail log)
 
 NOTES.md has the open questions, and the smaller rules.

@@ -1,4 +1,5 @@
 # Reviews
+The three bugs below have since been fixed. So have a full server that refuses a withdrawal, a correction that one observation blocks, the 413 and the misspelt filter.
 
 ## 2027-01-09, second review, of aba1aea
 The code is the same as in the review below, whose bug is still open. This one looked elsewhere, and found two more ways for a withdrawal to fail. Both leave the data whole, and the signer gets an error.
