@@ -9,8 +9,8 @@ import ./scenes { Signer, Team, hire_team, observe, review_as, sign_up, with_ser
 const many = batch_size + 2
 
 // Returns one example's id.
-fn publish_many(team: Team, signer: Signer) -> Text {
-  recorded = List.filled_by(many, _ => team.record(signer, "agua w chin tap"))
+fn publish_many(team: Team, signer: Signer, count: Size = many) -> Text {
+  recorded = List.filled_by(count, _ => team.record(signer, "agua w chin tap"))
   ids = recorded.map(each => each.id)
   expect review_as(team.editor, recorded[0].variant, "approved", ids).status() == 204
   expect team.release() == 1
@@ -23,11 +23,13 @@ fn count_published() -> Int {
   entries.int_at("items.0.isolated.0.examples.size")
 }
 
+// The short one is tried in many more orders.
 test "a reader who races a withdrawal sees all of the examples or none" with scenarios {
+  published = each(2, many)
   with_server(() => {
     team = hire_team()
     ann = team.enroll("ann")
-    _ = publish_many(team, ann)
+    _ = publish_many(team, ann, published)
     (status, counts) = simulate(only: [], () => {
       tasks.all(
         () => ann.client.delete("/me/consent").status(),
@@ -35,7 +37,7 @@ test "a reader who races a withdrawal sees all of the examples or none" with sce
       )
     })
 
-    expect status == 204 and counts.all(count => count == 0 or count == many)
+    expect status == 204 and counts.all(count => count == 0 or count == published)
   })
 }
 
