@@ -54,6 +54,14 @@ curl -s -X DELETE $api/me/consent -H "$ana"
 curl -s "$api/editions/1/entries"                                        # nothing is left
 ```
 
+## Limits
+- A signer may have 10,000 observations, and a gloss 2,000. One more gets 409.
+- Restoring a backup brings back the examples and consent that were withdrawn after it was made. The operator has to repeat those withdrawals.
+- If a note or a gloss names someone, only removing the example takes that out of a released edition. Rejecting or correcting it doesn't, so an editor has to look before approving it.
+- One person with three accounts and three participant codes counts as three signers. The service only sees that no two accounts share a code.
+- Anyone may join under any free name, even someone else's email address, and a name that looks like someone else's can be given a role. So an admin should first ask that person which name they joined with.
+- Strangers can use up the accounts, and the operator then has to raise the memory limit. An admin can't remove anyone's account.
+
 ## Routes
 Each role includes those above it. A *form* is `{handshape, location, movement}`, and `?` marks an optional field.
 
@@ -168,4 +176,4 @@ The scripts in slow/ try larger stores, readers and floods of requests. Each tak
     stet build && stet build slow/readers.stet -o tmp/script
     tmp=$PWD/tmp; (cd "$(mktemp -d)" && PROGRAM=$tmp/main PORT=8099 URL=http://127.0.0.1:8099 $tmp/script 2>log || tail log)
 
-NOTES.md has the open questions, and the smaller rules.
+NOTES.md has the rules that must always hold, and the smaller ones.
