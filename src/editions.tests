@@ -1,6 +1,8 @@
+import json
 import server/scenarios { anonymous }
 import ./scenes {
-  Trial, hire_team, merge_as, note_profile, publish_trial, review_as, split_as, with_server,
+  Study, Trial, correct_as, hire_team, merge_as, note_profile, publish_study, publish_trial,
+  review_as, split_as, with_server,
 }
 
 fn water_in(edition: Int) -> scenarios.Reply {
@@ -99,6 +101,66 @@ test "an editor may ask for more signers, but not for fewer" with scenarios {
     expect team.editor.post("/editions", `{"title":"Strict","min_signers":4}`).status() == 201
     expect water_in(1).int_at("items.0.established.size") == 0
     expect water_in(team.release()).int_at("items.0.established.size") == 1
+  })
+}
+
+test "a title may have 200 bytes, and an edition may ask for 1,000 signers" with scenarios {
+  with_server(() => {
+    Study { team, .. } = publish_study()
+    longest = "ñ".repeat(100)
+    refused: List<(Text, Int)> = [(" ", 3), (longest + "x", 3), ("Strict", 1_001)]
+    for (title, min_signers) in refused {
+      body = json.object().put("title", title).put("min_signers", min_signers).finish()
+      expect team.editor.post("/editions", body).status() == 400
+    }
+
+    body = json.object().put("title", longest).put("min_signers", 1_000).finish()
+    released = team.editor.post("/editions", body)
+    expect released.status() == 201 and released.int_at("number") == 2
+    shown = water_in(2)
+    expect shown.json_at("items.0.established") == "[]"
+    expect shown.int_at("items.0.isolated.0.signers") == 3
+    expect shown.json_at("items.0.isolated.0.communities") == "[]"
+    expect shown.json_at("items.0.isolated.0.age_groups") == "[]"
+    expect anonymous().get("/editions/2/inventory").json_at("items") == "[]"
+  })
+}
+
+test "a release between pages doesn't disturb the list of editions" with scenarios {
+  with_server(() => {
+    Study { team, .. } = publish_study()
+    expect team.release() == 2 and team.release() == 3
+    first = anonymous().get("/editions?limit=2")
+    expect first.int_at("items.size") == 2
+    expect first.int_at("items.0.number") == 3 and first.int_at("items.1.number") == 2
+
+    expect team.release() == 4
+    rest = anonymous().get("/editions?limit=2&from={first.text_at("next").percent_encode()}")
+    expect rest.int_at("items.size") == 1 and rest.int_at("items.0.number") == 1
+    expect rest.json_at("next") == "null"
+  })
+}
+
+test "only removing an example takes a name in its gloss out of an edition" with scenarios {
+  with_server(() => {
+    Study { team, ana, bea, .. } = publish_study()
+    form = scenes.form_json(["b", "chest", "tap"])
+    body = json.object().put("gloss", "Seña de Ana").object("form", form).finish()
+    recorded = team.researcher.post("/signers/{ana.id}/observations", body)
+    (id, variant) = (recorded.text_at("id"), recorded.text_at("variant"))
+    expect review_as(team.editor, variant, "approved", [id]).status() == 204
+    expect team.release() == 2
+
+    expect correct_as(team.editor, variant, "maestra").status() == 204
+    expect review_as(team.editor, variant, "rejected", [id]).status() == 204
+    found = anonymous().get("/editions/2/entries?handshape=b")
+    expect found.text_at("items.0.gloss") == "seña de ana"
+
+    expect team.editor.delete("/signers/{bea.id}/observations/{id}").status() == 404
+    expect team.editor.delete("/signers/{ana.id}/observations/{id}").status() == 204
+    left = anonymous().get("/editions/2/entries")
+    expect left.int_at("items.size") == 1 and left.text_at("items.0.gloss") == "agua"
+    expect left.int_at("items.0.established.size") == 1
   })
 }
 

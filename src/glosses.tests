@@ -362,6 +362,23 @@ test "a correction may join a variant that it shares no form with" with scenario
   })
 }
 
+test "a repeat of a joining correction gets the same answer only with its key" with scenarios {
+  with_server(() => {
+    scenes.Study { team, ana, .. } = scenes.publish_study()
+    agua = team.editor.get("/variants?review=approved").text_at("items.0.id")
+    agau = team.record(ana, "agau w chin tap").variant
+    retrying = team.editor.with_header("idempotency-key", "k")
+    for _ in 0..2 {
+      expect correct_as(retrying, agau, "agua", join: agua).status() == 204
+    }
+
+    expect correct_as(team.editor, agau, "agua", join: agua).status() == 404
+
+    joined = team.editor.get("/variants/{agua}")
+    expect joined.int_at("observations.size") == 4 and joined.int_at("signers") == 3
+  })
+}
+
 // ## Races and failures
 
 test "a correction that races a recording, a release and a withdrawal is whole" with scenarios {

@@ -1,5 +1,7 @@
 import server/scenarios { anonymous, served_routes }
-import ./scenes { Trial, hire_team, note_profile, observe, publish_trial, with_server }
+import ./scenes {
+  Trial, hire_team, note_profile, observe, publish_study, publish_trial, with_server,
+}
 
 fn expect_refused(reply: scenarios.Reply, name: Str) {
   expect reply.status() == 400 and reply.text_at("message").contains(name)
@@ -25,6 +27,23 @@ test "a misspelt filter is refused by name" with scenarios {
 
     found = anonymous().get("/editions/1/entries?community=managua&limit=5")
     expect found.int_at("items.size") == 1 and found.text_at("items.0.gloss") == "madre"
+  })
+}
+
+test "a repeated or blank filter is refused, and an empty one filters nothing" with scenarios {
+  with_server(() => {
+    _ = publish_study()
+    entries = "/editions/1/entries"
+    expect_refused(anonymous().get("{entries}?community=leon&community=managua"), "community")
+    expect_refused(anonymous().get("{entries}?comunity="), "comunity")
+    two_unknown = anonymous().get("{entries}?foo=1&bar=2")
+    expect_refused(two_unknown, "foo")
+    expect not two_unknown.body.contains("bar")
+
+    expect anonymous().get("{entries}?gloss=").text_at("items.0.gloss") == "agua"
+    expect anonymous().get("{entries}?gloss=%20").status() == 400
+    expect anonymous().get("/editions/1/pairs?handshape=&location=chin&movement=tap").status()
+      == 400
   })
 }
 

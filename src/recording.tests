@@ -1,5 +1,5 @@
-import server/scenarios
-import ./scenes { consenting, hire_team, observe, with_server }
+import server/scenarios { anonymous }
+import ./scenes { Study, consenting, hire_team, observe, publish_study, with_server }
 
 test "observations of the same sign are clustered, and no others are" with scenarios {
   with_server(() => {
@@ -23,6 +23,29 @@ test "only a researcher records, and only a consenting signer with a profile" wi
 
     _ = ann.client.delete("/me/consent")
     expect observe(team.researcher, ann.id, "agua w chin tap").status() == 404
+  })
+}
+
+test "a note of up to 1,000 bytes is published exactly as it was sent" with scenarios {
+  with_server(() => {
+    Study { team, ana, .. } = publish_study()
+    longest = "ñ".repeat(500)
+    refused = observe(team.researcher, ana.id, "sol b chest circle", note: longest + "x")
+    expect refused.status() == 400 and refused.text_at("field") == "note"
+
+    notes: List<Text> = ["  Muy  LENTO ", longest]
+    for note in notes {
+      recorded = observe(team.researcher, ana.id, "sol b chest circle", note)
+      expect recorded.status() == 201
+      team.approve(scenes.Recorded {
+        id: recorded.text_at("id"),
+        variant: recorded.text_at("variant"),
+      })
+    }
+
+    shown = anonymous().get("/editions/{team.release()}/entries?gloss=sol")
+    published = [0, 1].map(at => shown.text_at("items.0.isolated.0.examples.{at}.note"))
+    expect published.sorted() == notes
   })
 }
 

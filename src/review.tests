@@ -1,5 +1,5 @@
-import server/scenarios
-import ./scenes { hire_team, review_as, with_server }
+import server/scenarios { anonymous }
+import ./scenes { Study, hire_team, publish_study, review_as, with_server }
 
 test "an editor decides only on the observations that they name" with scenarios {
   with_server(() => {
@@ -34,6 +34,30 @@ test "a decision that names a withdrawn observation changes nothing" with scenar
 
     _ = ann.client.delete("/me/consent")
     expect team.editor.get("/variants/{kept.variant}").status() == 404
+  })
+}
+
+test "an example that's sent back to pending leaves only the later editions" with scenarios {
+  with_server(() => {
+    Study { team, carla, .. } = publish_study()
+    variant = team.editor.get("/variants?review=approved").text_at("items.0.id")
+    id = carla.client.get("/me/observations").text_at("items.0.id")
+    expect review_as(team.editor, variant, "pending", [id, id]).status() == 204
+    queue = team.editor.get("/variants")
+    expect queue.text_at("items.0.id") == variant and queue.int_at("items.0.observations") == 1
+
+    expect team.release() == 2
+    second = anonymous().get("/editions/2/entries")
+    expect second.json_at("items.0.established") == "[]"
+    expect second.int_at("items.0.isolated.0.signers") == 2
+    for list in ["communities", "age_groups", "forms"] {
+      expect second.json_at("items.0.isolated.0.{list}") == "[]"
+    }
+
+    first = anonymous().get("/editions/1/entries")
+    expect first.int_at("items.0.established.0.signers") == 3
+    expect first.json_at("items.0.established.0.communities") == `["managua"]`
+    expect first.json_at("items.0.established.0.age_groups") == `["1980s"]`
   })
 }
 
