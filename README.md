@@ -166,7 +166,7 @@ That doesn't prove that a signer can't be identified:
 - That a withdrawal, by the signer or by an editor, survives crashes and races, and is erased from the server's files within a day. That an editor's is refused unless it has the signer's exact name.
 - That a correction is whole after a crash or a race, and that a signer can still withdraw after many. test/corrections.stet respells all 10,000 of a signer's examples after each of ten editions. By hand, it still worked after 95 such rounds.
 - That any variant can be given any gloss with room for it, by merging and joining the variants that a refusal names.
-- That there's always room to log in and withdraw, and that a reader gets 200 or 503. test/room_to_withdraw.stet and test/crowd.stet fill the built server at `256M`, and then have every signer withdraw. src/room.tests checks that no request makes the store grow when a contributor repeats it.
+- That there's always room to log in and withdraw, and that a reader gets 200 or 503. test/room_to_withdraw.stet and test/crowd.stet fill the built server at `256M`, and then have every signer withdraw. src/idempotency.tests checks that no request makes the store grow when a contributor repeats it.
 - That a demotion applies at once and survives a restart, that admins who demote each other at once leave an admin, and that `GET /roles` lists all the staff and nobody else.
 - That the last admin can't delete their account, even in a race. That's also checked as each change is saved.
 - The spelling of terms, the merge suggestions and the quotas. test/run.stet runs the built server at those quotas.

@@ -7,5 +7,6 @@ limits src/main.stet
   // `including` lets an operator link a subfolder to another disk, which they name in MORE_DATA.
   may edit ($DATA or data) including $MORE_DATA
   // No request may see a withdrawal half done.
-  only src/room may use saved_state.Database.read, saved_state.Database.state
+  only src/storage may use saved_state.Database.read
+  only src/storage, src/erasure may use saved_state.Database.state
   nobody may use saved_state.Tx.skip_proof

@@ -4,12 +4,14 @@ import error
 import json { Json }
 import server/http { Later, Request, Response, SignedIn }
 import server/verbs { Verbs }
+import ./erasure
+import ./idempotency
 import ./paging { Page, Wanted }
 import ./roles { Editor }
-import ./room
 import ./signers { ProfileBody }
 import ./signs { Form }
 import ./state { database, State }
+import ./storage
 
 pub fn add_routes(edit router: http.Router<Text>) {
   router.read("GET /me", show)
@@ -19,14 +21,14 @@ pub fn add_routes(edit router: http.Router<Text>) {
   router.write("DELETE /me/observations/:id", withdraw_observation)
   router.read("GET /signers/:signer/observations", list_for_signer)
   router.write("DELETE /signers/:signer/consent", withdraw_for_signer)
-  router.background(room.erase_withdrawn)
+  router.background(erasure.erase_withdrawn)
 }
 
 data Me { id: Text, consented_at: Moment?, profile: ProfileBody? }
 Me is Json { writes_null = true }
 
 fn show(caller: SignedIn<Text>, request: Request) -> Me {
-  room.read(request, state => Me {
+  storage.read(request, state => Me {
     id: caller.id,
     consented_at: state.consents.get(caller.id),
     profile: state.profiles.get(caller.id).map(signers.show_profile),
@@ -34,14 +36,14 @@ fn show(caller: SignedIn<Text>, request: Request) -> Me {
 }
 
 fn give(caller: SignedIn<Text>, request: Request) -> Response {
-  room.write(request, caller, (state, tx) => {
+  storage.write(request, caller, (state, tx) => {
     if not state.consents.has(tx.user_id) { state.consents.insert(tx.user_id, tx.now) }
     http.empty(204)
   })
 }
 
 fn withdraw(caller: SignedIn<Text>, request: Request) -> Response {
-  database.write(request, room.withdrawer(caller), (state, tx) => {
+  database.write(request, idempotency.withdrawer(caller), (state, tx) => {
     tx.allow_when_full()
     state.withdraw(tx.user_id)
     http.empty(204)
@@ -75,7 +77,7 @@ fn list_observations(
   query: Later<Wanted>,
 ) -> Page<OwnObservation> {
   wanted = paging.read_query(request, query)
-  room.read(request, state => observations_of(state, caller.id, wanted))
+  storage.read(request, state => observations_of(state, caller.id, wanted))
 }
 
 fn list_for_signer(
@@ -85,7 +87,7 @@ fn list_for_signer(
   query: Later<Wanted>,
 ) -> Page<OwnObservation> {
   wanted = paging.read_query(request, query)
-  room.read(request, state => {
+  storage.read(request, state => {
     signers.check_consent(state, signer)
     observations_of(state, signer, wanted)
   })
@@ -103,7 +105,7 @@ fn observations_of(state: State, signer: Str, wanted: Wanted) -> Page<OwnObserva
 }
 
 fn withdraw_observation(caller: SignedIn<Text>, request: Request, id: Str) -> Response {
-  database.write(request, room.withdrawer(caller), (state, tx) => {
+  database.write(request, idempotency.withdrawer(caller), (state, tx) => {
     if not state.has_example(tx.user_id, id) { fail error.not_found() }
     tx.allow_when_full()
     state.observations.remove((tx.user_id, id))

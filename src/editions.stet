@@ -10,10 +10,10 @@ import ./inventory
 import ./minimal_pairs
 import ./paging { Page, PageSize, Wanted }
 import ./roles { Editor }
-import ./room
 import ./search
 import ./signs { Feature, Pattern, TypedForm }
 import ./state { Edition, State, Title }
+import ./storage
 import ./terms
 
 pub fn add_routes(edit router: http.Router<Text>) {
@@ -35,7 +35,7 @@ fn show(number: Int, edition: Edition) -> Released {
 
 // Nothing is copied. Each observation remembers how it stood when each edition came out.
 fn release(by: Editor, request: Request, body: NewEdition) -> Response {
-  room.write(request, by.caller, (state, tx) => {
+  storage.write(request, by.caller, (state, tx) => {
     roles.permit(tx, :editor)
     number = state.editions.size() + 1
     edition = Edition { title: body.title, min_signers: body.min_signers, released_at: tx.now }
@@ -46,7 +46,7 @@ fn release(by: Editor, request: Request, body: NewEdition) -> Response {
 
 fn list(_: Anyone, request: Request, query: Later<Wanted>) -> Page<Released> {
   wanted = paging.read_query(request, query)
-  room.read(request, state => {
+  storage.read(request, state => {
     paging.of(state.editions.all().reversed().page(wanted.from, wanted.limit, show))
   })
 }
@@ -85,7 +85,7 @@ fn find_entries(_: Anyone, request: Request, number: Int, sent: Later<Filters>) 
   filters = paging.read_query(request, sent)
   query = filters.query()
   wanted = Wanted { from: filters.from, limit: filters.limit }
-  uncached(room.read(request, state => {
+  uncached(storage.read(request, state => {
     search.find_entries(find_edition(state, number), query, wanted)
   }))
 }
@@ -109,7 +109,7 @@ fn find_pairs(_: Anyone, request: Request, number: Int, query: Later<PairsWith>)
     paging.read_query(request, query)
   form = TypedForm { handshape, location, movement }.read()
   features = Feature.all.filter(feature => differs_in is none or differs_in == feature)
-  uncached(room.read(request, state => {
+  uncached(storage.read(request, state => {
     search.find_partners(find_edition(state, number), form, features, Wanted { from, limit })
   }))
 }
@@ -135,7 +135,7 @@ fn list_minimal_pairs(
   filters = contrast.filters.value
   filter = minimal_pairs.Filter { query: filters.query(), differs_in: contrast.differs_in }
   after = paging.read_cursor<minimal_pairs.Place>(filters.from)
-  uncached(room.read(request, state => {
+  uncached(storage.read(request, state => {
     minimal_pairs.find(find_edition(state, number).confirmed_signs(), filter, after, filters.limit)
   }))
 }
@@ -154,7 +154,7 @@ fn list_inventory(_: Anyone, request: Request, number: Int, sent: Later<OfKind>)
 
   query = paging.read_query(request, sent)
   after = paging.read_cursor<inventory.Place>(query.from)
-  uncached(room.read(request, state => {
+  uncached(storage.read(request, state => {
     inventory.find(find_edition(state, number).confirmed_signs(), query.kind, after, query.limit)
   }))
 }

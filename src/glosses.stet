@@ -7,9 +7,9 @@ import ./observations { ObservationKey }
 import ./recording
 import ./review { find_variant }
 import ./roles { Editor }
-import ./room
 import ./signs { Sign }
 import ./state { State }
+import ./storage
 import ./terms { Term }
 
 pub fn add_routes(edit router: http.Router<Text>) {
@@ -34,7 +34,7 @@ fn put_gloss(by: Editor, request: Request, id: Str, body: Correction) -> Respons
   gloss = terms.read("gloss", body.gloss)
   if body.join == id { fail error.bad_request("A variant can't join itself.") }
 
-  room.write(request, by.caller, (state, tx) => {
+  storage.write(request, by.caller, (state, tx) => {
     roles.permit(tx, :editor)
     correct(edit state, id, gloss, body.join) catch SignExists(clash) { return clash.respond() }
     http.empty(204)

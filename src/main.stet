@@ -13,11 +13,11 @@ import ./accounts
 import ./consent
 import ./editions
 import ./glosses
+import ./memory
 import ./merging
 import ./recording
 import ./review
 import ./roles { Role }
-import ./room
 import ./signers
 import ./state { database }
 
@@ -48,17 +48,17 @@ pub fn main() {
 
   http_config = http.Config {
     max_body: 65_536,
-    max_body_memory: room.max_body_memory(),
+    max_body_memory: memory.max_body_memory(),
     staff_role: Role.admin.rank,
 
-    // A list may go over every observation. At this limit it would get 500, so `room.read` gives up
-    // first, with 503.
+    // A list may go over every observation. At this limit it would get 500, so `storage.read` gives
+    // up first, with 503.
     cpu: 30s,
   }
 
   // Check the settings first, since opening the data may upgrade it, and that can't be undone.
   http_config.validate(host)
-  options = saved_state.Options { members: members.Options { max_members: room.max_accounts() } }
+  options = saved_state.Options { members: members.Options { max_members: memory.max_accounts() } }
   with saved_state.Store = database.open(options) {
     members.add_admin_from_env("ADMIN_NAME", "ADMIN_PASSWORD", database, role: Role.admin.rank)
 

@@ -8,8 +8,8 @@ import ./paging
 import ./recording
 import ./review { find_variant }
 import ./roles { Editor, Researcher }
-import ./room
 import ./signs { Feature, Form, TypedForm }
+import ./storage
 
 pub fn add_routes(edit router: http.Router<Text>) {
   router.read("GET /variants/:id/similar", suggest)
@@ -24,7 +24,7 @@ data Suggestions is Json { items: List<Suggestion> }
 // Lists the forms of the gloss's other variants that are one feature away from a form of this one.
 fn suggest(_: Researcher, request: Request, id: Str, query: Later<NoFilters>) -> Suggestions {
   _ = paging.read_query(request, query)
-  room.read(request, state => {
+  storage.read(request, state => {
     rows = find_variant(state, id)
     own_forms = Set.of(rows.map(row => row.1.sign.form))
     var seen = copy own_forms, items = List<Suggestion>()
@@ -46,7 +46,7 @@ data Merge is Json { absorb: Text }
 fn merge(by: Editor, request: Request, id: Str, body: Merge) -> Response {
   if body.absorb == id { fail error.bad_request("A variant can't absorb itself.") }
 
-  room.write(request, by.caller, (state, tx) => {
+  storage.write(request, by.caller, (state, tx) => {
     roles.permit(tx, :editor)
     (kept, absorbed) = (find_variant(state, id), find_variant(state, body.absorb))
     if kept[0].1.sign.gloss != absorbed[0].1.sign.gloss {
@@ -64,7 +64,7 @@ data NewVariant is Json { id: Text }
 // Undoes a merge, by moving all the observations of one form to a new variant.
 fn split(by: Editor, request: Request, id: Str, body: Split) -> Response {
   form = body.form.read()
-  room.write(request, by.caller, (state, tx) => {
+  storage.write(request, by.caller, (state, tx) => {
     roles.permit(tx, :editor)
     rows = find_variant(state, id)
     moved = rows.filter(row => row.1.sign.form == form)

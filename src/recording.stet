@@ -6,10 +6,10 @@ import server/http { Created, Reply, Request, Response }
 import server/verbs { Verbs }
 import ./observations { Note, Observation, ObservationKey }
 import ./roles { Editor, Researcher }
-import ./room
 import ./signers
 import ./signs { Sign, TypedForm }
 import ./state { database, State }
+import ./storage
 import ./terms
 
 pub fn add_routes(edit router: http.Router<Text>) {
@@ -28,7 +28,7 @@ data Recorded is Json { id: Text, variant: Text }
 
 fn record(by: Researcher, request: Request, signer: Str, body: NewObservation) -> Response {
   sign = Sign { gloss: terms.read("gloss", body.gloss), form: body.form.read() }
-  room.write(request, by.caller, :recording, (state, tx) => {
+  storage.write(request, by.caller, :recording, (state, tx) => {
     roles.permit(tx, :researcher)
     signers.check_consent(state, signer)
     if not state.profiles.has(signer) {

@@ -6,9 +6,9 @@ import server/verbs { Verbs }
 import ./observations { Observation, ObservationKey, Review, Standing }
 import ./paging { Page, PageSize }
 import ./roles { Editor, Researcher }
-import ./room
 import ./signs { Form }
 import ./state { State }
+import ./storage
 import ./terms
 
 pub fn add_routes(edit router: http.Router<Text>) {
@@ -56,7 +56,7 @@ data Queued is Json { id: Text, gloss: Text, observations: Int }
 fn list(_: Researcher, request: Request, query: Later<Queue>) -> Page<Queued> {
   queue = paging.read_query(request, query)
   gloss = terms.read_optional("gloss", queue.gloss)
-  room.read(request, state => {
+  storage.read(request, state => {
     all = state.observations.all_by(it => it.review)
     rows = if gloss is some(word) {
       all.under((queue.review.name, word))
@@ -93,7 +93,7 @@ data ObservationDetail is Json {
 }
 
 fn show(_: Researcher, request: Request, id: Str) -> Detail {
-  room.read(request, state => {
+  storage.read(request, state => {
     rows = find_variant(state, id)
     details = rows.map(((key, observation)) => detail(state, key, observation))
     signers = Set.of(details.map(each => each.signer)).size
@@ -124,7 +124,7 @@ fn decide(by: Editor, request: Request, id: Str, decision: Decision) -> Response
     fail error.bad_request("Name the observations that you reviewed.")
   }
 
-  room.write(request, by.caller, (state, tx) => {
+  storage.write(request, by.caller, (state, tx) => {
     roles.permit(tx, :editor)
     keys = find_variant(state, id).map(row => row.0).filter(key => named.has(key.1))
     if keys.size != named.size {

@@ -5,8 +5,8 @@ import server/http { Later, Request, Response }
 import server/verbs { Verbs }
 import ./paging { Page, Wanted }
 import ./roles { Researcher }
-import ./room
 import ./state { database, Profile, State }
+import ./storage
 import ./terms
 
 pub fn add_routes(edit router: http.Router<Text>) {
@@ -34,7 +34,7 @@ Signer is Json { writes_null = true }
 fn list(_: Researcher, request: Request, query: Later<Wanted>) -> Page<Signer> {
   wanted = paging.read_query(request, query)
   accounts = database.members()
-  room.read(request, state => {
+  storage.read(request, state => {
     paging.of(state.consents.all().page(wanted.from, wanted.limit, (id, _) => Signer {
       id,
       name: accounts.get(id)?.name,
@@ -50,7 +50,7 @@ fn put_profile(by: Researcher, request: Request, signer: Str, body: ProfileBody)
     age_group: terms.read("age_group", body.age_group),
   }
 
-  room.write(request, by.caller, (state, tx) => {
+  storage.write(request, by.caller, (state, tx) => {
     roles.permit(tx, :researcher)
     check_consent(state, signer)
 

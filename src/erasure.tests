@@ -1,9 +1,7 @@
-import json
 import runtime
-import server/scenarios {
-  anonymous, as_user, fill_in_path, kill, served_routes, set_disk_fault, start, stored_rows, wait,
-}
-import ./scenes { Signer, Team, hire_team, observe, review_as, sign_up, with_server, withdraw_as }
+import tasks
+import server/scenarios { anonymous, kill, set_disk_fault, start, wait }
+import ./scenes { Signer, Team, hire_team, observe, review_as, with_server, withdraw_as }
 
 // Erasing this many takes two batches.
 const many = batch_size + 2
@@ -86,21 +84,6 @@ test "nothing is served until a withdrawal that the disk held up is finished" wi
   })
 }
 
-test "a full server refuses a recording, but answers a repeat of one that it took" with scenarios {
-  with_server(() => {
-    team = hire_team()
-    ann = team.enroll("ann")
-    retrying = team.researcher.with_header("idempotency-key", "k")
-    first = observe(retrying, ann.id, "agua w chin tap")
-
-    runtime.simulate_memory_shortage(true)
-    refused = observe(team.admin, ann.id, "agua w chin tap")
-    expect refused.status() == 507 and refused.text_at("error") == "memory"
-    expect observe(retrying, ann.id, "agua w chin tap").body == first.body
-    expect ann.client.get("/me/observations").int_at("items.size") == 1
-  })
-}
-
 // Data that was saved under a higher limit may take more than this server would have let it.
 test "a withdrawal works when even the store is short of memory" with scenarios {
   by_editor = each(false, true)
@@ -111,67 +94,5 @@ test "a withdrawal works when even the store is short of memory" with scenarios 
     runtime.simulate_memory_shortage(true)
     expect team.withdraw(ann, by_editor).status() == 204
     expect count_published() == 0
-  })
-}
-
-// Joins, logs in and sends one request, each with a new idempotency key.
-fn send_with_new_keys(name: Str, method: Str, path: Str, round: Int) {
-  credentials = json.object().put("name", name).put("password", "{name} password").finish()
-  _ = anonymous().with_header("idempotency-key", "join{round}").post("/join", credentials)
-  login = anonymous().with_header("idempotency-key", "login{round}").post("/login", credentials)
-  _ = as_user(name)
-    .with_login(login)
-    .with_header("idempotency-key", "key{round}")
-    .call(method, path, "")
-}
-
-// This finds a new route by itself. The first rounds use up the 20 sessions that an account may
-// have.
-test "no request makes the store grow, however often a contributor repeats it" with scenarios {
-  set_time_limit(120s)
-  with_server(() => {
-    var round = 0, growing = List<Text>()
-    for (method, pattern) in served_routes() {
-      var sizes = List<Int>()
-      for rounds in [20, 2] {
-        for _ in 0..rounds {
-          round += 1
-          send_with_new_keys("ann", method, fill_in_path(pattern, ["1"])[0], round)
-        }
-
-        wait(1m)
-        sizes.push(stored_rows().size)
-      }
-
-      if sizes[1] > sizes[0] { growing.push("{method} {pattern}") }
-    }
-
-    expect round > 0 and growing == []
-  })
-}
-
-// A withdrawal is never refused, so its keys could otherwise fill what's kept in reserve.
-test "once memory is full, a researcher's withdrawals work and store nothing" with scenarios {
-  with_server(() => {
-    team = hire_team()
-    runtime.simulate_memory_shortage(true)
-    before = stored_rows().size
-    expect team.researcher.with_header("idempotency-key", "k").delete("/me/consent").status() == 204
-    expect stored_rows().size == before
-  })
-}
-
-test "a contributor's idempotency key is ignored, and a researcher's is kept" with scenarios {
-  is_staff = each(false, true)
-  with_server(() => {
-    team = hire_team()
-    member = if is_staff { team.researcher } else { sign_up("ann") }
-    retrying = member.with_header("idempotency-key", "k")
-    for _ in 0..2 {
-      expect member.put("/me/consent", "").status() == 204
-      expect retrying.delete("/me/consent").status() == 204
-    }
-
-    expect (member.get("/me").json_at("consented_at") != "null") == is_staff
   })
 }
