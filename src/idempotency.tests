@@ -1,7 +1,7 @@
 import json
 import runtime
 import server/scenarios { anonymous, as_user, fill_in_path, served_routes, stored_rows, wait }
-import ./scenes { hire_team, sign_up, with_server }
+import ./scenes { hire_team, set_role, sign_up, with_server }
 
 // Joins, logs in and sends one request, each with a new idempotency key.
 fn send_with_new_keys(name: Str, method: Str, path: Str, round: Int) {
@@ -62,5 +62,22 @@ test "a contributor's idempotency key is ignored, and a researcher's is kept" wi
     }
 
     expect (member.get("/me").json_at("consented_at") != "null") == is_staff
+  })
+}
+
+// A repeat finds the example gone, so it gets 204 only if its key was kept.
+test "once memory is full, only a removal for someone else keeps its key" with scenarios {
+  (is_own, is_full) = (each(false, true), each(false, true))
+  with_server(() => {
+    team = hire_team()
+    ann = team.enroll("ann")
+    expect set_role(team.admin, "ann", "editor").status() == 204
+    id = team.record(ann, "agua w chin tap").id
+    (by, owner) = if is_own { (ann.client, "me") } else { (team.editor, "signers/{ann.id}") }
+    retrying = by.with_header("idempotency-key", "k")
+
+    runtime.simulate_memory_shortage(is_full)
+    statuses = List.filled_by(2, _ => retrying.delete("/{owner}/observations/{id}").status())
+    expect statuses == if is_own and is_full { [204, 404] } else { [204, 204] }
   })
 }
