@@ -9,6 +9,7 @@ import server/verbs { Verbs }
 import ./paging { Page, Wanted }
 import ./roles { Role }
 import ./state { database }
+import ./storage
 
 pub fn add_routes(edit router: http.Router<Text>) {
   router.write("POST /logout", log_out)
@@ -43,16 +44,14 @@ fn log_out(caller: SignedIn<Text>, request: Request) -> Response {
 // minutes after logging in, a member has to send their password to do this.
 fn leave(caller: SignedIn<Text>, request: Request) -> Response {
   members.confirm_caller(request, caller, account.password_if_sent(request), database, grace: 600s)
-  database.write(request, caller, (state, tx) => {
+  storage.remove(request, caller, :own_account, (state, tx) => {
     // This goes by the stored role, since they may have been promoted while their request waited.
     if tx.members.get(tx.user_id)?.role == Role.admin.rank and not roles.has_other_admin(tx) {
       fail error.conflict("You're the last admin. Appoint another first.", code: "last_admin")
     }
 
-    tx.allow_when_full()
     state.withdraw(tx.user_id)
     members.remove_account(edit tx, caller.id, members.as_self(), database)
-    http.empty(204)
   })
 }
 

@@ -5,12 +5,11 @@ import json { Json }
 import server/http { Later, Request, Response, SignedIn }
 import server/verbs { Verbs }
 import ./erasure
-import ./idempotency
 import ./paging { Page, Wanted }
 import ./roles { Editor }
 import ./signers { ProfileBody }
 import ./signs { Form }
-import ./state { database, State }
+import ./state { State }
 import ./storage
 
 pub fn add_routes(edit router: http.Router<Text>) {
@@ -43,11 +42,7 @@ fn give(caller: SignedIn<Text>, request: Request) -> Response {
 }
 
 fn withdraw(caller: SignedIn<Text>, request: Request) -> Response {
-  database.write(request, idempotency.withdrawer(caller), (state, tx) => {
-    tx.allow_when_full()
-    state.withdraw(tx.user_id)
-    http.empty(204)
-  })
+  storage.remove(request, caller, :own_data, (state, tx) => state.withdraw(tx.user_id))
 }
 
 // A withdrawal can't be undone, and ids look alike, so the editor names the signer too.
@@ -56,16 +51,14 @@ data Named is Json { name: Text }
 fn withdraw_for_signer(by: Editor, request: Request, signer: Str, body: Named) -> Response {
   claim before State.withdraw(_, withdrawn, _) { withdrawn == signer }
 
-  database.write(request, by.caller, (state, tx) => {
+  storage.remove(request, by.caller, :by_editor, (state, tx) => {
     roles.permit(tx, :editor)
     signers.check_consent(state, signer)
     if tx.members.get(signer)?.name != body.name {
       fail error.conflict("That isn't this signer's name.", code: "wrong_signer")
     }
 
-    tx.allow_when_full()
     state.withdraw(signer)
-    http.empty(204)
   })
 }
 
@@ -105,10 +98,8 @@ fn observations_of(state: State, signer: Str, wanted: Wanted) -> Page<OwnObserva
 }
 
 fn withdraw_observation(caller: SignedIn<Text>, request: Request, id: Str) -> Response {
-  database.write(request, idempotency.withdrawer(caller), (state, tx) => {
+  storage.remove(request, caller, :own_data, (state, tx) => {
     if not state.has_example(tx.user_id, id) { fail error.not_found() }
-    tx.allow_when_full()
     state.observations.remove((tx.user_id, id))
-    http.empty(204)
   })
 }

@@ -25,10 +25,6 @@ pub fn erase_withdrawn() {
 // Another may begin as soon as this returns, so the caller has to look again in its own State.
 pub fn wait_until_done() {
   if not store.on_sync.wait_until(turns.max_wait, () => not database.state().is_erasing()) {
-    fail unfinished()
+    fail error.unavailable("a withdrawal is still being erased", code: "erasing")
   }
-}
-
-pub fn unfinished() -> error.Error {
-  error.unavailable("a withdrawal is still being erased", code: "erasing")
 }

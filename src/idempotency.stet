@@ -10,11 +10,26 @@ pub fn author(caller: SignedIn<Text>) -> Actor<Text> {
   if caller.role == Role.contributor.rank { by.ignore_idempotency_key() } else { by }
 }
 
-// Someone's own withdrawal is never refused, so once memory is full it can't store a key either.
-pub fn withdrawer(caller: SignedIn<Text>) -> Actor<Text> {
-  if memory.is_full_for(:other) {
-    rules.caller(caller).ignore_idempotency_key()
-  } else {
-    author(caller)
+// `own_data` is the caller's consent, or one of their examples.
+pub type Removal = own_data | own_account | by_editor
+
+// A removal is never refused for lack of memory, so its key may go into what's kept in reserve.
+pub fn author_of_removal(caller: SignedIn<Text>, removal: Removal) -> Actor<Text> {
+  by = rules.caller(caller)
+  match removal {
+    // A withdrawal of consent succeeds even with nothing left to remove, so there'd be no end to
+    // its keys.
+    :own_data => if memory.is_full_for(:other) {
+      by.ignore_idempotency_key()
+    } else {
+      author(caller)
+    }
+
+    // This succeeds only once, and the member's keys go with their account.
+    :own_account => by
+
+    // This succeeds only if it removes something. Without its key, a repeat could take a consent
+    // that the signer has since given again.
+    :by_editor => by
   }
 }

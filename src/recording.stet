@@ -8,7 +8,7 @@ import ./observations { Note, Observation, ObservationKey }
 import ./roles { Editor, Researcher }
 import ./signers
 import ./signs { Sign, TypedForm }
-import ./state { database, State }
+import ./state { State }
 import ./storage
 import ./terms
 
@@ -45,12 +45,10 @@ fn record(by: Researcher, request: Request, signer: Str, body: NewObservation) -
 
 // This takes an example out of released editions too, as when it was put down to the wrong signer.
 fn remove(by: Editor, request: Request, signer: Str, id: Str) -> Response {
-  database.write(request, by.caller, (state, tx) => {
+  storage.remove(request, by.caller, :by_editor, (state, tx) => {
     roles.permit(tx, :editor)
     if not state.has_example(signer, id) { fail error.not_found() }
-    tx.allow_when_full()
     state.observations.remove((signer, id))
-    http.empty(204)
   })
 }
 

@@ -6,7 +6,7 @@ import server/http { Request, Response, SignedIn }
 import server/marks
 import server/saved_state
 import ./erasure
-import ./idempotency
+import ./idempotency { Removal }
 import ./memory { Growth }
 import ./state { database, State }
 import ./turns
@@ -28,8 +28,7 @@ pub fn read<T: Copy + Owned>(
   })
 }
 
-// Makes a change that may add data. A removal calls `database.write` instead, since it mustn't wait
-// or be refused.
+// Makes a change that may add data.
 pub fn write(
   request: Request,
   caller: SignedIn<Text>,
@@ -39,19 +38,47 @@ pub fn write(
   loop {
     erasure.wait_until_done()
     turns.make_room(growth)
-    is_full = memory.is_full_for(growth)
-    return database.write(request, idempotency.author(caller), (state, tx) => {
-      if state.is_erasing() {
-        tx.rollback()  // This lets the request write again.
-        fail erasure.unfinished()
-      }
-
-      // It's refused in here, so that a repeat of a saved write still gets its response.
-      response = f(edit state, edit tx)
-      if is_full { fail memory.full() }
-      response
-    }) catch error.Error { code: "erasing", .. } {
-      continue
-    }
+    if write_unless_erasing(request, caller, growth, f) is some(response) { return response }
   }
+}
+
+// Returns none, and saves nothing, if another withdrawal has begun since the caller waited. Only
+// the change itself can tell that, and it can't wait, so it has to be given up and made again.
+fn write_unless_erasing(
+  request: Request,
+  caller: SignedIn<Text>,
+  growth: Growth,
+  f: saved_state.Edit<State, Response>,
+) -> Response? {
+  is_full = memory.is_full_for(growth)
+  database.write(request, idempotency.author(caller), (state, tx) => {
+    // A request may write again only after a rollback and a refusal. That has to be an
+    // `error.Error`, so it's told from those of `f` by its code.
+    if state.is_erasing() {
+      tx.rollback()
+      fail error.unavailable("a withdrawal has just begun", code: "given_up")
+    }
+
+    // It's refused in here, so that a repeat of a saved write still gets its response.
+    response = f(edit state, edit tx)
+    if is_full { fail memory.full() }
+    response
+  }) catch error.Error { code: "given_up", .. } {
+    return none
+  }
+}
+
+// Makes a change that only removes data, and answers 204. It doesn't wait for an erasure, and a
+// full server still takes it. So `f` may find another withdrawal half done.
+pub fn remove(
+  request: Request,
+  caller: SignedIn<Text>,
+  removal: Removal,
+  f: saved_state.Edit<State>,
+) -> Response {
+  database.write(request, idempotency.author_of_removal(caller, removal), (state, tx) => {
+    f(edit state, edit tx)
+    tx.allow_when_full()
+    http.empty(204)
+  })
 }
