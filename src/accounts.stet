@@ -23,7 +23,8 @@ pub fn add_routes(edit router: http.Router<Text>) {
     group.write("DELETE /me", leave)
   })
 
-  // `leave` has already made the withdrawal. This also clears the member's stored responses.
+  // `leave` has already begun the withdrawal, and erasure.stet finishes it, so this finds little or
+  // nothing to do. It's here because it also clears the member's stored responses.
   members.on_removed(edit router, database, (state, tx, _) => state.withdraw(tx.user_id))
 }
 
@@ -40,8 +41,8 @@ fn log_out(caller: SignedIn<Text>, request: Request) -> Response {
   members.log_out(request, caller, database)
 }
 
-// Leaving withdraws consent in the same change, since nobody could do it for them afterward. Ten
-// minutes after logging in, a member has to send their password to do this.
+// The change that removes the account also begins a withdrawal, since nobody could ask for one
+// afterward. Ten minutes after logging in, a member has to send their password to do this.
 fn leave(caller: SignedIn<Text>, request: Request) -> Response {
   members.confirm_caller(request, caller, account.password_if_sent(request), database, grace: 600s)
   storage.remove(request, caller, :own_account, (state, tx) => {

@@ -39,9 +39,18 @@ test "a reader who races a withdrawal sees all of the examples or none" with sce
   })
 }
 
+type Next =
+  | read_edition
+  | list_signers
+  | record
+  | withdraw_by_editor
+  | withdraw_example
+  | consent
+  | restart
+
 // The slow disk keeps the batches going while the next request arrives.
 test "once a withdrawal is answered, every request finds it whole" with scenarios {
-  next = each(0..7)
+  next = each(Next.all)
   with_server(() => {
     team = hire_team()
     ann = team.enroll("ann")
@@ -49,16 +58,16 @@ test "once a withdrawal is answered, every request finds it whole" with scenario
     set_disk_fault(:slow(200ms))
     expect ann.client.delete("/me/consent").status() == 204
     match next {
-      0 => expect count_published() == 0
-      1 => expect team.researcher.get("/signers").json_at("items") == "[]"
-      2 => expect observe(team.researcher, ann.id, "agua w chin tap").status() == 404
-      3 => expect withdraw_as(team.editor, ann.id, "ann").status() == 404
-      4 => expect ann.client.delete("/me/observations/{id}").status() == 404
-      5 => {
+      :read_edition => expect count_published() == 0
+      :list_signers => expect team.researcher.get("/signers").json_at("items") == "[]"
+      :record => expect observe(team.researcher, ann.id, "agua w chin tap").status() == 404
+      :withdraw_by_editor => expect withdraw_as(team.editor, ann.id, "ann").status() == 404
+      :withdraw_example => expect ann.client.delete("/me/observations/{id}").status() == 404
+      :consent => {
         expect ann.client.put("/me/consent", "").status() == 204
         expect ann.client.get("/me").json_at("consented_at") != "null"
       }
-      else => {
+      :restart => {
         kill()
         start([])
       }

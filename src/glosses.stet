@@ -91,7 +91,7 @@ fn correct(edit state: State, id: Str, gloss: Term, join: Text? = none) {
 
     others = holders.filter(holder => join != holder)
     if not others.is_empty() { fail SignExists { variants: Set.of(others).keys().sorted() } }
-    recording.check_gloss_room(state, gloss, added: rows.size)
+    recording.check_gloss_quota(state, gloss, added: rows.size)
     state.set_gloss(gloss, keys)
   }
 

@@ -225,7 +225,7 @@ fn fill(edit state: State, gloss: Term, handshape: Term, count: Int) {
   }
 }
 
-test "a correction keeps to the quota of a gloss, and frees room in the old one" {
+test "a correction keeps to the quota of a gloss, and frees places in the old one" {
   var state = State {}
   fill(edit state, "agua", "v", 1_998)
   fill(edit state, "agau", "w", 2)
@@ -233,7 +233,7 @@ test "a correction keeps to the quota of a gloss, and frees room in the old one"
   expect correct(edit state, "s", "agua") fails error.Error { status: 409, .. }
   expect correct(edit state, "s", "agua", join: "v") fails error.Error { code: "gloss_full", .. }
   expect correct(edit state, "w", "agua") succeeds
-  expect recording.check_gloss_room(state, "agau", added: 1_997) succeeds
+  expect recording.check_gloss_quota(state, "agau", added: 1_997) succeeds
 
   // The gloss is full now, but this adds nothing to it.
   before = state.observations.all().to_list()

@@ -113,7 +113,7 @@ pub data ObservationIndexes {
   // Each pattern that the form matches, and then the gloss. It has only what an edition may show.
   search: store.Index<(Pattern, Text)>,
   // Each other gloss that an edition may show it by. These get one key each, and not a key for each
-  // pattern, since a withdrawal has to remove all of a signer's keys in one change.
+  // pattern, since they pile up with every correction, and erasing an example removes them all.
   past_gloss: store.Index<Text>,
 }
 

@@ -17,8 +17,10 @@ pub fn add_routes(edit router: http.Router<Text>) {
   router.write("DELETE /signers/:signer/observations/:id", remove)
 }
 
-// These keep a withdrawal, or a decision on a variant, small enough to be one change.
+// This bounds how long other requests wait while a signer's examples are erased.
 const max_per_signer = 10_000
+
+// This keeps a decision on a variant, a merge or a correction small enough to be one change.
 const max_per_gloss = 2_000
 
 data NewObservation is Json { gloss: Text, form: TypedForm, note: Note = "" }
@@ -35,7 +37,7 @@ fn record(by: Researcher, request: Request, signer: Str, body: NewObservation) -
       fail error.conflict("Note the signer's community and age group first.", code: "no_profile")
     }
 
-    check_room(state, signer, sign.gloss)
+    check_quotas(state, signer, sign.gloss)
     id = new_id()
     variant = observations.variant_of(state.observations, sign) else new_variant(state)
     state.observations.insert((signer, id), Observation(sign, body.note, tx.now, variant))
@@ -52,15 +54,15 @@ fn remove(by: Editor, request: Request, signer: Str, id: Str) -> Response {
   })
 }
 
-fn check_room(state: State, signer: Str, gloss: Str) {
+fn check_quotas(state: State, signer: Str, gloss: Str) {
   if state.observations.count_under(signer) >= max_per_signer {
     fail error.conflict("A signer may have {max_per_signer} observations.", code: "signer_full")
   }
 
-  check_gloss_room(state, gloss, added: 1)
+  check_gloss_quota(state, gloss, added: 1)
 }
 
-pub fn check_gloss_room(state: State, gloss: Str, added: Size) {
+pub fn check_gloss_quota(state: State, gloss: Str, added: Size) {
   if state.observations.count_by(it => it.gloss, gloss) + added > max_per_gloss {
     fail error.conflict("A gloss may have {max_per_gloss} observations.", code: "gloss_full")
   }

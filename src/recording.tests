@@ -85,12 +85,12 @@ fn fill(edit state: State, signer: Str, gloss: terms.Term, count: Int) {
 test "a signer and a gloss each have a quota" {
   var state = State {}
   fill(edit state, "ann", "agua", 1_999)
-  expect check_room(state, "bo", "agua") succeeds
+  expect check_quotas(state, "bo", "agua") succeeds
   fill(edit state, "ann", "agua", 1)
-  expect check_room(state, "bo", "agua") fails error.Error { status: 409, .. }
+  expect check_quotas(state, "bo", "agua") fails error.Error { status: 409, .. }
 
   fill(edit state, "ann", "leche", 7_999)
-  expect check_room(state, "ann", "casa") succeeds
+  expect check_quotas(state, "ann", "casa") succeeds
   fill(edit state, "ann", "leche", 1)
-  expect check_room(state, "ann", "casa") fails error.Error { status: 409, .. }
+  expect check_quotas(state, "ann", "casa") fails error.Error { status: 409, .. }
 }
