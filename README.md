@@ -114,7 +114,7 @@ The proofs trust the server library's sign-in, store and JSON. A person here is 
 
 They say what a request can never do, and not that it succeeds. Any request, even a withdrawal, could still be refused, panic or run out of memory. That a valid one is accepted, and does just what it asks, is only tested.
 
-**Each change.** These hold for every route, and are also checked as each change is saved (`State.rules` in src/state.stet).
+**Each change.** These hold for every route, and are also checked as each change is saved (src/state_rules.stet).
 - Only you can give your consent. Only you or an editor can begin to withdraw it, or remove one of your examples before then.
 - No profile or observation of yours is added without your consent. A withdrawal that has begun ends only when your consent is gone, and none of them is left by then. That it does end is only tested.
 - Withdrawing your consent changes nobody else's consent, profile or observations.

@@ -1,5 +1,5 @@
 // Signs Backed by Signers: a sign language dictionary that's built from consented observations.
-// NOTES.md lists what must always hold, and `State.rules` in state.stet enforces it on each change.
+// NOTES.md lists what must always hold, and state_rules.stet enforces it on each change.
 
 import cores
 import settings

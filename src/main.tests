@@ -54,8 +54,8 @@ test "each route keeps contributors apart" with scenarios {
   access_test.run(with_server, set_up_contributor, [:shared("GET /editions/*")])
 }
 
-// This sends thousands of generated requests, and fails if one breaks a rule in state.stet, causes
-// a panic or gets a 500.
+// This sends thousands of generated requests, and fails if one breaks a rule in state_rules.stet,
+// causes a panic or gets a 500.
 test "no sequence of requests breaks a rule" (seed: request_search.Seed) with scenarios {
   request_search.run(with_server, seed, set_up_contributor)
 }
