@@ -24,7 +24,7 @@ pub fn open(state: State, number: Int) -> View? {
 
 // Returns none if the edition has no example of this gloss.
 pub fn View.entry(self, gloss: Str) -> Entry? {
-  claim if result is some(entry) { entry.gloss == gloss and @is_true(entry) }
+  claim if result is some(entry) { entry.gloss == gloss and @is_true_entry(entry) }
   claim every key: ObservationKey {
     if @published(key, gloss) is some(shown) {
       result is some(entry) and entry.lists(shown.variant)
@@ -37,12 +37,12 @@ pub fn View.entry(self, gloss: Str) -> Entry? {
 
   // The evidence mirrors the tables, so a variant that it backs is true to them.
   prove every variant in entry.established { @is_true_variant(gloss, variant) } by {
-    backed_is_true(self, gloss, evidence, variant)
+    variant_is_true(self, gloss, evidence, variant)
   }
 
   // The same goes for the isolated ones.
   prove every variant in entry.isolated { @is_true_variant(gloss, variant) } by {
-    backed_is_true(self, gloss, evidence, variant)
+    variant_is_true(self, gloss, evidence, variant)
   }
 
   entry
@@ -113,7 +113,7 @@ fn View.confirmed_signs_of(self, gloss: Term) -> List<ConfirmedSign> {
   evidence = @evidence_for(gloss)
   forms = entries.confirmed_forms(evidence, @min_signers)
   prove every confirmed in forms { @is_true_form(gloss, confirmed) } by {
-    confirmed_is_true(self, gloss, evidence, confirmed)
+    form_is_true(self, gloss, evidence, confirmed)
   }
 
   prove every form: Form {
@@ -213,31 +213,31 @@ pub spec fn View.published(self, key: ObservationKey, gloss: Str) -> Published? 
   }
 }
 
-spec fn View.has_signed(self, signer: Text, gloss: Str, variant: Str) -> Bool {
+spec fn View.has_signed_variant(self, signer: Text, gloss: Str, variant: Str) -> Bool {
   any id: Text {
     @published((signer, id), gloss) is some(shown) and shown.variant == variant
   }
 }
 
 // The profiles of the people who have a published example of this variant, one for each person.
-pub spec fn View.supporters(self, gloss: Str, variant: Str) -> [(Text, Profile)] {
-  @state.profiles.entries().filter(row => @has_signed(row.0, gloss, variant))
+pub spec fn View.variant_signers(self, gloss: Str, variant: Str) -> [(Text, Profile)] {
+  @state.profiles.entries().filter(row => @has_signed_variant(row.0, gloss, variant))
 }
 
 pub spec fn View.is_enough(self, signers: Int) -> Bool {
   @state.editions.row(@number) is some(edition) and signers >= edition.min_signers
 }
 
-spec fn View.has_community(self, gloss: Str, variant: Str, label: Text) -> Bool {
-  @is_enough(@supporters(gloss, variant).count(row => row.1.community == label))
+spec fn View.variant_has_community(self, gloss: Str, variant: Str, label: Text) -> Bool {
+  @is_enough(@variant_signers(gloss, variant).count(row => row.1.community == label))
 }
 
-spec fn View.has_age_group(self, gloss: Str, variant: Str, label: Text) -> Bool {
-  @is_enough(@supporters(gloss, variant).count(row => row.1.age_group == label))
+spec fn View.variant_has_age_group(self, gloss: Str, variant: Str, label: Text) -> Bool {
+  @is_enough(@variant_signers(gloss, variant).count(row => row.1.age_group == label))
 }
 
 // The profiles of the people who have a published example of this very form, one for each person.
-pub spec fn View.backers(self, gloss: Str, form: Form) -> [(Text, Profile)] {
+pub spec fn View.form_signers(self, gloss: Str, form: Form) -> [(Text, Profile)] {
   @state.profiles.entries().filter(row => @has_signed_form(row.0, gloss, form))
 }
 
@@ -248,22 +248,22 @@ spec fn View.has_signed_form(self, signer: Text, gloss: Str, form: Form) -> Bool
 }
 
 pub spec fn View.confirms(self, gloss: Str, form: Form) -> Bool {
-  @is_enough(@backers(gloss, form).size)
+  @is_enough(@form_signers(gloss, form).size)
 }
 
 spec fn View.form_has_community(self, gloss: Str, form: Form, label: Text) -> Bool {
-  @is_enough(@backers(gloss, form).count(row => row.1.community == label))
+  @is_enough(@form_signers(gloss, form).count(row => row.1.community == label))
 }
 
 spec fn View.form_has_age_group(self, gloss: Str, form: Form, label: Text) -> Bool {
-  @is_enough(@backers(gloss, form).count(row => row.1.age_group == label))
+  @is_enough(@form_signers(gloss, form).count(row => row.1.age_group == label))
 }
 
 // Enough people signed this very form, and it says just what they support.
 pub spec fn View.is_true_form(self, gloss: Str, confirmed: ConfirmedForm) -> Bool {
   opaque
   @confirms(gloss, confirmed.form)
-    and confirmed.signers == @backers(gloss, confirmed.form).size
+    and confirmed.signers == @form_signers(gloss, confirmed.form).size
     and entries.is_ascending(confirmed.communities)
     and entries.is_ascending(confirmed.age_groups)
     and (every label: Text {
@@ -322,17 +322,17 @@ pub spec fn View.is_true_variant(self, gloss: Str, variant: Variant) -> Bool {
         @published((signer, example.id), gloss) == Published { variant: variant.id, example }
       }
     })
-    and variant.signers == @supporters(gloss, variant.id).size
+    and variant.signers == @variant_signers(gloss, variant.id).size
     and @has_true_forms(gloss, variant)
     and (every label: Text {
-      variant.communities.has(label) == @has_community(gloss, variant.id, label)
+      variant.communities.has(label) == @variant_has_community(gloss, variant.id, label)
     })
     and every label: Text {
-      variant.age_groups.has(label) == @has_age_group(gloss, variant.id, label)
+      variant.age_groups.has(label) == @variant_has_age_group(gloss, variant.id, label)
     }
 }
 
-pub spec fn View.is_true(self, entry: Entry) -> Bool {
+pub spec fn View.is_true_entry(self, entry: Entry) -> Bool {
   (every variant in entry.established {
     @is_true_variant(entry.gloss, variant) and @is_enough(variant.signers)
   })
@@ -363,45 +363,53 @@ spec fn is_in_id_order(evidence: [Evidence]) -> Bool {
 
 // The harm to rule out is a label, or the word "established", that rests on fewer than three people
 // who consent today, whatever threshold an edition has.
-pub proof fn three_people_consent(view: View, entry: Entry, variant: Variant) {
-  require view.state.holds_only_consented(), view.is_true(entry)
+pub proof fn variant_rests_on_three(view: View, entry: Entry, variant: Variant) {
+  require view.state.holds_only_consented(), view.is_true_entry(entry)
   require entry.established.has(variant) or entry.isolated.has(variant)
-  claim if entry.established.has(variant) { view.has_three(entry.gloss, variant.id, _ => true) }
+  claim if entry.established.has(variant) {
+    view.three_signed_variant(entry.gloss, variant.id, _ => true)
+  }
+
   claim every label in variant.communities {
-    view.has_three(entry.gloss, variant.id, profile => profile.community == label)
+    view.three_signed_variant(entry.gloss, variant.id, profile => profile.community == label)
   }
 
   claim every label in variant.age_groups {
-    view.has_three(entry.gloss, variant.id, profile => profile.age_group == label)
+    view.three_signed_variant(entry.gloss, variant.id, profile => profile.age_group == label)
   }
 
   prove view.is_true_variant(entry.gloss, variant)
 
-  three_of(view, entry.gloss, variant.id, _ => true)
+  find_three_for_variant(view, entry.gloss, variant.id, _ => true)
   prove every label in variant.communities {
-    view.has_three(entry.gloss, variant.id, profile => profile.community == label)
+    view.three_signed_variant(entry.gloss, variant.id, profile => profile.community == label)
   } by {
-    three_of(view, entry.gloss, variant.id, profile => profile.community == label)
+    find_three_for_variant(view, entry.gloss, variant.id, profile => profile.community == label)
   }
 
   prove every label in variant.age_groups {
-    view.has_three(entry.gloss, variant.id, profile => profile.age_group == label)
+    view.three_signed_variant(entry.gloss, variant.id, profile => profile.age_group == label)
   } by {
-    three_of(view, entry.gloss, variant.id, profile => profile.age_group == label)
+    find_three_for_variant(view, entry.gloss, variant.id, profile => profile.age_group == label)
   }
 }
 
-spec fn View.has_three(self, gloss: Str, variant: Str, fits: fn(Profile) -> Bool) -> Bool {
+spec fn View.three_signed_variant(
+  self,
+  gloss: Str,
+  variant: Str,
+  fits: fn(Profile) -> Bool,
+) -> Bool {
   any a: Text {
-    @backs(a, gloss, variant, fits) and any b: Text {
-      @backs(b, gloss, variant, fits) and any c: Text {
-        @backs(c, gloss, variant, fits) and a != b and a != c and b != c
+    @backs_variant(a, gloss, variant, fits) and any b: Text {
+      @backs_variant(b, gloss, variant, fits) and any c: Text {
+        @backs_variant(c, gloss, variant, fits) and a != b and a != c and b != c
       }
     }
   }
 }
 
-spec fn View.backs(
+spec fn View.backs_variant(
   self,
   signer: Text,
   gloss: Str,
@@ -411,37 +419,37 @@ spec fn View.backs(
   @state.consents.row(signer) is not none
     and @state.profiles.row(signer) is some(profile)
     and fits(profile)
-    and @has_signed(signer, gloss, variant)
+    and @has_signed_variant(signer, gloss, variant)
 }
 
 // The harm to rule out is a confirmed sign, or a label on one, that rests on fewer than three
 // people who consent today and signed that very form, as when a merge pools two forms.
-pub proof fn three_people_confirm(view: View, gloss: Str, confirmed: ConfirmedForm) {
+pub proof fn form_rests_on_three(view: View, gloss: Str, confirmed: ConfirmedForm) {
   require view.state.holds_only_consented(), view.is_true_form(gloss, confirmed)
-  claim view.three_signed(gloss, confirmed.form, _ => true)
+  claim view.three_signed_form(gloss, confirmed.form, _ => true)
   claim every label in confirmed.communities {
-    view.three_signed(gloss, confirmed.form, profile => profile.community == label)
+    view.three_signed_form(gloss, confirmed.form, profile => profile.community == label)
   }
 
   claim every label in confirmed.age_groups {
-    view.three_signed(gloss, confirmed.form, profile => profile.age_group == label)
+    view.three_signed_form(gloss, confirmed.form, profile => profile.age_group == label)
   }
 
-  three_backers(view, gloss, confirmed.form, _ => true)
+  find_three_for_form(view, gloss, confirmed.form, _ => true)
   prove every label in confirmed.communities {
-    view.three_signed(gloss, confirmed.form, profile => profile.community == label)
+    view.three_signed_form(gloss, confirmed.form, profile => profile.community == label)
   } by {
-    three_backers(view, gloss, confirmed.form, profile => profile.community == label)
+    find_three_for_form(view, gloss, confirmed.form, profile => profile.community == label)
   }
 
   prove every label in confirmed.age_groups {
-    view.three_signed(gloss, confirmed.form, profile => profile.age_group == label)
+    view.three_signed_form(gloss, confirmed.form, profile => profile.age_group == label)
   } by {
-    three_backers(view, gloss, confirmed.form, profile => profile.age_group == label)
+    find_three_for_form(view, gloss, confirmed.form, profile => profile.age_group == label)
   }
 }
 
-spec fn View.three_signed(self, gloss: Str, form: Form, fits: fn(Profile) -> Bool) -> Bool {
+spec fn View.three_signed_form(self, gloss: Str, form: Form, fits: fn(Profile) -> Bool) -> Bool {
   any a: Text {
     @backs_form(a, gloss, form, fits) and any b: Text {
       @backs_form(b, gloss, form, fits) and any c: Text {

@@ -126,7 +126,7 @@ pub fn confirmed_forms(evidence: [Evidence], min_signers: MinSigners) -> List<Co
 
   by_form = evidence.group_by(each => each.example.form)
   prove every form, own in by_form { own == evidence.filter(each => each.example.form == form) }
-  prove every form: Form { by_form.has(form) or signers_of(evidence, form) == 0 } by {
+  prove every form: Form { by_form.has(form) or signers_of_form(evidence, form) == 0 } by {
     if not by_form.has(form) { filter_none(evidence, each => each.example.form == form) }
   }
 
@@ -139,7 +139,7 @@ pub fn confirmed_forms(evidence: [Evidence], min_signers: MinSigners) -> List<Co
     invariant every each in confirmed { forms[..at].has(each.form) }
     invariant confirmed.strictly_sorted((a, b) => a.form < b.form)
     invariant every done in forms[..at] {
-      signers_of(evidence, done) < min_signers or confirmed.any(each => each.form == done)
+      signers_of_form(evidence, done) < min_signers or confirmed.any(each => each.form == done)
     }
 
     if confirm(form, by_form[form], min_signers) is some(found) {
@@ -274,7 +274,7 @@ pub spec fn describes(confirmed: ConfirmedForm, own: [Evidence], min_signers: In
     }
 }
 
-pub spec fn signers_of(evidence: [Evidence], form: Form) -> Int {
+pub spec fn signers_of_form(evidence: [Evidence], form: Form) -> Int {
   signers_in(evidence.filter(each => each.example.form == form))
 }
 
@@ -285,7 +285,7 @@ pub spec fn are_all_confirmed(
 ) -> Bool {
   (every confirmed in forms { is_confirmed(confirmed, evidence, min_signers) })
     and every form: Form {
-      if signers_of(evidence, form) >= min_signers {
+      if signers_of_form(evidence, form) >= min_signers {
         forms.any(confirmed => confirmed.form == form)
       }
     }
@@ -306,7 +306,7 @@ pub spec fn has_its_forms(variant: Variant, evidence: [Evidence], min_signers: I
         and variant.examples.any(example => example.form == confirmed.form)
     })
     and every example in variant.examples {
-      if signers_of(evidence, example.form) >= min_signers {
+      if signers_of_form(evidence, example.form) >= min_signers {
         variant.forms.any(confirmed => confirmed.form == example.form)
       }
     }
@@ -353,7 +353,7 @@ pub spec fn look_alike(one: [Evidence], other: [Evidence], min_signers: Int) -> 
 
 pub spec fn confirm_alike(one: [Evidence], other: [Evidence], min_signers: Int) -> Bool {
   every form: Form {
-    if signers_of(one, form) >= min_signers or signers_of(other, form) >= min_signers {
+    if signers_of_form(one, form) >= min_signers or signers_of_form(other, form) >= min_signers {
       same_support(
         one.filter(each => each.example.form == form),
         other.filter(each => each.example.form == form),

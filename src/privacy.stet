@@ -37,12 +37,13 @@ spec fn View.publishes_as(self, other: View, gloss: Str) -> Bool {
     and (every shown: Published { @shows(gloss, shown) == other.shows(gloss, shown) })
     and @confirms_as(other, gloss)
     and (every id: Text {
-      @supporters(gloss, id).size == other.supporters(gloss, id).size
+      @variant_signers(gloss, id).size == other.variant_signers(gloss, id).size
     })
     and every id: Text {
       every label: Text {
-        @has_community(gloss, id, label) == other.has_community(gloss, id, label)
-          and @has_age_group(gloss, id, label) == other.has_age_group(gloss, id, label)
+        @variant_has_community(gloss, id, label) == other.variant_has_community(gloss, id, label)
+          and @variant_has_age_group(gloss, id, label)
+            == other.variant_has_age_group(gloss, id, label)
       }
     }
 }
@@ -51,11 +52,12 @@ spec fn View.publishes_as(self, other: View, gloss: Str) -> Bool {
 spec fn View.confirms_as(self, other: View, gloss: Str) -> Bool {
   every form: Form {
     if @confirms(gloss, form) or other.confirms(gloss, form) {
-      @backers(gloss, form).size == other.backers(gloss, form).size and every label: Text {
-        @form_has_community(gloss, form, label) == other.form_has_community(gloss, form, label)
-          and @form_has_age_group(gloss, form, label)
-            == other.form_has_age_group(gloss, form, label)
-      }
+      @form_signers(gloss, form).size == other.form_signers(gloss, form).size
+        and every label: Text {
+          @form_has_community(gloss, form, label) == other.form_has_community(gloss, form, label)
+            and @form_has_age_group(gloss, form, label)
+              == other.form_has_age_group(gloss, form, label)
+        }
     }
   }
 }
@@ -116,8 +118,8 @@ proof fn evidence_looks_alike(one: View, other: View, gloss: Str, a: [Evidence],
       one.min_signers,
     )
   } by {
-    counts_agree(one, gloss, a, id)
-    counts_agree(other, gloss, b, id)
+    variant_counts_agree(one, gloss, a, id)
+    variant_counts_agree(other, gloss, b, id)
   }
 }
 
@@ -127,8 +129,8 @@ proof fn evidence_confirms_alike(one: View, other: View, gloss: Str, a: [Evidenc
   claim entries.confirm_alike(a, b, one.min_signers)
 
   prove every form: Form {
-    if entries.signers_of(a, form) >= one.min_signers
-        or entries.signers_of(b, form) >= one.min_signers {
+    if entries.signers_of_form(a, form) >= one.min_signers
+        or entries.signers_of_form(b, form) >= one.min_signers {
       entries.same_support(
         a.filter(each => each.example.form == form),
         b.filter(each => each.example.form == form),

@@ -17,7 +17,7 @@ const examples_per_page = 5_000
 
 // Returns the entries that have a variant which fits, each with just those variants.
 pub fn find_entries(view: View, query: Query, wanted: Wanted) -> Page<Entry> {
-  claim every entry in result.items { view.is_true(entry) and query.is_met_by(entry) }
+  claim every entry in result.items { view.is_true_entry(entry) and query.is_met_by(entry) }
 
   // Looking up a gloss misses nothing, unless a label narrows it.
   claim if query.gloss is some(gloss) and query.community is none and query.age_group is none {
@@ -67,7 +67,7 @@ pub fn find_partners(view: View, form: Form, features: [Feature], wanted: Wanted
 
   prove every entry: Entry {
     every partner: Partner {
-      if view.is_true(entry) and is_from(entry, partner) { is_published(view, partner) }
+      if view.is_true_entry(entry) and is_from(entry, partner) { is_published(view, partner) }
     }
   } by {
     true_entries_give_true_partners(view, entry, partner)
@@ -132,7 +132,7 @@ fn collect<T: Copy + Owned + Equal>(
   items_in: fn(Entry) -> List<T>,
 ) -> Page<T> {
   claim every item in result.items {
-    any entry: Entry { view.is_true(entry) and items_in(entry).has(item) }
+    any entry: Entry { view.is_true_entry(entry) and items_in(entry).has(item) }
   }
 
   // Finding a pattern's next gloss may mean passing many examples that are only in other editions,
@@ -211,7 +211,8 @@ spec fn Query.is_met_by(self, entry: Entry) -> Bool {
 // The partner is the sign of an example that's held and was approved for this edition, and it's
 // called established exactly when enough people have signed its variant.
 spec fn is_published(view: View, partner: Partner) -> Bool {
-  partner.is_established == view.is_enough(view.supporters(partner.gloss, partner.variant).size)
+  partner.is_established
+      == view.is_enough(view.variant_signers(partner.gloss, partner.variant).size)
     and any key: ObservationKey {
       view.published(key, partner.gloss) is some(shown)
         and shown.variant == partner.variant

@@ -1,15 +1,15 @@
 // The lemmas that take an entry's claims from its list of evidence to the stored tables.
 part of dictionary
 
-proof fn backed_is_true(view: View, gloss: Str, evidence: [Evidence], variant: Variant) {
+proof fn variant_is_true(view: View, gloss: Str, evidence: [Evidence], variant: Variant) {
   require view.is_all_evidence(gloss, evidence)
   require entries.is_backed(variant, evidence, view.min_signers)
   require entries.has_its_forms(variant, evidence, view.min_signers)
   claim view.is_true_variant(gloss, variant)
 
-  forms_are_true(view, gloss, evidence, variant)
+  listed_forms_are_true(view, gloss, evidence, variant)
   own = evidence.filter(each => each.variant == variant.id)
-  counts_agree(view, gloss, evidence, variant.id)
+  variant_counts_agree(view, gloss, evidence, variant.id)
   prove every example: Example {
     variant.examples.has(example) == any signer: Text {
       view.published((signer, example.id), gloss) == Published { variant: variant.id, example }
@@ -17,23 +17,23 @@ proof fn backed_is_true(view: View, gloss: Str, evidence: [Evidence], variant: V
   }
 }
 
-proof fn forms_are_true(view: View, gloss: Str, evidence: [Evidence], variant: Variant) {
+proof fn listed_forms_are_true(view: View, gloss: Str, evidence: [Evidence], variant: Variant) {
   require view.is_all_evidence(gloss, evidence)
   require entries.has_its_forms(variant, evidence, view.min_signers)
   claim view.has_true_forms(gloss, variant)
 
   prove every confirmed in variant.forms { view.is_true_form(gloss, confirmed) } by {
-    confirmed_is_true(view, gloss, evidence, confirmed)
+    form_is_true(view, gloss, evidence, confirmed)
   }
 
   prove every example in variant.examples {
-    entries.signers_of(evidence, example.form) == view.backers(gloss, example.form).size
+    entries.signers_of_form(evidence, example.form) == view.form_signers(gloss, example.form).size
   } by {
     form_counts_agree(view, gloss, evidence, example.form)
   }
 }
 
-proof fn confirmed_is_true(view: View, gloss: Str, evidence: [Evidence], confirmed: ConfirmedForm) {
+proof fn form_is_true(view: View, gloss: Str, evidence: [Evidence], confirmed: ConfirmedForm) {
   require view.is_all_evidence(gloss, evidence)
   require entries.is_confirmed(confirmed, evidence, view.min_signers)
   claim view.is_true_form(gloss, confirmed)
@@ -43,29 +43,29 @@ proof fn confirmed_is_true(view: View, gloss: Str, evidence: [Evidence], confirm
 
 // Counting the different signers in the evidence is the same as counting rows of the profiles
 // table.
-proof fn counts_agree(view: View, gloss: Str, evidence: [Evidence], id: Text) {
+proof fn variant_counts_agree(view: View, gloss: Str, evidence: [Evidence], id: Text) {
   require view.is_all_evidence(gloss, evidence)
   claim entries.signers_in(evidence.filter(each => each.variant == id))
-    == view.supporters(gloss, id).size
+    == view.variant_signers(gloss, id).size
   claim every label: Text {
     entries.signers_in(
       evidence.filter(each => each.variant == id).filter(each => each.community == label)
-    ) == view.supporters(gloss, id).count(row => row.1.community == label)
+    ) == view.variant_signers(gloss, id).count(row => row.1.community == label)
   }
 
   claim every label: Text {
     entries.signers_in(
       evidence.filter(each => each.variant == id).filter(each => each.age_group == label)
-    ) == view.supporters(gloss, id).count(row => row.1.age_group == label)
+    ) == view.variant_signers(gloss, id).count(row => row.1.age_group == label)
   }
 
   own = evidence.filter(each => each.variant == id)
   roll = view.state.profiles.entries()
-  people = view.supporters(gloss, id)
+  people = view.variant_signers(gloss, id)
 
-  // The supporters are just the signers of this variant's evidence, and each is listed once.
+  // These are just the people who signed this variant's evidence, and each is listed once.
   prove every signer: Text {
-    view.has_signed(signer, gloss, id) == own.any(each => each.signer == signer)
+    view.has_signed_variant(signer, gloss, id) == own.any(each => each.signer == signer)
   }
 
   prove roll.all_distinct(row => row.0)
@@ -75,17 +75,17 @@ proof fn counts_agree(view: View, gloss: Str, evidence: [Evidence], id: Text) {
 // The same, for one form.
 proof fn form_counts_agree(view: View, gloss: Str, evidence: [Evidence], form: Form) {
   require view.is_all_evidence(gloss, evidence)
-  claim entries.signers_of(evidence, form) == view.backers(gloss, form).size
+  claim entries.signers_of_form(evidence, form) == view.form_signers(gloss, form).size
   claim every label: Text {
     entries.signers_in(
       evidence.filter(each => each.example.form == form).filter(each => each.community == label)
-    ) == view.backers(gloss, form).count(row => row.1.community == label)
+    ) == view.form_signers(gloss, form).count(row => row.1.community == label)
   }
 
   claim every label: Text {
     entries.signers_in(
       evidence.filter(each => each.example.form == form).filter(each => each.age_group == label)
-    ) == view.backers(gloss, form).count(row => row.1.age_group == label)
+    ) == view.form_signers(gloss, form).count(row => row.1.age_group == label)
   }
 
   own = evidence.filter(each => each.example.form == form)
@@ -94,7 +94,7 @@ proof fn form_counts_agree(view: View, gloss: Str, evidence: [Evidence], form: F
   }
 
   prove view.state.profiles.entries().all_distinct(row => row.0)
-  counts_match(own, view.backers(gloss, form))
+  counts_match(own, view.form_signers(gloss, form))
 }
 
 // `people` has the profile of each signer of `own` once, and no other.
@@ -158,37 +158,37 @@ proof fn counts_profiles(
   entries.counts_people(evidence, people.map(row => row.0))
 }
 
-proof fn three_of(view: View, gloss: Str, variant: Str, fits: fn(Profile) -> Bool) {
+proof fn find_three_for_variant(view: View, gloss: Str, variant: Str, fits: fn(Profile) -> Bool) {
   require view.state.holds_only_consented()
-  claim if view.supporters(gloss, variant).count(row => fits(row.1)) >= 3 {
-    view.has_three(gloss, variant, fits)
+  claim if view.variant_signers(gloss, variant).count(row => fits(row.1)) >= 3 {
+    view.three_signed_variant(gloss, variant, fits)
   }
 
   prove view.state.profiles.entries().all_distinct(row => row.0)
-  prove view.supporters(gloss, variant).all_distinct(row => row.0)
+  prove view.variant_signers(gloss, variant).all_distinct(row => row.0)
 
-  people = view.supporters(gloss, variant).filter(row => fits(row.1))
-  prove every row in people { view.backs(row.0, gloss, variant, fits) }
+  people = view.variant_signers(gloss, variant).filter(row => fits(row.1))
+  prove every row in people { view.backs_variant(row.0, gloss, variant, fits) }
   prove people.all_distinct(row => row.0)
   if people.size >= 3 {
     (a, b, c) = (people[0].0, people[1].0, people[2].0)
     prove a != b and a != c and b != c
-    prove view.backs(a, gloss, variant, fits)
-      and view.backs(b, gloss, variant, fits)
-      and view.backs(c, gloss, variant, fits)
+    prove view.backs_variant(a, gloss, variant, fits)
+      and view.backs_variant(b, gloss, variant, fits)
+      and view.backs_variant(c, gloss, variant, fits)
   }
 }
 
-proof fn three_backers(view: View, gloss: Str, form: Form, fits: fn(Profile) -> Bool) {
+proof fn find_three_for_form(view: View, gloss: Str, form: Form, fits: fn(Profile) -> Bool) {
   require view.state.holds_only_consented()
-  claim if view.backers(gloss, form).count(row => fits(row.1)) >= 3 {
-    view.three_signed(gloss, form, fits)
+  claim if view.form_signers(gloss, form).count(row => fits(row.1)) >= 3 {
+    view.three_signed_form(gloss, form, fits)
   }
 
   prove view.state.profiles.entries().all_distinct(row => row.0)
-  prove view.backers(gloss, form).all_distinct(row => row.0)
+  prove view.form_signers(gloss, form).all_distinct(row => row.0)
 
-  people = view.backers(gloss, form).filter(row => fits(row.1))
+  people = view.form_signers(gloss, form).filter(row => fits(row.1))
   prove every row in people { view.backs_form(row.0, gloss, form, fits) }
   prove people.all_distinct(row => row.0)
   if people.size >= 3 {

@@ -2,7 +2,7 @@
 part of search
 
 proof fn true_entries_give_true_partners(view: View, entry: Entry, partner: Partner) {
-  require view.is_true(entry), is_from(entry, partner)
+  require view.is_true_entry(entry), is_from(entry, partner)
   claim is_published(view, partner)
 
   variants = if partner.is_established { entry.established } else { entry.isolated }
