@@ -17,8 +17,8 @@ pub data Evidence {
   age_group: Text,
 }
 
-// Readers get only these four types. An example has no community or age group, since that would
-// be a label with one signer behind it.
+// An entry is made of the four types below. An example has no community or age group, since that
+// would be a label with one signer behind it.
 pub data Example { id: Text, form: Form, note: Text }
 
 // A form that enough different people signed for one gloss, with the labels that they support.
@@ -314,21 +314,6 @@ pub spec fn has_its_forms(variant: Variant, evidence: [Evidence], min_signers: I
 
 spec fn support_for(evidence: [Evidence], kind: LabelKind, label: Text) -> Int {
   signers_in(evidence.filter(each => each.label(kind) == label))
-}
-
-// The harm to rule out is that one or two people, recorded many times, pass for a community.
-pub proof fn two_people_count_as_two(evidence: [Evidence], one: Text, other: Text) {
-  require every each in evidence { each.signer == one or each.signer == other }
-  claim signers_in(evidence) <= 2
-  claim signers_in(evidence) <= took_part(evidence, one) + took_part(evidence, other)
-
-  if evidence.size > 0 {
-    two_people_count_as_two(evidence[..evidence.size - 1], one, other)
-  }
-}
-
-spec fn took_part(evidence: [Evidence], signer: Text) -> Int {
-  if evidence.any(each => each.signer == signer) { 1 } else { 0 }
 }
 
 pub spec fn is_ascending(texts: [Text]) -> Bool { texts.strictly_sorted((a, b) => a < b) }

@@ -1,7 +1,8 @@
 // Lemmas about counting signers, and about what an entry leaves out.
 part of entries
 
-// To count signers, go through a list that has everyone once, and count those who took part.
+// To count signers, go through a list that has everyone once, and count those who took part. This
+// rules out the harm that one or two people, recorded many times, pass for a community.
 pub proof fn counts_people(evidence: [Evidence], people: [Text]) {
   require people.all_distinct(person => person)
   require every each in evidence { people.has(each.signer) }
