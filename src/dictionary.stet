@@ -380,46 +380,26 @@ pub proof fn variant_rests_on_three(view: View, entry: Entry, variant: Variant) 
 
   prove view.is_true_variant(entry.gloss, variant)
 
-  find_three_for_variant(view, entry.gloss, variant.id, _ => true)
+  find_three(view, signer => view.has_signed_variant(signer, entry.gloss, variant.id), _ => true)
   prove every label in variant.communities {
     view.three_signed_variant(entry.gloss, variant.id, profile => profile.community == label)
   } by {
-    find_three_for_variant(view, entry.gloss, variant.id, profile => profile.community == label)
+    find_three(
+      view,
+      signer => view.has_signed_variant(signer, entry.gloss, variant.id),
+      profile => profile.community == label,
+    )
   }
 
   prove every label in variant.age_groups {
     view.three_signed_variant(entry.gloss, variant.id, profile => profile.age_group == label)
   } by {
-    find_three_for_variant(view, entry.gloss, variant.id, profile => profile.age_group == label)
+    find_three(
+      view,
+      signer => view.has_signed_variant(signer, entry.gloss, variant.id),
+      profile => profile.age_group == label,
+    )
   }
-}
-
-spec fn View.three_signed_variant(
-  self,
-  gloss: Str,
-  variant: Str,
-  fits: fn(Profile) -> Bool,
-) -> Bool {
-  any a: Text {
-    @backs_variant(a, gloss, variant, fits) and any b: Text {
-      @backs_variant(b, gloss, variant, fits) and any c: Text {
-        @backs_variant(c, gloss, variant, fits) and a != b and a != c and b != c
-      }
-    }
-  }
-}
-
-spec fn View.backs_variant(
-  self,
-  signer: Text,
-  gloss: Str,
-  variant: Str,
-  fits: fn(Profile) -> Bool,
-) -> Bool {
-  @state.consents.row(signer) is not none
-    and @state.profiles.row(signer) is some(profile)
-    and fits(profile)
-    and @has_signed_variant(signer, gloss, variant)
 }
 
 // The harm to rule out is a confirmed sign, or a label on one, that rests on fewer than three
@@ -435,39 +415,59 @@ pub proof fn form_rests_on_three(view: View, gloss: Str, confirmed: ConfirmedFor
     view.three_signed_form(gloss, confirmed.form, profile => profile.age_group == label)
   }
 
-  find_three_for_form(view, gloss, confirmed.form, _ => true)
+  find_three(view, signer => view.has_signed_form(signer, gloss, confirmed.form), _ => true)
   prove every label in confirmed.communities {
     view.three_signed_form(gloss, confirmed.form, profile => profile.community == label)
   } by {
-    find_three_for_form(view, gloss, confirmed.form, profile => profile.community == label)
+    find_three(
+      view,
+      signer => view.has_signed_form(signer, gloss, confirmed.form),
+      profile => profile.community == label,
+    )
   }
 
   prove every label in confirmed.age_groups {
     view.three_signed_form(gloss, confirmed.form, profile => profile.age_group == label)
   } by {
-    find_three_for_form(view, gloss, confirmed.form, profile => profile.age_group == label)
+    find_three(
+      view,
+      signer => view.has_signed_form(signer, gloss, confirmed.form),
+      profile => profile.age_group == label,
+    )
   }
 }
 
+spec fn View.three_signed_variant(
+  self,
+  gloss: Str,
+  variant: Str,
+  fits: fn(Profile) -> Bool,
+) -> Bool {
+  @three_consent(signer => @has_signed_variant(signer, gloss, variant), fits)
+}
+
 spec fn View.three_signed_form(self, gloss: Str, form: Form, fits: fn(Profile) -> Bool) -> Bool {
+  @three_consent(signer => @has_signed_form(signer, gloss, form), fits)
+}
+
+// Three different people who consent today have signed it, and have a profile that fits.
+spec fn View.three_consent(self, has_signed: fn(Text) -> Bool, fits: fn(Profile) -> Bool) -> Bool {
   any a: Text {
-    @backs_form(a, gloss, form, fits) and any b: Text {
-      @backs_form(b, gloss, form, fits) and any c: Text {
-        @backs_form(c, gloss, form, fits) and a != b and a != c and b != c
-      }
+    @backs(a, has_signed, fits) and any b: Text {
+      @backs(b, has_signed, fits)
+        and any c: Text { @backs(c, has_signed, fits) and a != b and a != c and b != c }
     }
   }
 }
 
-spec fn View.backs_form(
+spec fn View.backs(
   self,
   signer: Text,
-  gloss: Str,
-  form: Form,
+  has_signed: fn(Text) -> Bool,
   fits: fn(Profile) -> Bool,
 ) -> Bool {
   @state.consents.row(signer) is not none
     and @state.profiles.row(signer) is some(profile)
     and fits(profile)
-    and @has_signed_form(signer, gloss, form)
+    and has_signed(signer)
 }

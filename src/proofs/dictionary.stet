@@ -158,44 +158,24 @@ proof fn counts_profiles(
   entries.counts_people(evidence, people.map(row => row.0))
 }
 
-proof fn find_three_for_variant(view: View, gloss: Str, variant: Str, fits: fn(Profile) -> Bool) {
+proof fn find_three(view: View, has_signed: fn(Text) -> Bool, fits: fn(Profile) -> Bool) {
+  spec signers = view.state.profiles.entries().filter(row => has_signed(row.0))
+
   require view.state.holds_only_consented()
-  claim if view.variant_signers(gloss, variant).count(row => fits(row.1)) >= 3 {
-    view.three_signed_variant(gloss, variant, fits)
-  }
+
+  claim if signers.count(row => fits(row.1)) >= 3 { view.three_consent(has_signed, fits) }
 
   prove view.state.profiles.entries().all_distinct(row => row.0)
-  prove view.variant_signers(gloss, variant).all_distinct(row => row.0)
+  prove signers.all_distinct(row => row.0)
 
-  people = view.variant_signers(gloss, variant).filter(row => fits(row.1))
-  prove every row in people { view.backs_variant(row.0, gloss, variant, fits) }
+  people = signers.filter(row => fits(row.1))
+  prove every row in people { view.backs(row.0, has_signed, fits) }
   prove people.all_distinct(row => row.0)
   if people.size >= 3 {
     (a, b, c) = (people[0].0, people[1].0, people[2].0)
     prove a != b and a != c and b != c
-    prove view.backs_variant(a, gloss, variant, fits)
-      and view.backs_variant(b, gloss, variant, fits)
-      and view.backs_variant(c, gloss, variant, fits)
-  }
-}
-
-proof fn find_three_for_form(view: View, gloss: Str, form: Form, fits: fn(Profile) -> Bool) {
-  require view.state.holds_only_consented()
-  claim if view.form_signers(gloss, form).count(row => fits(row.1)) >= 3 {
-    view.three_signed_form(gloss, form, fits)
-  }
-
-  prove view.state.profiles.entries().all_distinct(row => row.0)
-  prove view.form_signers(gloss, form).all_distinct(row => row.0)
-
-  people = view.form_signers(gloss, form).filter(row => fits(row.1))
-  prove every row in people { view.backs_form(row.0, gloss, form, fits) }
-  prove people.all_distinct(row => row.0)
-  if people.size >= 3 {
-    (a, b, c) = (people[0].0, people[1].0, people[2].0)
-    prove a != b and a != c and b != c
-    prove view.backs_form(a, gloss, form, fits)
-      and view.backs_form(b, gloss, form, fits)
-      and view.backs_form(c, gloss, form, fits)
+    prove view.backs(a, has_signed, fits)
+      and view.backs(b, has_signed, fits)
+      and view.backs(c, has_signed, fits)
   }
 }
