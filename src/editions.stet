@@ -8,7 +8,7 @@ import ./dictionary
 import ./entries { MinSigners }
 import ./inventory
 import ./minimal_pairs
-import ./paging { Page, PageSize, Wanted }
+import ./paging { Page, Wanted }
 import ./roles { Editor }
 import ./search
 import ./signs { Feature, Pattern, TypedForm }
@@ -58,8 +58,7 @@ data Filters is http.Query {
   movement: Text?,
   community: Text?,
   age_group: Text?,
-  from: Text = "",
-  limit: PageSize = 50,
+  wanted: format.Flat<Wanted>,
 }
 
 fn Filters.query(self) -> search.Query {
@@ -84,9 +83,8 @@ fn find_entries(_: Anyone, request: Request, number: Int, sent: Later<Filters>) 
 
   filters = paging.read_query(request, sent)
   query = filters.query()
-  wanted = Wanted { from: filters.from, limit: filters.limit }
   uncached(storage.read(request, state => {
-    search.find_entries(find_edition(state, number), query, wanted)
+    search.find_entries(find_edition(state, number), query, filters.wanted.value)
   }))
 }
 
@@ -95,8 +93,7 @@ data PairsWith is http.Query {
   location: Text,
   movement: Text,
   differs_in: Feature?,
-  from: Text = "",
-  limit: PageSize = 50,
+  wanted: format.Flat<Wanted>,
 }
 
 fn find_pairs(_: Anyone, request: Request, number: Int, query: Later<PairsWith>) -> Response {
@@ -105,12 +102,12 @@ fn find_pairs(_: Anyone, request: Request, number: Int, query: Later<PairsWith>)
     any search.find_partners(_, _, _, _) returned page { identical(result, uncached(page)) }
   }
 
-  PairsWith { handshape, location, movement, differs_in, from, limit } =
+  PairsWith { handshape, location, movement, differs_in, wanted } =
     paging.read_query(request, query)
   form = TypedForm { handshape, location, movement }.read()
   features = Feature.all.filter(feature => differs_in is none or differs_in == feature)
   uncached(storage.read(request, state => {
-    search.find_partners(find_edition(state, number), form, features, Wanted { from, limit })
+    search.find_partners(find_edition(state, number), form, features, wanted.value)
   }))
 }
 
@@ -134,13 +131,14 @@ fn list_minimal_pairs(
   contrast = paging.read_query(request, query)
   filters = contrast.filters.value
   filter = minimal_pairs.Filter { query: filters.query(), differs_in: contrast.differs_in }
-  after = paging.read_cursor<minimal_pairs.Place>(filters.from)
+  Wanted { from, limit } = filters.wanted.value
+  after = paging.read_cursor<minimal_pairs.Place>(from)
   uncached(storage.read(request, state => {
-    minimal_pairs.find(find_edition(state, number).confirmed_signs(), filter, after, filters.limit)
+    minimal_pairs.find(find_edition(state, number).confirmed_signs(), filter, after, limit)
   }))
 }
 
-data OfKind is http.Query { kind: inventory.Kind?, from: Text = "", limit: PageSize = 50 }
+data OfKind is http.Query { kind: inventory.Kind?, wanted: format.Flat<Wanted> }
 
 fn list_inventory(_: Anyone, request: Request, number: Int, sent: Later<OfKind>) -> Response {
   claim before dictionary.View.confirmed_signs(view) { view.number == number }
@@ -153,9 +151,10 @@ fn list_inventory(_: Anyone, request: Request, number: Int, sent: Later<OfKind>)
   }
 
   query = paging.read_query(request, sent)
-  after = paging.read_cursor<inventory.Place>(query.from)
+  Wanted { from, limit } = query.wanted.value
+  after = paging.read_cursor<inventory.Place>(from)
   uncached(storage.read(request, state => {
-    inventory.find(find_edition(state, number).confirmed_signs(), query.kind, after, query.limit)
+    inventory.find(find_edition(state, number).confirmed_signs(), query.kind, after, limit)
   }))
 }
 

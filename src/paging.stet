@@ -9,7 +9,8 @@ import server/store
 
 pub type PageSize = Int where 1 <= it <= 200
 
-// `from` is the `next` of the page before.
+// `from` is the `next` of the page before. A list that has filters too takes this as a field of
+// type `format.Flat<Wanted>`.
 pub data Wanted { from: Text = "", limit: PageSize = 50 }
 pub Wanted is http.Query
 

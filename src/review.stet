@@ -1,10 +1,11 @@
 // The routes by which staff see the proposed variants, and editors decide on them.
 import error
+import format
 import json { Json }
 import server/http { Later, Request, Response }
 import server/verbs { Verbs }
 import ./observations { Observation, ObservationKey, Review, Standing }
-import ./paging { Page, PageSize }
+import ./paging { Page, Wanted }
 import ./roles { Editor, Researcher }
 import ./signs { Form }
 import ./state { State }
@@ -43,12 +44,7 @@ pub fn find_variant(state: State, id: Str) -> List<(ObservationKey, Observation)
   rows
 }
 
-data Queue is http.Query {
-  review: Review = :pending,
-  gloss: Text?,
-  from: Text = "",
-  limit: PageSize = 50,
-}
+data Queue is http.Query { review: Review = :pending, gloss: Text?, wanted: format.Flat<Wanted> }
 
 // `observations` counts those with the review that was asked for.
 data Queued is Json { id: Text, gloss: Text, observations: Int }
@@ -56,6 +52,7 @@ data Queued is Json { id: Text, gloss: Text, observations: Int }
 fn list(_: Researcher, request: Request, query: Later<Queue>) -> Page<Queued> {
   queue = paging.read_query(request, query)
   gloss = terms.read_optional("gloss", queue.gloss)
+  Wanted { from, limit } = queue.wanted.value
   storage.read(request, state => {
     all = state.observations.all_by(it => it.review)
     rows = if gloss is some(word) {
@@ -64,7 +61,7 @@ fn list(_: Researcher, request: Request, query: Later<Queue>) -> Page<Queued> {
       all.under(queue.review.name)
     }
 
-    paging.of(rows.page(queue.from, queue.limit, (key, observation) => {
+    paging.of(rows.page(from, limit, (key, observation) => {
       // Each variant is listed at the first of its rows.
       place = observation.place_in_queue()
       if state.observations.all_with_key(it => it.review, place).limit(1).keys() != [key] {
