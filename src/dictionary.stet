@@ -136,9 +136,25 @@ fn View.confirmed_signs_of(self, gloss: Term) -> List<ConfirmedSign> {
   })
 }
 
-// Returns the first gloss after `after` that the edition shows with a form that matches, in an
-// example that still has that gloss.
-pub fn View.next_gloss(self, pattern: Pattern, after: Str) -> Text? {
+// Where a search finds its glosses. An edition shows an example either by the gloss that it has
+// today, or by one that has since been corrected, and each has its own index. Only the first is by
+// pattern, so one pass through the second serves all of a search's patterns.
+pub type GlossSource = current(Pattern) | past(List<Pattern>)
+
+// Between them, these have each gloss that an edition shows with a form that matches a pattern.
+pub fn gloss_sources(patterns: [Pattern]) -> List<GlossSource> {
+  patterns.map(pattern => GlossSource.current(pattern)) + [GlossSource.past(patterns)]
+}
+
+// Returns the source's first gloss after `after` that the edition shows with a form that matches.
+pub fn View.next_gloss(self, source: GlossSource, after: Str) -> Text? {
+  match source {
+    :current(pattern) => @next_current_gloss(pattern, after)
+    :past(patterns) => @next_past_gloss(patterns, after)
+  }
+}
+
+fn View.next_current_gloss(self, pattern: Pattern, after: Str) -> Text? {
   for row in @state.observations.all_by(it => it.search).under(pattern).after((pattern, after)) {
     if row.read(it => it.is_shown_in(@number, it.sign.gloss)) { return row.value().sign.gloss }
   }
@@ -146,8 +162,7 @@ pub fn View.next_gloss(self, pattern: Pattern, after: Str) -> Text? {
   none
 }
 
-// The same for any of the patterns, in an example whose gloss has since been corrected.
-pub fn View.next_past_gloss(self, patterns: [Pattern], after: Str) -> Text? {
+fn View.next_past_gloss(self, patterns: [Pattern], after: Str) -> Text? {
   for row in @state.observations.all_by(it => it.past_gloss).after(after) {
     gloss = row.walk_key()
     is_found = row.read(it => {

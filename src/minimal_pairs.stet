@@ -118,7 +118,7 @@ fn pairs_from(
   }
 
   if after is some(last) and a.sign < last.a { return [] }
-  partners = partners_of(a, confirmed, alike, filter)
+  partners = positions_paired_with(a, confirmed, alike, filter)
   due = partners.filter(at => if after is some(last) {
     Place { a: a.sign, b: confirmed[at].sign } > last
   } else {
@@ -150,7 +150,7 @@ fn group_alike(confirmed: [ConfirmedSign]) -> Alike {
 }
 
 // Returns the positions of the signs that are listed with `a` as their `b`, in order.
-fn partners_of(
+fn positions_paired_with(
   a: ConfirmedSign,
   confirmed: [ConfirmedSign],
   alike: Alike,
@@ -161,7 +161,8 @@ fn partners_of(
   claim every at in result { 0 <= at < confirmed.size }
   claim every at, b in confirmed { result.has(at) == is_listed(a, b, filter) }
 
-  var partners = Feature.all.flat_map(feature => partners_by(feature, a, confirmed, alike, filter))
+  var partners =
+    Feature.all.flat_map(feature => positions_paired_by(feature, a, confirmed, alike, filter))
   prove every at, b in confirmed { partners.has(at) == is_listed(a, b, filter) }
   spec unsorted = partners
   partners.sort()
@@ -171,7 +172,7 @@ fn partners_of(
 }
 
 // The same for one feature, in any order.
-fn partners_by(
+fn positions_paired_by(
   feature: Feature,
   a: ConfirmedSign,
   confirmed: [ConfirmedSign],

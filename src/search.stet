@@ -75,11 +75,11 @@ pub fn find_partners(view: View, form: Form, features: [Feature], wanted: Wanted
 
   patterns = features.map(feature => form.with_any(feature))
   collect(view, patterns, wanted, entry => {
-    partners_in(entry, form).filter(partner => features.has(partner.differs_in))
+    partners_in_entry(entry, form).filter(partner => features.has(partner.differs_in))
   })
 }
 
-fn partners_in(entry: Entry, form: Form) -> List<Partner> {
+fn partners_in_entry(entry: Entry, form: Form) -> List<Partner> {
   claim every partner in result {
     signs.sole_difference(form, partner.form) == partner.differs_in and is_from(entry, partner)
   }
@@ -93,14 +93,19 @@ fn partners_in(entry: Entry, form: Form) -> List<Partner> {
   }
 
   entry.established.flat_map(
-    variant => partners_of(entry.gloss, variant, is_established: true, form)
+    variant => partners_in_variant(entry.gloss, variant, is_established: true, form)
   )
     + entry.isolated.flat_map(
-      variant => partners_of(entry.gloss, variant, is_established: false, form)
+      variant => partners_in_variant(entry.gloss, variant, is_established: false, form)
     )
 }
 
-fn partners_of(gloss: Str, variant: Variant, is_established: Bool, form: Form) -> List<Partner> {
+fn partners_in_variant(
+  gloss: Str,
+  variant: Variant,
+  is_established: Bool,
+  form: Form,
+) -> List<Partner> {
   claim every partner in result {
     partner.gloss == gloss
       and partner.variant == variant.id
@@ -135,15 +140,13 @@ fn collect<T: Copy + Owned + Equal>(
     any entry: Entry { view.is_true_entry(entry) and items_in(entry).has(item) }
   }
 
-  // Finding a pattern's next gloss may mean passing many examples that are only in other editions,
+  // Finding a source's next gloss may mean passing many examples that are only in other editions,
   // so each is kept until it has been read.
-  var upcoming = patterns.map(pattern => view.next_gloss(pattern, wanted.from))
-  var upcoming_past = view.next_past_gloss(patterns, wanted.from)
+  sources = dictionary.gloss_sources(patterns)
+  var upcoming = sources.map(source => view.next_gloss(source, wanted.from))
   var items = List<T>(), last = copy wanted.from, examples_read = 0
   loop {
-    var candidates = upcoming.filter_map(next => next)
-    if upcoming_past is some(past) { candidates.push(past) }
-    gloss = candidates.min() else return Page { items, next: none }
+    gloss = upcoming.filter_map(next => next).min() else return Page { items, next: none }
     if items.size >= wanted.limit or examples_read >= examples_per_page {
       return Page { items, next: last }
     }
@@ -151,11 +154,10 @@ fn collect<T: Copy + Owned + Equal>(
     entry = view.entry(gloss) else panic("an example of it was just found")
     examples_read += count_examples(entry.established) + count_examples(entry.isolated)
     items.append(items_in(entry))
-    for at, pattern in patterns {
-      if upcoming[at] == gloss { upcoming[at] = view.next_gloss(pattern, gloss) }
+    for at, source in sources {
+      if upcoming[at] == gloss { upcoming[at] = view.next_gloss(source, gloss) }
     }
 
-    if upcoming_past == gloss { upcoming_past = view.next_past_gloss(patterns, gloss) }
     last = gloss
   }
 }
