@@ -1,11 +1,9 @@
 import tasks
 import server/scenarios { Reply, anonymous, kill, start }
-import ./observations { Observation }
 import ./scenes {
-  Recorded, Signer, Team, correct_as, hire_team, merge_as, observe, review_as, split_as,
+  Recorded, Signer, Team, correct_as, fill, hire_team, merge_as, observe, review_as, split_as,
   with_server,
 }
-import ./signs { Form }
 
 // `v` is the misspelt variant, where only dora's example is pending. `chest` is bea's other sign of
 // agau, and `spelt_well` is dora's of agua.
@@ -214,15 +212,6 @@ test "a correction is refused whole if the new gloss has one of its forms" with 
     expect split_as(editor, typo.v, form).status() == 201
     typo.correct()
   })
-}
-
-// Adds a variant whose id is its handshape.
-fn fill(edit state: State, gloss: Term, handshape: Term, count: Int) {
-  sign = Sign { gloss, form: Form { handshape, location: "chin", movement: "tap" } }
-  for at in 0..count {
-    observation = Observation(sign, "", Moment.epoch(), handshape)
-    state.observations.insert(("ana", "{handshape}{at}"), observation)
-  }
 }
 
 test "a correction keeps to the quota of a gloss, and frees places in the old one" {

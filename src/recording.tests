@@ -1,5 +1,5 @@
 import server/scenarios { anonymous }
-import ./scenes { Study, consenting, hire_team, observe, publish_study, with_server }
+import ./scenes { Study, consenting, fill, hire_team, observe, publish_study, with_server }
 
 test "observations of the same sign are clustered, and no others are" with scenarios {
   with_server(() => {
@@ -74,23 +74,15 @@ test "an editor removes a mistaken observation" with scenarios {
   })
 }
 
-fn fill(edit state: State, signer: Str, gloss: terms.Term, count: Int) {
-  sign = Sign { gloss, form: signs.Form { handshape: "w", location: "chin", movement: "tap" } }
-  for _ in 0..count {
-    observation = Observation(sign, "", Moment.epoch(), "v")
-    state.observations.insert((signer, new_id()), observation)
-  }
-}
-
 test "a signer and a gloss each have a quota" {
   var state = State {}
-  fill(edit state, "ann", "agua", 1_999)
+  fill(edit state, "agua", "w", 1_999)
   expect check_quotas(state, "bo", "agua") succeeds
-  fill(edit state, "ann", "agua", 1)
+  fill(edit state, "agua", "w", 1)
   expect check_quotas(state, "bo", "agua") fails error.Error { status: 409, .. }
 
-  fill(edit state, "ann", "leche", 7_999)
-  expect check_quotas(state, "ann", "casa") succeeds
-  fill(edit state, "ann", "leche", 1)
-  expect check_quotas(state, "ann", "casa") fails error.Error { status: 409, .. }
+  fill(edit state, "leche", "s", 7_999)
+  expect check_quotas(state, "ana", "casa") succeeds
+  fill(edit state, "leche", "s", 1)
+  expect check_quotas(state, "ana", "casa") fails error.Error { status: 409, .. }
 }

@@ -2,25 +2,16 @@ import json
 import tasks
 import server/members
 import server/scenarios { TestClient, anonymous, kill, start }
-import ./scenes { Study, log_in, publish_study, set_role, sign_up, with_server }
+import ./scenes { Study, log_in, pages_of, publish_study, set_role, sign_up, with_server }
 import ./state { database }
 
-// Follows the list of roles to its end, and returns each member as in "bea: admin".
-fn list_roles(admin: TestClient, limit: Int = 50) -> List<Text> {
-  var listed = List<Text>(), from = ""
-  loop {
-    page = admin.get("/roles?limit={limit}&from={from.percent_encode()}")
-    expect page.int_at("items.size") <= limit
-    for at in 0..page.int_at("items.size") {
-      (name, role) = (page.text_at("items.{at}.name"), page.text_at("items.{at}.role"))
-      expect page.json_at("items.{at}")
-        == json.object().put("name", name).put("role", role).finish()
-      listed.push("{name}: {role}")
-    }
+data Listed is json.Json { name: Text, role: Text }
 
-    if page.json_at("next") == "null" { return listed }
-    from = page.text_at("next")
-  }
+// Returns each member in the list of roles, as in "bea: admin".
+fn list_roles(admin: TestClient, limit: Int = 50) -> List<Text> {
+  pages = pages_of<Listed>(admin, "/roles?limit={limit}")
+  expect pages.all(page => page.size <= limit)
+  pages.flatten().map(member => "{member.name}: {member.role}")
 }
 
 test "only an admin lists the roles, and no contributor is listed" with scenarios {

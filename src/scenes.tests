@@ -2,7 +2,11 @@
 import json { Json }
 import server/scenarios { Reply, TestClient, anonymous, as_user }
 import ./main
+import ./observations { Observation }
 import ./paging { Page }
+import ./signs { Form, Sign }
+import ./state { State }
+import ./terms { Term }
 
 pub fn with_server(scene: fn()) {
   scenarios.run(main.main, settings: ["ADMIN_NAME=admin", "ADMIN_PASSWORD=admin password"], scene)
@@ -160,12 +164,33 @@ pub fn publish_trial() -> Trial {
   Trial { team, signers }
 }
 
-// Follows a list's cursors to its end, as a reader. `path` has to end in a query.
-pub fn read_pages<T: Json + Copy + Owned>(path: Str, first_from: Str = "") -> List<T> {
-  var items = List<T>(), from = copy first_from
+// Follows a list's cursors to its end, and returns each page's items. `path` has to end in a query,
+// and each item has to be just the JSON of a T.
+pub fn pages_of<T: Json + Copy + Owned>(
+  by: TestClient,
+  path: Str,
+  first_from: Str = "",
+) -> List<List<T>> {
+  var pages = List<List<T>>(), from = copy first_from
   loop {
-    page = json.decode_strict<Page<T>>(anonymous().get("{path}&from={from.percent_encode()}").body)
-    items.append(page.items)
-    from = page.next else return items
+    body = by.get("{path}&from={from.percent_encode()}").body
+    page = json.decode_strict<Page<T>>(body)
+    expect json.encode(page) == body
+    pages.push(page.items)
+    from = page.next else return pages
+  }
+}
+
+// Returns all of a public list's items.
+pub fn read_pages<T: Json + Copy + Owned>(path: Str, first_from: Str = "") -> List<T> {
+  pages_of<T>(anonymous(), path, first_from).flatten()
+}
+
+// Adds that many of Ana's observations straight to a State, as a variant whose id is its handshape.
+pub fn fill(edit state: State, gloss: Term, handshape: Term, count: Int) {
+  sign = Sign { gloss, form: Form { handshape, location: "chin", movement: "tap" } }
+  for _ in 0..count {
+    id = "{state.observations.size()}"
+    state.observations.insert(("ana", id), Observation(sign, "", Moment.epoch(), handshape))
   }
 }

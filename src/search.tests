@@ -1,19 +1,13 @@
 import tasks
 import server/scenarios { anonymous }
 import ./observations { Observation, Review, Standing }
-import ./scenes { hire_team, merge_as, with_server }
+import ./scenes { hire_team, merge_as, read_pages, with_server }
 import ./signs { Sign }
 import ./state { Edition, Profile, State }
 
 // Returns the glosses that a search of the first edition finds, from all of its pages.
 fn glosses(query: Str) -> List<Text> {
-  var found = List<Text>(), from = ""
-  loop {
-    page = anonymous().get("/editions/1/entries?{query}&from={from.percent_encode()}")
-    for at in 0..page.int_at("items.size") { found.push(page.text_at("items.{at}.gloss")) }
-    if page.json_at("next") == "null" { return found }
-    from = page.text_at("next")
-  }
+  read_pages<Entry>("/editions/1/entries?{query}").map(entry => entry.gloss)
 }
 
 test "an edition is searched by any of the features" with scenarios {
