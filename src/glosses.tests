@@ -5,31 +5,49 @@ import ./scenes {
   with_server,
 }
 
-// `v` is the misspelt variant, where only dora's example is pending. `chest` is bea's other sign of
-// agau, and `spelt_well` is dora's of agua.
-data Typo { team: Team, ana: Signer, v: Text, pending: Text, chest: Text, spelt_well: Text }
+// Each Text is a variant's id, apart from `pending`.
+data Typo {
+  team: Team,
+  ana: Signer,
+  bea: Signer,
+  carla: Signer,
+  misspelt: Text,       // agau (w, chin, tap)
+  pending: Text,        // dora's example of that, which is the only one that isn't approved
+  also_misspelt: Text,  // bea's agau (s, chest, circle)
+  spelt_well: Text,     // dora's agua (v, chin, tap)
+  madre: Text,          // established, as (b, chin, tap)
+}
 
-fn record_typo() -> Typo {
+// Bea and carla have approved examples of the misspelt variant, and ana has none.
+fn record_isolated_typo() -> Typo {
   team = hire_team()
   (ana, bea, carla) = (team.enroll("ana"), team.enroll("bea"), team.enroll("carla"))
   dora = team.enroll("dora")
-  slow = team.record(ana, "agau w chin tap", note: "slow")
-  team.approve(slow)
-  for signer in [bea, carla] { _ = team.publish(signer, "agau w chin tap") }
-  for signer in [ana, bea, carla] { _ = team.publish(signer, "madre b chin tap") }
   Typo {
+    misspelt: [bea, carla].map(signer => team.publish(signer, "agau w chin tap"))[0].variant,
+    pending: team.record(dora, "agau w chin tap", note: "quick").id,
+    also_misspelt: team.publish(bea, "agau s chest circle").variant,
+    spelt_well: team.publish(dora, "agua v chin tap").variant,
+    madre: [ana, bea, carla].map(signer => team.publish(signer, "madre b chin tap"))[0].variant,
     team,
     ana,
-    v: slow.variant,
-    pending: team.record(dora, "agau w chin tap").id,
-    chest: team.publish(bea, "agau s chest circle").variant,
-    spelt_well: team.publish(dora, "agua v chin tap").variant,
+    bea,
+    carla,
   }
 }
 
-fn Typo.correct(self) { expect correct_as(@team.editor, @v, "agua").status() == 204 }
+// Ana's example, which has the note "slow", establishes the misspelt variant.
+fn record_typo() -> Typo {
+  typo = record_isolated_typo()
+  typo.team.approve(typo.team.record(typo.ana, "agau w chin tap", note: "slow"))
+  typo
+}
 
-fn Typo.variant(self) -> Reply { @team.researcher.get("/variants/{@v}") }
+fn Typo.correct(self) {
+  expect correct_as(@team.editor, @misspelt, "agua").status() == 204
+}
+
+fn Typo.show(self, variant: Str) -> Reply { @team.researcher.get("/variants/{variant}") }
 
 fn Typo.queue(self, gloss: Str, review: Str = "pending") -> Text {
   @team.researcher.get("/variants?gloss={gloss}&review={review}").json_at("items")
@@ -38,7 +56,7 @@ fn Typo.queue(self, gloss: Str, review: Str = "pending") -> Text {
 test "a correction changes the gloss and nothing else, and outlasts a restart" with scenarios {
   with_server(() => {
     typo = record_typo()
-    (variant, own) = (typo.variant(), typo.ana.client.get("/me/observations").body)
+    (variant, own) = (typo.show(typo.misspelt), typo.ana.client.get("/me/observations").body)
     expect variant.int_at("observations.size") == 4
       and own.contains("agau")
       and own.contains("slow")
@@ -48,11 +66,12 @@ test "a correction changes the gloss and nothing else, and outlasts a restart" w
         kill()
         start([])
       } else {
-        expect correct_as(typo.team.editor, typo.v, " AGUA ").status() == 204
+        expect correct_as(typo.team.editor, typo.misspelt, " AGUA ").status() == 204
       }
 
-      expect typo.variant().body == variant.body.replace("agau", "agua")
-      expect typo.queue("agua") == `[{"id":"` + typo.v + `","gloss":"agua","observations":1}]`
+      expect typo.show(typo.misspelt).body == variant.body.replace("agau", "agua")
+      expect typo.queue("agua")
+        == `[{"id":"` + typo.misspelt + `","gloss":"agua","observations":1}]`
       expect typo.queue("agau") == "[]"
       expect typo.ana.client.get("/me/observations").body == own.replace("agau", "agua")
     }
@@ -68,7 +87,7 @@ test "a correction goes into the next edition" with scenarios {
     agua = anonymous().get("/editions/1/entries?gloss=agua")
     expect agua.int_at("items.0.established.size") == 1
       and agua.int_at("items.0.isolated.size") == 1
-    expect agua.text_at("items.0.established.0.id") == typo.v
+    expect agua.text_at("items.0.established.0.id") == typo.misspelt
     expect agua.int_at("items.0.established.0.signers") == 3
     expect agua.json_at("items.0.established.0.communities") == `["managua"]`
     expect agua.json_at("items.0.established.0.age_groups") == `["1980s"]`
@@ -77,7 +96,7 @@ test "a correction goes into the next edition" with scenarios {
     agau = anonymous().get("/editions/1/entries?gloss=agau")
     expect agau.int_at("items.0.established.size") == 0
       and agau.int_at("items.0.isolated.size") == 1
-    expect agau.text_at("items.0.isolated.0.id") == typo.chest
+    expect agau.text_at("items.0.isolated.0.id") == typo.also_misspelt
 
     found = anonymous().get("/editions/1/entries?handshape=w")
     expect found.int_at("items.size") == 1 and found.text_at("items.0.gloss") == "agua"
@@ -94,15 +113,16 @@ test "a corrected variant can be merged with those of its new gloss" with scenar
   with_server(() => {
     typo = record_typo()
     typo.correct()
-    similar = typo.team.researcher.get("/variants/{typo.v}/similar")
+    similar = typo.team.researcher.get("/variants/{typo.misspelt}/similar")
     expect similar.int_at("items.size") == 1
       and similar.text_at("items.0.variant") == typo.spelt_well
     expect similar.text_at("items.0.form.handshape") == "v"
     expect similar.text_at("items.0.differs_in") == "handshape"
 
-    expect merge_as(typo.team.editor, typo.v, typo.chest).status() == 409
-    expect merge_as(typo.team.editor, typo.v, typo.spelt_well).status() == 204
-    expect typo.variant().int_at("observations.size") == 5 and typo.variant().int_at("signers") == 4
+    expect merge_as(typo.team.editor, typo.misspelt, typo.also_misspelt).status() == 409
+    expect merge_as(typo.team.editor, typo.misspelt, typo.spelt_well).status() == 204
+    expect typo.show(typo.misspelt).int_at("observations.size") == 5
+      and typo.show(typo.misspelt).int_at("signers") == 4
   })
 }
 
@@ -112,7 +132,7 @@ test "the old spelling isn't remembered for later recordings" with scenarios {
     typo = record_typo()
     if is_released { _ = typo.team.release() }
     typo.correct()
-    expect typo.team.record(typo.ana, "agua w chin tap").variant == typo.v
+    expect typo.team.record(typo.ana, "agua w chin tap").variant == typo.misspelt
 
     again = typo.team.record(typo.ana, "agau w chin tap").variant
     shown = typo.team.researcher.get("/variants/{again}")
@@ -128,15 +148,17 @@ test "the old spelling isn't remembered for later recordings" with scenarios {
 test "a correction covers every form and every review" with scenarios {
   with_server(() => {
     typo = record_typo()
-    expect merge_as(typo.team.editor, typo.v, typo.chest).status() == 204
-    expect review_as(typo.team.editor, typo.v, "rejected", [typo.pending]).status() == 204
-    before = typo.variant()
+    expect merge_as(typo.team.editor, typo.misspelt, typo.also_misspelt).status() == 204
+    expect review_as(typo.team.editor, typo.misspelt, "rejected", [typo.pending]).status() == 204
+    before = typo.show(typo.misspelt)
     expect before.int_at("observations.size") == 5 and before.body.count("rejected") == 1
 
-    expect correct_as(typo.team.admin, typo.v, "agua").status() == 204
-    expect typo.variant().body == before.body.replace("agau", "agua")
-    expect typo.queue("agua", "approved").contains(typo.v + `","gloss":"agua","observations":4`)
-    expect typo.queue("agua", "rejected").contains(typo.v + `","gloss":"agua","observations":1`)
+    expect correct_as(typo.team.admin, typo.misspelt, "agua").status() == 204
+    expect typo.show(typo.misspelt).body == before.body.replace("agau", "agua")
+    expect typo.queue("agua", "approved")
+      .contains(typo.misspelt + `","gloss":"agua","observations":4`)
+    expect typo.queue("agua", "rejected")
+      .contains(typo.misspelt + `","gloss":"agua","observations":1`)
     for review in ["pending", "approved", "rejected"] { expect typo.queue("agau", review) == "[]" }
   })
 }
@@ -144,16 +166,16 @@ test "a correction covers every form and every review" with scenarios {
 test "a correction needs an editor, a gloss and a variant" with scenarios {
   with_server(() => {
     typo = record_typo()
-    expect correct_as(typo.team.researcher, typo.v, "agua").status() == 403
-    expect correct_as(typo.ana.client, typo.v, "agua").status() == 403
-    expect correct_as(anonymous(), typo.v, "agua").status() == 401
+    expect correct_as(typo.team.researcher, typo.misspelt, "agua").status() == 403
+    expect correct_as(typo.ana.client, typo.misspelt, "agua").status() == 403
+    expect correct_as(anonymous(), typo.misspelt, "agua").status() == 401
     for gloss in [" ", "a".repeat(121)] {
-      expect correct_as(typo.team.editor, typo.v, gloss).status() == 400
+      expect correct_as(typo.team.editor, typo.misspelt, gloss).status() == 400
     }
 
-    expect typo.team.editor.put("/variants/{typo.v}/gloss", `{}`).status() == 400
+    expect typo.team.editor.put("/variants/{typo.misspelt}/gloss", `{}`).status() == 400
     expect correct_as(typo.team.editor, "missing", "agua").status() == 404
-    expect typo.variant().text_at("gloss") == "agau"
+    expect typo.show(typo.misspelt).text_at("gloss") == "agau"
   })
 }
 
@@ -182,7 +204,7 @@ test "a released edition keeps its spelling, and a withdrawal still reaches it" 
     expect read_edition(1) == first
 
     second = read_edition(typo.team.release())
-    expect correct_as(typo.team.editor, typo.v, "zumo").status() == 204
+    expect correct_as(typo.team.editor, typo.misspelt, "zumo").status() == 204
     kill()
     start([])
     expect read_edition(1) == first and read_edition(2) == second
@@ -198,18 +220,18 @@ test "a correction is refused whole if the new gloss has one of its forms" with 
   with_server(() => {
     typo = record_typo()
     editor = typo.team.editor
-    expect merge_as(editor, typo.v, typo.chest).status() == 204
+    expect merge_as(editor, typo.misspelt, typo.also_misspelt).status() == 204
     twin = typo.team.record(typo.ana, "agua {form}")
     expect review_as(editor, twin.variant, review, [twin.id]).status() == 204
 
-    before = typo.variant().body
-    refused = correct_as(editor, typo.v, "agua")
+    before = typo.show(typo.misspelt).body
+    refused = correct_as(editor, typo.misspelt, "agua")
     expect refused.status() == 409 and refused.text_at("error") == "sign_exists"
-    expect typo.variant().body == before
+    expect typo.show(typo.misspelt).body == before
     expect editor.get("/variants/{twin.variant}").int_at("observations.size") == 1
 
     // The other form can still be corrected.
-    expect split_as(editor, typo.v, form).status() == 201
+    expect split_as(editor, typo.misspelt, form).status() == 201
     typo.correct()
   })
 }
@@ -233,36 +255,35 @@ test "a correction keeps to the quota of a gloss, and frees places in the old on
 
 // ## Joining a variant of the new gloss
 
-// Edition 1 is out. `t` is agau in the same form as `w`, and only dora's example of it is pending.
-data Twins { team: Team, ana: Signer, carla: Signer, w: Text, v: Text, t: Text, m: Text }
-
-fn record_twins() -> Twins {
-  team = hire_team()
-  (ana, bea, carla) = (team.enroll("ana"), team.enroll("bea"), team.enroll("carla"))
-  dora = team.enroll("dora")
-  w = [ana, bea].map(signer => team.publish(signer, "agua w chin tap"))[0].variant
-  v = team.publish(dora, "agua v chin tap").variant
-  t = [bea, carla].map(signer => team.publish(signer, "agau w chin tap"))[0].variant
-  _ = team.record(dora, "agau w chin tap", note: "slow")
-  m = [ana, bea, carla].map(signer => team.publish(signer, "madre b chin tap"))[0].variant
-  expect team.release() == 1
-  Twins { team, ana, carla, w, v, t, m }
+// Edition 1 is out. Also returns the misspelt variant's twin, which is ana's and bea's agua in the
+// same form. Neither of the two is established by itself.
+fn release_with_twin() -> (Typo, Text) {
+  typo = record_isolated_typo()
+  twin = [typo.ana, typo.bea].map(signer => typo.team.publish(signer, "agua w chin tap"))[0].variant
+  expect typo.team.release() == 1
+  (typo, twin)
 }
 
-fn Twins.correct(self, join: Str?) -> Reply { correct_as(@team.editor, @t, "agua", join) }
-fn Twins.show(self, variant: Str) -> Reply { @team.editor.get("/variants/{variant}") }
-fn Twins.show_all(self) -> List<Text> { [@w, @v, @t, @m].map(id => @show(id).body) }
+fn Typo.correct_joining(self, join: Str?) -> Reply {
+  correct_as(@team.editor, @misspelt, "agua", join)
+}
 
-// The refusal has to name just these variants.
-fn Twins.expect_clash(self, join: Str?, holders: [Text]) {
-  before = @show_all()
-  refused = @correct(join)
+fn Typo.variants(self, twin: Text) -> List<Text> {
+  [twin, @misspelt, @also_misspelt, @spelt_well, @madre]
+}
+
+fn Typo.show_all(self, twin: Text) -> List<Text> { @variants(twin).map(id => @show(id).body) }
+
+// The refusal has to name just the `holders`.
+fn Typo.expect_clash(self, twin: Text, join: Str?, holders: [Text]) {
+  before = @show_all(twin)
+  refused = @correct_joining(join)
   expect refused.status() == 409 and refused.text_at("error") == "sign_exists"
-  for id in [@w, @v, @t, @m] {
+  for id in @variants(twin) {
     expect refused.text_at("message").count(id) == if holders.has(id) { 1 } else { 0 }
   }
 
-  expect @show_all() == before
+  expect @show_all(twin) == before
 }
 
 fn observations_in(variant: Reply) -> List<Text> {
@@ -271,14 +292,14 @@ fn observations_in(variant: Reply) -> List<Text> {
 
 test "a correction joins the variant that already has its sign" with scenarios {
   with_server(() => {
-    twins = record_twins()
-    twins.expect_clash(none, [twins.w])
+    (typo, twin) = release_with_twin()
+    typo.expect_clash(twin, join: none, holders: [twin])
 
     first = read_edition(1)
-    held = observations_in(twins.show(twins.w)) + observations_in(twins.show(twins.t))
-    expect twins.correct(twins.w).status() == 204
-    expect twins.show(twins.t).status() == 404
-    joined = twins.show(twins.w)
+    held = observations_in(typo.show(twin)) + observations_in(typo.show(typo.misspelt))
+    expect typo.correct_joining(twin).status() == 204
+    expect typo.show(typo.misspelt).status() == 404
+    joined = typo.show(twin)
     expect held.size == 5 and observations_in(joined).sorted() == held.sorted()
     expect joined.int_at("signers") == 4 and joined.body.count("pending") == 1
 
@@ -288,66 +309,69 @@ test "a correction joins the variant that already has its sign" with scenarios {
       expect entry.int_at("items.0.isolated.0.signers") == 2
     }
 
-    expect twins.team.release() == 2
-    expect anonymous().get("/editions/2/entries?gloss=agau").json_at("items") == "[]"
+    expect typo.team.release() == 2
+    unjoined = anonymous().get("/editions/2/entries?gloss=agau")
+    expect unjoined.json_at("items.0.established") == "[]"
+    expect unjoined.int_at("items.0.isolated.size") == 1
+    expect unjoined.text_at("items.0.isolated.0.id") == typo.also_misspelt
     agua = anonymous().get("/editions/2/entries?gloss=agua")
-    expect agua.text_at("items.0.established.0.id") == twins.w
+    expect agua.text_at("items.0.established.0.id") == twin
     expect agua.int_at("items.0.established.0.examples.size") == 4
     expect agua.int_at("items.0.established.0.signers") == 3
     expect agua.json_at("items.0.established.0.communities") == `["managua"]`
     expect agua.json_at("items.0.established.0.age_groups") == `["1980s"]`
 
-    expect twins.carla.client.delete("/me/consent").status() == 204
+    expect typo.carla.client.delete("/me/consent").status() == 204
     left = anonymous().get("/editions/2/entries?gloss=agua&handshape=w")
-    expect left.text_at("items.0.isolated.0.id") == twins.w
+    expect left.text_at("items.0.isolated.0.id") == twin
     expect left.int_at("items.0.isolated.0.signers") == 2
-    agau = anonymous().get("/editions/1/entries?gloss=agau")
+    agau = anonymous().get("/editions/1/entries?gloss=agau&handshape=w")
     expect agau.int_at("items.0.isolated.0.examples.size") == 1
   })
 }
 
 test "a correction is refused while a third variant has one of its forms" with scenarios {
   with_server(() => {
-    twins = record_twins()
-    second_form = twins.team.record(twins.ana, "agau v chin tap").variant
-    expect merge_as(twins.team.editor, twins.t, second_form).status() == 204
-    twins.expect_clash(none, [twins.w, twins.v])
-    twins.expect_clash(twins.w, [twins.v])
+    (typo, twin) = release_with_twin()
+    second_form = typo.team.record(typo.ana, "agau v chin tap").variant
+    expect merge_as(typo.team.editor, typo.misspelt, second_form).status() == 204
+    typo.expect_clash(twin, join: none, holders: [twin, typo.spelt_well])
+    typo.expect_clash(twin, join: twin, holders: [typo.spelt_well])
 
-    expect merge_as(twins.team.editor, twins.w, twins.v).status() == 204
-    expect twins.correct(twins.w).status() == 204
-    expect twins.show(twins.w).int_at("observations.size") == 7
+    expect merge_as(typo.team.editor, twin, typo.spelt_well).status() == 204
+    expect typo.correct_joining(twin).status() == 204
+    expect typo.show(twin).int_at("observations.size") == 7
   })
 }
 
 test "a correction joins only another variant of its new gloss, for an editor" with scenarios {
   with_server(() => {
-    twins = record_twins()
-    before = twins.show_all()
+    (typo, twin) = release_with_twin()
+    before = typo.show_all(twin)
     for unknown in ["missing", "", "x".repeat(60_000)] {
-      expect twins.correct(unknown).status() == 404
+      expect typo.correct_joining(unknown).status() == 404
     }
 
-    expect twins.correct(twins.t).status() == 400
-    other_gloss = twins.correct(twins.m)
+    expect typo.correct_joining(typo.misspelt).status() == 400
+    other_gloss = typo.correct_joining(typo.madre)
     expect other_gloss.status() == 409 and other_gloss.text_at("error") == "different_gloss"
-    twins.expect_clash(twins.v, [twins.w])
-    expect correct_as(twins.team.researcher, twins.t, "agua", twins.w).status() == 403
-    expect twins.show_all() == before
+    typo.expect_clash(twin, join: typo.spelt_well, holders: [twin])
+    expect correct_as(typo.team.researcher, typo.misspelt, "agua", twin).status() == 403
+    expect typo.show_all(twin) == before
   })
 }
 
-// `v` has the gloss already, and `m` has yet to get it.
+// One of these has the gloss already, and the other has yet to get it.
 test "a correction may join a variant that it shares no form with" with scenarios {
   with_server(() => {
-    twins = record_twins()
-    for id in [twins.v, twins.m] {
-      expect correct_as(twins.team.editor, id, " AGUA", twins.w).status() == 204
-      expect twins.show(id).status() == 404
+    (typo, twin) = release_with_twin()
+    for id in [typo.spelt_well, typo.madre] {
+      expect correct_as(typo.team.editor, id, " AGUA", twin).status() == 204
+      expect typo.show(id).status() == 404
     }
 
-    expect twins.show(twins.w).int_at("observations.size") == 6
-    expect twins.team.record(twins.ana, "agua b chin tap").variant == twins.w
+    expect typo.show(twin).int_at("observations.size") == 6
+    expect typo.team.record(typo.ana, "agua b chin tap").variant == twin
   })
 }
 
@@ -376,7 +400,7 @@ test "a correction that races a recording, a release and a withdrawal is whole" 
     (team, eva) = (typo.team, typo.team.enroll("eva"))
     gloss = each("agau", "agua")
     replies = simulate(only: [], () => tasks.map_index(4, task => match task {
-      0 => correct_as(team.editor, typo.v, "agua")
+      0 => correct_as(team.editor, typo.misspelt, "agua")
       1 => observe(team.researcher, eva.id, "{gloss} w chin tap")
       2 => team.admin.post("/editions", `{"title":"First"}`)
       else => typo.ana.client.delete("/me/consent")
@@ -386,11 +410,11 @@ test "a correction that races a recording, a release and a withdrawal is whole" 
 
     // If Eva's agua came first, it's another variant of that sign. If her agau came second, it's
     // new.
-    has_joined = replies[1].text_at("variant") == typo.v
+    has_joined = replies[1].text_at("variant") == typo.misspelt
     is_refused = gloss == "agua" and not has_joined
     expect replies[0].status() == if is_refused { 409 } else { 204 }
-    expect typo.variant().text_at("gloss") == if is_refused { "agau" } else { "agua" }
-    expect typo.variant().int_at("observations.size") == if has_joined { 4 } else { 3 }
+    expect typo.show(typo.misspelt).text_at("gloss") == if is_refused { "agau" } else { "agua" }
+    expect typo.show(typo.misspelt).int_at("observations.size") == if has_joined { 4 } else { 3 }
     expect eva.client.get("/me/observations").text_at("items.0.gloss")
       == if has_joined { "agua" } else { gloss }
 
