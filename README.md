@@ -169,7 +169,7 @@ That doesn't prove that a signer can't be identified:
 - That there's always room to log in and withdraw, and that a reader gets 200 or 503. test/room_to_withdraw.stet and test/crowd.stet fill the built server at `256M`, and then have every signer withdraw. src/idempotency.tests checks that no request makes the store grow when a contributor repeats it.
 - That a demotion applies at once and survives a restart, that admins who demote each other at once leave an admin, and that `GET /roles` lists all the staff and nobody else.
 - That the last admin can't delete their account, even in a race. That's also checked as each change is saved.
-- The spelling of terms, the merge suggestions and the quotas. test/run.stet runs the built server at those quotas.
+- The spelling of terms, the merge suggestions and the quotas. test/quotas.stet runs the built server at those quotas.
 
 The scripts in slow/ try larger stores, readers and floods of requests. Each takes about a minute, so `stet test` leaves them out. To run one:
 

@@ -3,21 +3,21 @@
 import tasks
 import web
 import /test/support/api { check, status_of }
-import /test/support/study { credentials, gloss_count, lanes }
+import /test/support/live_server { credentials, gloss_count, lanes }
 
 // With their sessions, this many would take half of the limit.
 const too_many = 12_000
 
 fn main() {
-  study.run("256M", trial => {
-    (ana, others) = (trial.enroll("ana"), trial.enroll_others(60))
-    trial.publish(:short, _ => [ana.id])
-    trial.release()
+  live_server.run("256M", server => {
+    (ana, others) = (server.enroll("ana"), server.enroll_others(60))
+    server.publish(:short, _ => [ana.id])
+    server.release()
 
     tasks.each_index(lanes, lane => {
       for at in lane..too_many by lanes {
         stranger = web.Client {
-          ..trial.reader,
+          ..server.reader,
           headers: [("x-forwarded-for", "8.8.{at / 256}.{at % 256}")],
         }
 
@@ -32,9 +32,9 @@ fn main() {
       panic("expected that joining stops")
     })
 
-    held = gloss_count + trial.record_until_full(others, :short).size
+    held = gloss_count + server.record_until_full(others, :short).size
     check(held >= 60_000, "there's room for 60,000 observations")
-    trial.withdraw(ana)
-    check(trial.count_examples() == 0, "the edition is empty")
+    server.withdraw(ana)
+    check(server.count_examples() == 0, "the edition is empty")
   })
 }

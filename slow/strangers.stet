@@ -2,32 +2,32 @@
 // has to be able to go on recording, reading and withdrawing.
 import tasks
 import /test/support/api { check, check_status, status_of }
-import /test/support/study
+import /test/support/live_server
 
 fn repeat_with_new_keys(method: Str) {
-  study.run("512M", trial => {
-    (ana, others) = (trial.enroll("ana"), trial.enroll_others(60))
-    trial.publish_with(ana, others, per_gloss: 11, :short)
-    researcher = trial.hire("researcher")
+  live_server.run("512M", server => {
+    (ana, others) = (server.enroll("ana"), server.enroll_others(60))
+    server.publish_with(ana, others, per_gloss: 11, :short)
+    researcher = server.hire("researcher")
 
     tasks.each_index(12, at => {
-      stranger = trial.join("stranger{at}").client
+      stranger = server.join("stranger{at}").client
       for sent in 0..100_000 {
         if status_of(stranger, method, "/me/consent", key: "key{sent}") != 204 { break }
       }
     })
 
-    signer = trial.enroll("newcomer")
+    signer = server.enroll("newcomer")
     for _ in 0..2 {
       path: Url = "/signers/{signer.id}/observations"
-      status = status_of(researcher, "POST", path, study.observation(0, :short), key: "k")
+      status = status_of(researcher, "POST", path, live_server.observation(0, :short), key: "k")
       check_status(status, 201, "a recording")
     }
 
     check(api.count(signer.client, from => "/me/observations?from={from}") == 1, "it's saved once")
-    check_status(status_of(trial.reader, "GET", "/editions/1/inventory"), 200, "the inventory")
-    trial.withdraw(ana)
-    check(trial.count_examples() == 110_000, "just the others' examples are left")
+    check_status(status_of(server.reader, "GET", "/editions/1/inventory"), 200, "the inventory")
+    server.withdraw(ana)
+    check(server.count_examples() == 110_000, "just the others' examples are left")
   })
 }
 

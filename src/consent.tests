@@ -1,7 +1,7 @@
 import server/scenarios { anonymous, count_files_containing, day, kill, start, wait }
 import ./scenes {
-  Study, consenting, hire_team, log_in, note_profile, observe, publish_study, sign_up, with_server,
-  withdraw_as,
+  ThreeSigners, consenting, hire_team, log_in, note_profile, observe, publish_three_signers,
+  sign_up, with_server, withdraw_as,
 }
 
 test "consent is given and withdrawn, and survives a crash" with scenarios {
@@ -88,7 +88,7 @@ test "what's withdrawn is erased from the server's files within a day" with scen
 
 test "an editor lists a signer's examples just as the signer does" with scenarios {
   with_server(() => {
-    Study { team, ana, bea, .. } = publish_study()
+    ThreeSigners { team, ana, bea, .. } = publish_three_signers()
     path = "/signers/{ana.id}/observations"
     expect team.editor.get(path).int_at("items.size") == 2
     expect team.editor.get(path).body == ana.client.get("/me/observations").body
@@ -126,7 +126,7 @@ test "an editor can't tell an unknown id from an account that doesn't consent" w
   })
 }
 
-fn Study.expect_ana_gone(self) {
+fn ThreeSigners.expect_ana_gone(self) {
   entries = anonymous().get("/editions/1/entries")
   expect entries.int_at("items.size") == 1 and entries.json_at("items.0.established") == "[]"
   expect entries.int_at("items.0.isolated.0.signers") == 2
@@ -145,19 +145,19 @@ fn Study.expect_ana_gone(self) {
 
 test "an editor withdraws for a signer, and that survives a crash" with scenarios {
   with_server(() => {
-    study = publish_study()
-    expect withdraw_as(study.team.editor, study.ana.id, "ana").status() == 204
-    study.expect_ana_gone()
+    three = publish_three_signers()
+    expect withdraw_as(three.team.editor, three.ana.id, "ana").status() == 204
+    three.expect_ana_gone()
 
     kill()
     start([])
-    study.expect_ana_gone()
+    three.expect_ana_gone()
   })
 }
 
 test "a withdrawal for a signer takes an editor, and that signer's exact name" with scenarios {
   with_server(() => {
-    Study { team, ana, bea, .. } = publish_study()
+    ThreeSigners { team, ana, bea, .. } = publish_three_signers()
     paths = ["/editions/1/entries", "/signers", "/variants"]
     shown = paths.map(path => team.editor.get(path).body)
 
@@ -195,7 +195,7 @@ test "an editor can withdraw for anyone who could join, by the name that's liste
 
 test "an editor's withdrawal frees the participant code, and leaves the account" with scenarios {
   with_server(() => {
-    Study { team, ana, .. } = publish_study()
+    ThreeSigners { team, ana, .. } = publish_three_signers()
     expect withdraw_as(team.editor, ana.id, "ana").status() == 204
     again = consenting("ana2")
     expect note_profile(team.researcher, again.id, "p01", "managua", "1980s").status() == 204

@@ -1,8 +1,8 @@
 import json
 import server/scenarios { anonymous }
 import ./scenes {
-  Study, Trial, correct_as, hire_team, merge_as, note_profile, publish_study, publish_trial,
-  review_as, split_as, with_server,
+  ThreeSigners, SixSigners, correct_as, hire_team, merge_as, note_profile, publish_three_signers,
+  publish_six_signers, review_as, split_as, with_server,
 }
 
 fn water_in(edition: Int) -> scenarios.Reply {
@@ -106,7 +106,7 @@ test "an editor may ask for more signers, but not for fewer" with scenarios {
 
 test "a title may have 200 bytes, and an edition may ask for 1,000 signers" with scenarios {
   with_server(() => {
-    Study { team, .. } = publish_study()
+    ThreeSigners { team, .. } = publish_three_signers()
     longest = "ñ".repeat(100)
     refused: List<(Text, Int)> = [(" ", 3), (longest + "x", 3), ("Strict", 1_001)]
     for (title, min_signers) in refused {
@@ -128,7 +128,7 @@ test "a title may have 200 bytes, and an edition may ask for 1,000 signers" with
 
 test "a release between pages doesn't disturb the list of editions" with scenarios {
   with_server(() => {
-    Study { team, .. } = publish_study()
+    ThreeSigners { team, .. } = publish_three_signers()
     expect team.release() == 2 and team.release() == 3
     first = anonymous().get("/editions?limit=2")
     expect first.int_at("items.size") == 2
@@ -143,7 +143,7 @@ test "a release between pages doesn't disturb the list of editions" with scenari
 
 test "only removing an example takes a name in its gloss out of an edition" with scenarios {
   with_server(() => {
-    Study { team, ana, bea, .. } = publish_study()
+    ThreeSigners { team, ana, bea, .. } = publish_three_signers()
     form = scenes.form_json(["b", "chest", "tap"])
     body = json.object().put("gloss", "Seña de Ana").object("form", form).finish()
     recorded = team.researcher.post("/signers/{ana.id}/observations", body)
@@ -166,7 +166,7 @@ test "only removing an example takes a name in its gloss out of an edition" with
 
 test "a variant lists its confirmed signs, and a merge doesn't pool them" with scenarios {
   with_server(() => {
-    _ = publish_trial()
+    _ = publish_six_signers()
     cheek = `{"form":{"handshape":"w","location":"cheek","movement":"tap"},"signers":3,`
       + `"communities":["león"],"age_groups":["1990s"]}`
     chin = `{"form":{"handshape":"w","location":"chin","movement":"tap"},"signers":3,`
@@ -187,7 +187,7 @@ test "a variant lists its confirmed signs, and a merge doesn't pool them" with s
 
 test "a variant's headline is the form with the most signers" with scenarios {
   with_server(() => {
-    Trial { team, signers } = publish_trial()
+    SixSigners { team, signers } = publish_six_signers()
     _ = team.publish(signers[3], "vino w chin tap")
     shown = anonymous().get("/editions/{team.release()}/entries?gloss=vino")
     expect shown.text_at("items.0.established.0.forms.0.form.location") == "chin"

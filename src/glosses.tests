@@ -1,8 +1,8 @@
 import tasks
 import server/scenarios { Reply, anonymous, kill, start }
 import ./scenes {
-  Recorded, Signer, Team, correct_as, fill, hire_team, merge_as, observe, review_as, split_as,
-  with_server,
+  Recorded, Signer, Team, ThreeSigners, correct_as, fill, hire_team, merge_as, observe,
+  publish_three_signers, review_as, split_as, with_server,
 }
 
 // Each Text is a variant's id, apart from `pending`.
@@ -377,7 +377,7 @@ test "a correction may join a variant that it shares no form with" with scenario
 
 test "a repeat of a joining correction gets the same answer only with its key" with scenarios {
   with_server(() => {
-    scenes.Study { team, ana, .. } = scenes.publish_study()
+    ThreeSigners { team, ana, .. } = publish_three_signers()
     agua = team.editor.get("/variants?review=approved").text_at("items.0.id")
     agau = team.record(ana, "agau w chin tap").variant
     retrying = team.editor.with_header("idempotency-key", "k")

@@ -1,5 +1,5 @@
 import server/scenarios { anonymous, kill, start }
-import ./scenes { Trial, note_profile, publish_trial, read_pages, with_server }
+import ./scenes { SixSigners, note_profile, publish_six_signers, read_pages, with_server }
 
 fn listed(query: Str = "", edition: Int = 1, from: Str = "") -> List<Text> {
   items = read_pages<Item>("/editions/{edition}/inventory?{query}", from)
@@ -8,7 +8,7 @@ fn listed(query: Str = "", edition: Int = 1, from: Str = "") -> List<Text> {
 
 test "the inventory counts each value's signs and pairs" with scenarios {
   with_server(() => {
-    _ = publish_trial()
+    _ = publish_six_signers()
     for query in ["", "limit=1", "kind="] {
       expect listed(query) == [
         "handshape b 1 2",
@@ -36,7 +36,7 @@ test "the inventory counts each value's signs and pairs" with scenarios {
 test "a withdrawal takes values from the inventory, even the one that a page ended on"
     with scenarios {
   with_server(() => {
-    Trial { signers, .. } = publish_trial()
+    SixSigners { signers, .. } = publish_six_signers()
     (after_b, after_w) = (
       anonymous().get("/editions/1/inventory?limit=1").text_at("next"),
       anonymous().get("/editions/1/inventory?limit=2").text_at("next"),
@@ -60,7 +60,7 @@ test "a withdrawal takes values from the inventory, even the one that a page end
 
 test "a corrected profile takes a label from the inventory" with scenarios {
   with_server(() => {
-    Trial { team, signers } = publish_trial()
+    SixSigners { team, signers } = publish_six_signers()
     expect note_profile(team.editor, signers[5].id, "code of flor", "managua", "1990s").status()
       == 204
     expect listed("kind=community") == ["community managua 3 2"]
@@ -69,7 +69,7 @@ test "a corrected profile takes a label from the inventory" with scenarios {
 
 test "a stricter edition's inventory has only what it confirms" with scenarios {
   with_server(() => {
-    Trial { team, signers } = publish_trial()
+    SixSigners { team, signers } = publish_six_signers()
     for signer in signers[3..] { _ = team.publish(signer, "sol b chin circle") }
     expect team.release() == 2
     expect team.editor.post("/editions", `{"title":"Strict","min_signers":4}`).status() == 201

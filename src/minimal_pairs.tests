@@ -1,5 +1,5 @@
 import server/scenarios { anonymous, kill, start }
-import ./scenes { Trial, note_profile, publish_trial, read_pages, with_server }
+import ./scenes { SixSigners, note_profile, publish_six_signers, read_pages, with_server }
 
 fn Side.words(self) -> Text {
   "{@gloss} {@form.handshape} {@form.location} {@form.movement} ({@signers})"
@@ -19,7 +19,7 @@ const third = "madre b chin tap (3), vino w chin tap (3): handshape [managua 198
 
 test "an edition's minimal pairs are listed in order, and can be filtered" with scenarios {
   with_server(() => {
-    _ = publish_trial()
+    _ = publish_six_signers()
     for query in ["", "limit=1", "gloss=&differs_in="] {
       expect listed(query) == [first, second, third]
     }
@@ -40,7 +40,7 @@ test "an edition's minimal pairs are listed in order, and can be filtered" with 
 
 test "a withdrawal between pages takes its pairs, and the rest go on" with scenarios {
   with_server(() => {
-    Trial { signers, .. } = publish_trial()
+    SixSigners { signers, .. } = publish_six_signers()
     from = anonymous().get("/editions/1/minimal-pairs?limit=1").text_at("next")
     expect signers[2].client.delete("/me/consent").status() == 204
     left = "agua w chin tap (5), vino w cheek tap (3): location [león 1990s]"
@@ -57,7 +57,7 @@ test "a withdrawal between pages takes its pairs, and the rest go on" with scena
 
 test "a corrected profile takes a pair's label, and leaves the pair" with scenarios {
   with_server(() => {
-    Trial { team, signers } = publish_trial()
+    SixSigners { team, signers } = publish_six_signers()
     expect note_profile(team.editor, signers[5].id, "code of flor", "managua", "1990s").status()
       == 204
     expect listed() == [first, second.replace("león ", ""), third]
@@ -67,7 +67,7 @@ test "a corrected profile takes a pair's label, and leaves the pair" with scenar
 
 test "each edition has its own pairs, by its own threshold" with scenarios {
   with_server(() => {
-    Trial { team, signers } = publish_trial()
+    SixSigners { team, signers } = publish_six_signers()
     for signer in signers[3..] { _ = team.publish(signer, "sol b chin circle") }
     expect team.release() == 2
     expect team.editor.post("/editions", `{"title":"Strict","min_signers":4}`).status() == 201

@@ -1,6 +1,7 @@
 import server/scenarios { anonymous, served_routes }
 import ./scenes {
-  Trial, hire_team, note_profile, observe, publish_study, publish_trial, with_server,
+  SixSigners, hire_team, note_profile, observe, publish_three_signers, publish_six_signers,
+  with_server,
 }
 
 fn expect_refused(reply: scenarios.Reply, name: Str) {
@@ -32,7 +33,7 @@ test "a misspelt filter is refused by name" with scenarios {
 
 test "a repeated or blank filter is refused, and an empty one filters nothing" with scenarios {
   with_server(() => {
-    _ = publish_study()
+    _ = publish_three_signers()
     entries = "/editions/1/entries"
     expect_refused(anonymous().get("{entries}?community=leon&community=managua"), "community")
     expect_refused(anonymous().get("{entries}?comunity="), "comunity")
@@ -55,7 +56,7 @@ test "no list ignores anything in its query" with scenarios {
     "review", "limit", "Gloss", "gloss[]", "comunity", "región", "number", "id",
   ]
   with_server(() => {
-    Trial { team, signers } = publish_trial()
+    SixSigners { team, signers } = publish_six_signers()
     variant = team.record(signers[0], "agua y chin tap").variant
     admin = team.admin.get("/me").text_at("id")
     expect team.admin.put("/me/consent", "").status() == 204

@@ -1,5 +1,7 @@
 import server/scenarios { anonymous }
-import ./scenes { Study, consenting, fill, hire_team, observe, publish_study, with_server }
+import ./scenes {
+  ThreeSigners, consenting, fill, hire_team, observe, publish_three_signers, with_server,
+}
 
 test "observations of the same sign are clustered, and no others are" with scenarios {
   with_server(() => {
@@ -28,7 +30,7 @@ test "only a researcher records, and only a consenting signer with a profile" wi
 
 test "a note of up to 1,000 bytes is published exactly as it was sent" with scenarios {
   with_server(() => {
-    Study { team, ana, .. } = publish_study()
+    ThreeSigners { team, ana, .. } = publish_three_signers()
     longest = "ñ".repeat(500)
     refused = observe(team.researcher, ana.id, "sol b chest circle", note: longest + "x")
     expect refused.status() == 400 and refused.text_at("field") == "note"

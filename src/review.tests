@@ -1,5 +1,5 @@
 import server/scenarios { anonymous }
-import ./scenes { Study, hire_team, publish_study, review_as, with_server }
+import ./scenes { ThreeSigners, hire_team, publish_three_signers, review_as, with_server }
 
 test "an editor decides only on the observations that they name" with scenarios {
   with_server(() => {
@@ -39,7 +39,7 @@ test "a decision that names a withdrawn observation changes nothing" with scenar
 
 test "an example that's sent back to pending leaves only the later editions" with scenarios {
   with_server(() => {
-    Study { team, carla, .. } = publish_study()
+    ThreeSigners { team, carla, .. } = publish_three_signers()
     variant = team.editor.get("/variants?review=approved").text_at("items.0.id")
     id = carla.client.get("/me/observations").text_at("items.0.id")
     expect review_as(team.editor, variant, "pending", [id, id]).status() == 204

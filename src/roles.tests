@@ -2,7 +2,9 @@ import json
 import tasks
 import server/members
 import server/scenarios { TestClient, anonymous, kill, start }
-import ./scenes { Study, log_in, pages_of, publish_study, set_role, sign_up, with_server }
+import ./scenes {
+  ThreeSigners, log_in, pages_of, publish_three_signers, set_role, sign_up, with_server,
+}
 import ./state { database }
 
 data Listed is json.Json { name: Text, role: Text }
@@ -16,7 +18,7 @@ fn list_roles(admin: TestClient, limit: Int = 50) -> List<Text> {
 
 test "only an admin lists the roles, and no contributor is listed" with scenarios {
   with_server(() => {
-    Study { team, ana, .. } = publish_study()
+    ThreeSigners { team, ana, .. } = publish_three_signers()
     expect set_role(team.admin, "bea", "admin").status() == 204
     for limit in [1, 3, 50] {
       expect list_roles(team.admin, limit)
@@ -34,7 +36,7 @@ test "only an admin lists the roles, and no contributor is listed" with scenario
 
 test "the list of roles goes on after a member who has since left" with scenarios {
   with_server(() => {
-    Study { team, .. } = publish_study()
+    ThreeSigners { team, .. } = publish_three_signers()
     from = team.admin.get("/roles?limit=2").text_at("next")
     expect team.researcher.delete("/me").status() == 204
     rest = team.admin.get("/roles?from={from}")
@@ -44,7 +46,7 @@ test "the list of roles goes on after a member who has since left" with scenario
 
 test "a demoted admin's token loses its role at once, and their examples stay" with scenarios {
   with_server(() => {
-    Study { team, bea, .. } = publish_study()
+    ThreeSigners { team, bea, .. } = publish_three_signers()
     expect set_role(team.admin, "bea", "admin").status() == 204
     as_admin = log_in("bea")
     expect as_admin.get("/signers").status() == 200
@@ -135,7 +137,7 @@ fn expect_last_admin(client: TestClient) {
 
 test "the last admin can withdraw consent, but can't delete their account" with scenarios {
   with_server(() => {
-    Study { team, bea, .. } = publish_study()
+    ThreeSigners { team, bea, .. } = publish_three_signers()
     expect team.admin.put("/me/consent", "").status() == 204
     expect_last_admin(team.admin)
     expect team.admin.get("/me").json_at("consented_at") != "null"

@@ -120,11 +120,11 @@ pub fn Team.release(self) -> Int {
   @editor.post("/editions", `{"title":"Diccionario"}`).int_at("number")
 }
 
-pub data Study { team: Team, ana: Signer, bea: Signer, carla: Signer }
+pub data ThreeSigners { team: Team, ana: Signer, bea: Signer, carla: Signer }
 
 // Edition 1 is out, where these three establish "agua" and both of its labels, with nobody to
 // spare. Ana also has a pending example of "casa".
-pub fn publish_study() -> Study {
+pub fn publish_three_signers() -> ThreeSigners {
   team = hire_team()
   signers = [("ana", "p01"), ("bea", "p02"), ("carla", "p03")].map(((name, code)) => {
     signer = consenting(name)
@@ -135,14 +135,14 @@ pub fn publish_study() -> Study {
 
   _ = team.record(signers[0], "casa b chest touch")
   expect team.release() == 1
-  Study { team, ana: signers[0], bea: signers[1], carla: signers[2] }
+  ThreeSigners { team, ana: signers[0], bea: signers[1], carla: signers[2] }
 }
 
-pub data Trial { team: Team, signers: List<Signer> }
+pub data SixSigners { team: Team, signers: List<Signer> }
 
 // Edition 1 is out, where agua, madre and two forms of vino are confirmed. Ana, bea and carla are
 // of Managua and the 1980s, and dora, eva and flor of León and the 1990s.
-pub fn publish_trial() -> Trial {
+pub fn publish_six_signers() -> SixSigners {
   team = hire_team()
   signers = ["ana", "bea", "carla"].map(name => team.enroll(name))
     + ["dora", "eva", "flor"].map(name => team.enroll(name, community: "león", age: "1990s"))
@@ -161,7 +161,7 @@ pub fn publish_trial() -> Trial {
   expect merge_as(team.editor, variants[2], variants[3]).status() == 204
   expect merge_as(team.editor, variants[5], variants[6]).status() == 204
   expect team.release() == 1
-  Trial { team, signers }
+  SixSigners { team, signers }
 }
 
 // Follows a list's cursors to its end, and returns each page's items. `path` has to end in a query,

@@ -2,13 +2,13 @@
 // crowd of readers at every large list.
 import ./support/api { check, longest }
 import ./support/readers { while_reading }
-import ./support/study
+import ./support/live_server
 
 fn main() {
-  study.run("256M", trial => {
-    (ana, others) = (trial.enroll("ana"), trial.enroll_others(20))
-    trial.publish_with(ana, others, per_gloss: 1, :long)
-    _ = trial.record_until_full(others, :long)
+  live_server.run("256M", server => {
+    (ana, others) = (server.enroll("ana"), server.enroll_others(20))
+    server.publish_with(ana, others, per_gloss: 1, :long)
+    _ = server.record_until_full(others, :long)
     (handshape, location, movement) = (longest("h0"), longest("l0"), longest("m0"))
     lists: List<Url> = [
       "/editions",
@@ -20,9 +20,9 @@ fn main() {
       "/variants?limit=200",
     ]
 
-    while_reading(trial.staff, lists.flat_map(path => List.filled(16, path)), stalled: 200, () => {
-      for signer in [ana] + others { trial.withdraw(signer) }
-      check(trial.count_examples() == 0, "the edition is empty")
+    while_reading(server.staff, lists.flat_map(path => List.filled(16, path)), stalled: 200, () => {
+      for signer in [ana] + others { server.withdraw(signer) }
+      check(server.count_examples() == 0, "the edition is empty")
     })
   })
 }

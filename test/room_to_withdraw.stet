@@ -3,7 +3,7 @@
 import json
 import tasks
 import ./support/api { approval, check, longest, status_of }
-import ./support/study { Length, lanes }
+import ./support/live_server { Length, lanes }
 
 // Sends up to `count` requests, and stops once the server is full.
 fn send_until_full<E: Copy>(count: Int, send: concurrent fn(Int) -> Int fails E) {
@@ -17,33 +17,33 @@ fn send_until_full<E: Copy>(count: Int, send: concurrent fn(Int) -> Int fails E)
 }
 
 fn fill_and_withdraw(length: Length) {
-  study.run("256M", trial => {
-    (ana, others) = (trial.enroll("ana"), trial.enroll_others(60))
-    trial.publish(length, _ => [ana.id])
-    recorded = trial.record_until_full(others, length)
+  live_server.run("256M", server => {
+    (ana, others) = (server.enroll("ana"), server.enroll_others(60))
+    server.publish(length, _ => [ana.id])
+    recorded = server.record_until_full(others, length)
 
     // An observation takes more room once it's approved, and again with each old spelling.
     send_until_full(recorded.size, at => {
       path: Url = "/variants/{recorded[at].variant}/review"
-      status_of(trial.staff, "POST", path, approval([recorded[at].id]))
+      status_of(server.staff, "POST", path, approval([recorded[at].id]))
     })
 
-    _ = status_of(trial.staff, "POST", "/editions", `{"title":"Full"}`)
+    _ = status_of(server.staff, "POST", "/editions", `{"title":"Full"}`)
     send_until_full(recorded.size, at => {
       variant = recorded[at].variant
       body = json.object().put("gloss", longest(variant)).finish()
-      status_of(trial.staff, "PUT", "/variants/{variant}/gloss", body)
+      status_of(server.staff, "PUT", "/variants/{variant}/gloss", body)
     })
 
     // Each idempotency key is stored, even for a write that changes nothing.
     send_until_full(100_000, at => {
-      status_of(trial.staff, "PUT", "/signers/{ana.id}", ana.profile(), key: "key{at}")
+      status_of(server.staff, "PUT", "/signers/{ana.id}", ana.profile(), key: "key{at}")
     })
 
     everyone = [ana] + others
-    tasks.each_index(everyone.size, at => trial.withdraw(everyone[at]))
+    tasks.each_index(everyone.size, at => server.withdraw(everyone[at]))
     for review in ["pending", "approved"] {
-      left = api.count(trial.staff, from => "/variants?review={review}&from={from}")
+      left = api.count(server.staff, from => "/variants?review={review}&from={from}")
       check(left == 0, "no observation is left")
     }
   })

@@ -1,4 +1,4 @@
-// A large study on the built server, which has a limit on its memory.
+// The built server, as a script runs it and fills it.
 import exec
 import io
 import json
@@ -15,8 +15,8 @@ pub type Length = short | long
 
 pub data Person { name: Text, id: Text, client: web.Client }
 
-pub type Study {
-  server: exec.Child,
+pub type LiveServer {
+  process: exec.Child,
   memory: Setting,
   url: Url,
   pub reader: web.Client,
@@ -36,34 +36,34 @@ pub fn credentials(name: Str) -> Text {
 }
 
 // Runs `steps` on a new server.
-pub fn run<E>(memory: Setting, steps: fn(edit Study) fails E) {
+pub fn run<E>(memory: Setting, steps: fn(edit LiveServer) fails E) {
   url = settings.url("URL") else panic("URL isn't set")
-  server = start_server(memory)
+  process = start_server(memory)
   reader = web.Client { site: web.site(url), timeout: 60s }
-  var study = Study { server, memory, url, reader: copy reader, staff: copy reader }
+  var server = LiveServer { process, memory, url, reader: copy reader, staff: copy reader }
 
   // The store lets an admin's small changes through when it's full, so an editor does the work.
-  study.staff = study.hire("editor")
-  steps(edit study)
-  _ = exec.stop(study.server, :kill, 0s)
+  server.staff = server.hire("editor")
+  steps(edit server)
+  _ = exec.stop(server.process, :kill, 0s)
   io.remove_tree("data")
 }
 
-pub fn Study.restart(edit self) {
-  _ = exec.stop(@server, :kill, 0s)
-  @server = start_server(@memory)
+pub fn LiveServer.restart(edit self) {
+  _ = exec.stop(@process, :kill, 0s)
+  @process = start_server(@memory)
 }
 
-fn Study.enter(self, path: Url, name: Str) -> Person {
+fn LiveServer.enter(self, path: Url, name: Str) -> Person {
   joined = @reader.post_json<Joined>(path, credentials(name))
   Person { name, id: joined.id, client: api.client(@url, joined) }
 }
 
-pub fn Study.join(self, name: Str) -> Person { @enter("/join", name) }
-pub fn Study.log_in(self, name: Str) -> Person { @enter("/login", name) }
+pub fn LiveServer.join(self, name: Str) -> Person { @enter("/join", name) }
+pub fn LiveServer.log_in(self, name: Str) -> Person { @enter("/login", name) }
 
 // The new account is named after its role.
-pub fn Study.hire(self, role: Str) -> web.Client {
+pub fn LiveServer.hire(self, role: Str) -> web.Client {
   member = @join(role)
   body = json.object().put("name", role).put("role", role).finish()
   send(@log_in("admin").client, "PUT", "/roles", body)
@@ -74,14 +74,14 @@ pub fn Person.profile(self) -> Text {
   json.object().put("code", @name).put("community", "managua").put("age_group", "1980s").finish()
 }
 
-pub fn Study.enroll(self, name: Str) -> Person {
+pub fn LiveServer.enroll(self, name: Str) -> Person {
   signer = @join(name)
   send(signer.client, "PUT", "/me/consent")
   send(@staff, "PUT", "/signers/{signer.id}", signer.profile())
   signer
 }
 
-pub fn Study.enroll_others(self, count: Size) -> List<Person> {
+pub fn LiveServer.enroll_others(self, count: Size) -> List<Person> {
   List.filled_by(count, at => @enroll("signer{at}"))
 }
 
@@ -106,7 +106,7 @@ pub fn observation(gloss: Int, length: Length) -> Text {
 pub const lanes = 20
 
 // Records and approves each gloss, as signed by the people with those ids.
-pub fn Study.publish(self, length: Length, signers_of: concurrent fn(Int) -> List<Text>) {
+pub fn LiveServer.publish(self, length: Length, signers_of: concurrent fn(Int) -> List<Text>) {
   tasks.each_index(lanes, lane => {
     for gloss in lane..gloss_count by lanes {
       recorded = signers_of(gloss).map(id => {
@@ -119,7 +119,7 @@ pub fn Study.publish(self, length: Length, signers_of: concurrent fn(Int) -> Lis
 }
 
 // Records these signers until the server is full, and returns what it accepted.
-pub fn Study.record_until_full(self, signers: [Person], length: Length) -> List<Recorded> {
+pub fn LiveServer.record_until_full(self, signers: [Person], length: Length) -> List<Recorded> {
   by_signer = tasks.map(signers, signer => {
     var accepted = List<Recorded>()
     for gloss in 0..gloss_count {
@@ -140,12 +140,12 @@ pub fn Study.record_until_full(self, signers: [Person], length: Length) -> List<
   by_signer.flatten()
 }
 
-pub fn Study.release(self) { send(@staff, "POST", "/editions", `{"title":"Large"}`) }
+pub fn LiveServer.release(self) { send(@staff, "POST", "/editions", `{"title":"Large"}`) }
 
 pub type Way = own | by_editor | leaving
 
 // The signer logs in first, unless an editor acts for them.
-pub fn Study.withdraw(self, signer: Person, way: Way = :own) {
+pub fn LiveServer.withdraw(self, signer: Person, way: Way = :own) {
   named = json.object().put("name", signer.name).finish()
   status = match way {
     :own => status_of(@log_in(signer.name).client, "DELETE", "/me/consent")
@@ -162,7 +162,7 @@ data Entry { established: List<Variant>, isolated: List<Variant> }
 data Entries is json.Json { items: List<Entry>, next: Text? }
 
 // Counts the examples in edition 1.
-pub fn Study.count_examples(self) -> Int {
+pub fn LiveServer.count_examples(self) -> Int {
   var total = 0, from = ""
   loop {
     page = @reader.get_json<Entries>("/editions/1/entries?limit=200&from={from}")
@@ -175,7 +175,13 @@ pub fn Study.count_examples(self) -> Int {
 }
 
 // Records and approves Ana's example of each gloss, and as many more by some of the others.
-pub fn Study.publish_with(self, ana: Person, others: [Person], per_gloss: Size, length: Length) {
+pub fn LiveServer.publish_with(
+  self,
+  ana: Person,
+  others: [Person],
+  per_gloss: Size,
+  length: Length,
+) {
   @publish(length, gloss => {
     [ana.id] + List.filled_by(per_gloss, at => others[(gloss * per_gloss + at) % others.size].id)
   })
