@@ -9,7 +9,7 @@ import /test/support/live_server { credentials, gloss_count, lanes }
 const too_many = 12_000
 
 fn main() {
-  live_server.run("256M", server => {
+  live_server.run_in("256M", server => {
     (ana, others) = (server.enroll("ana"), server.enroll_others(60))
     server.publish(:short, _ => [ana.id])
     server.release()

@@ -4,7 +4,7 @@ import /test/support/api { check }
 import /test/support/live_server { Way, gloss_count }
 
 fn withdraw_long_examples(way: Way, others_have: Int) {
-  live_server.run("256M", server => {
+  live_server.run_in("256M", server => {
     (ana, others) = (server.enroll("ana"), server.enroll_others(2))
     server.publish(:long, gloss => {
       if gloss < others_have { [ana.id, others[gloss % 2].id] } else { [ana.id] }
@@ -19,7 +19,7 @@ fn withdraw_long_examples(way: Way, others_have: Int) {
 }
 
 fn withdraw_once_recording_stops(restarts: Bool) {
-  live_server.run("256M", server => {
+  live_server.run_in("256M", server => {
     (ana, others) = (server.enroll("ana"), server.enroll_others(60))
     server.publish(:short, _ => [ana.id])
     server.release()

@@ -5,7 +5,7 @@ import /test/support/readers { while_reading }
 import /test/support/live_server
 
 fn withdraw_beside_readers_of(list: Str) {
-  live_server.run("512M", server => {
+  live_server.run_in("512M", server => {
     (ana, others) = (server.enroll("ana"), server.enroll_others(60))
     server.publish_with(ana, others, per_gloss: 14, :short)
     while_reading(server.reader, List.filled_by<Url>(8, _ => "/editions/1/{list}"), () => {

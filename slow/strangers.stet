@@ -5,7 +5,7 @@ import /test/support/api { check, check_status, status_of }
 import /test/support/live_server
 
 fn repeat_with_new_keys(method: Str) {
-  live_server.run("512M", server => {
+  live_server.run_in("512M", server => {
     (ana, others) = (server.enroll("ana"), server.enroll_others(60))
     server.publish_with(ana, others, per_gloss: 11, :short)
     researcher = server.hire("researcher")
@@ -20,7 +20,8 @@ fn repeat_with_new_keys(method: Str) {
     signer = server.enroll("newcomer")
     for _ in 0..2 {
       path: Url = "/signers/{signer.id}/observations"
-      status = status_of(researcher, "POST", path, live_server.observation(0, :short), key: "k")
+      body = live_server.numbered_sign(0).observation(:short)
+      status = status_of(researcher, "POST", path, body, key: "k")
       check_status(status, 201, "a recording")
     }
 

@@ -5,7 +5,7 @@ import ./support/readers { while_reading }
 import ./support/live_server
 
 fn main() {
-  live_server.run("256M", server => {
+  live_server.run_in("256M", server => {
     (ana, others) = (server.enroll("ana"), server.enroll_others(20))
     server.publish_with(ana, others, per_gloss: 1, :long)
     _ = server.record_until_full(others, :long)

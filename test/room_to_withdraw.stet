@@ -17,7 +17,7 @@ fn send_until_full<E: Copy>(count: Int, send: concurrent fn(Int) -> Int fails E)
 }
 
 fn fill_and_withdraw(length: Length) {
-  live_server.run("256M", server => {
+  live_server.run_in("256M", server => {
     (ana, others) = (server.enroll("ana"), server.enroll_others(60))
     server.publish(length, _ => [ana.id])
     recorded = server.record_until_full(others, length)

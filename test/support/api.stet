@@ -1,37 +1,16 @@
-// What the scripts share, to start the built server and call it.
+// What the scripts share, to call the built server and check its answers.
 import error
-import exec
 import json { Json }
-import settings
 import web
 
 pub data Joined is Json { id: Text, token: Text }
 pub data Recorded is Json { id: Text, variant: Text }
 pub data Listed is Json { items: List<json.Tree>, next: Text? }
 
-pub const password = "a long password"
-
 pub fn longest(term: Str) -> Text { term.pad_start(120, 'x') }
 
 pub fn check(holds: Bool, what: Str) {
   if not holds { panic("expected that {what}") }
-}
-
-// Starts the server, and waits until it says that it's ready.
-pub fn start(variables: List<exec.EnvVar> = []) -> exec.Child {
-  program = settings.program("PROGRAM") else panic("PROGRAM isn't set")
-  options = exec.Start {
-    output: :pipe,
-    settings: variables + [
-      exec.EnvVar { name: "ADMIN_NAME", value: "admin" },
-      exec.EnvVar { name: "ADMIN_PASSWORD", value: password },
-    ],
-    overrides: exec.any_environment(),
-  }
-
-  :started(server) = exec.start(program, options) else panic("the server didn't start")
-  if Exec.stream(server, :output)?.next() is none { panic("the server didn't start") }
-  server
 }
 
 pub fn client(url: Url, member: Joined) -> web.Client {
