@@ -1,69 +1,102 @@
 # Signs Backed by Signers
 
-An HTTP service that publishes a sign language dictionary from consented observations.
+This HTTP service publishes a sign language dictionary from the examples of signers who have consented. Researchers record each sign by its handshape, location and movement. Editors review those examples, and release editions that anyone can search. A sign gets a community or an age group as a label only while at least three different signers support that, and a signer can withdraw from every edition at any time.
 
-Signers give consent, and researchers record their signs by handshape, location and movement. Observations of the same sign are clustered into a proposed variant. Editors review and merge variants, correct their glosses, and release editions that anyone can search. A variant is *established*, and gets a community or an age group as a label, only while at least three different signers support that. The others are shown as *isolated* examples.
+## An example
+Build the server and start it. It saves its data in data/, which has to be new for this example.
 
-A gloss and a form are a *confirmed sign* while that many different people have signed that very form. A merge doesn't pool them, and the sign's labels need that many of those people. Each variant lists its confirmed signs in `forms`, as `{form, signers, communities, age_groups}`. The first has the most signers, and is its headline. Even an established variant may have none.
+```sh
+stet build
+ADMIN_NAME=admin ADMIN_PASSWORD='a long password' tmp/main
+```
 
-An edition holds no copy of anything. It's worked out at each request from the observations that are still held, so a withdrawal reaches every edition at once.
+Run this in another shell. It needs python3, and curl 7.82 or later. Three people from Managua sign "agua", which earns it their labels, and then one of them withdraws. The admin does the work of both a researcher and an editor.
+
+```sh
+api=http://127.0.0.1:8080
+field() { python3 -c "import json, sys; print(json.load(sys.stdin)['$1'])"; }
+look_up() {
+  curl -s "$api/editions/1/entries?gloss=$1" | python3 -c "
+import json, sys
+entry = json.load(sys.stdin)['items'][0]
+for kind in 'established', 'isolated':
+    for variant in entry[kind]:
+        print(kind, variant['signers'], variant['communities'], variant['age_groups'])"
+}
+
+login=$(curl -s $api/login --json '{"name": "admin", "password": "a long password"}')
+staff="Authorization: Bearer $(echo "$login" | field token)"
+
+for name in ana bea carla; do
+  # The signer joins and consents.
+  joined=$(curl -s $api/join --json '{"name": "'$name'", "password": "otra clave larga"}')
+  signer="Authorization: Bearer $(echo "$joined" | field token)"
+  id=$(echo "$joined" | field id)
+  curl -s -X PUT $api/me/consent -H "$signer"
+
+  # A researcher notes her profile, and records her sign.
+  curl -s -X PUT $api/signers/$id -H "$staff" \
+    --json '{"code": "p-'$name'", "community": "Managua", "age_group": "1980s"}'
+  seen=$(curl -s $api/signers/$id/observations -H "$staff" \
+    --json '{"gloss": "agua", "form": {"handshape": "W", "location": "chin", "movement": "tap"}}')
+
+  # An editor approves it.
+  curl -s $api/variants/$(echo "$seen" | field variant)/review -H "$staff" \
+    --json '{"review": "approved", "observations": ["'$(echo "$seen" | field id)'"]}'
+done
+
+curl -s $api/editions -H "$staff" --json '{"title": "First edition"}' > /dev/null
+look_up agua
+
+# Carla withdraws.
+curl -s -X DELETE $api/me/consent -H "$signer"
+look_up agua
+```
+
+It prints this. The same edition now has two signers, which is too few for a label.
+
+```text
+established 3 ['managua'] ['1980s']
+isolated 2 [] []
+```
+
+## How the dictionary is made
+An *observation*, or *example*, is one signer's sign. It has a *gloss*, which is the word for its meaning, and a *form*, which is `{handshape, location, movement}`. Observations with the same gloss and form are clustered into a *variant*, and an editor may merge variants that are one sign in several forms.
+
+A variant is *established* while enough different people have signed it, in any of its forms, and is otherwise shown as *isolated*. It has a community or an age group as a *label* while enough of those people share that. "Enough" is the edition's `min_signers`, which is 3 unless the editor asked for more.
+
+A gloss and a form are a *confirmed sign* while enough people have signed that very form, and the sign's own labels count only those people. Two confirmed signs are a *minimal pair* if they have different glosses and differ in just one feature.
+
+An edition holds no copy of anything. It's worked out at each request from the observations that it approved and that are still held, and from today's profiles. So a withdrawal or a corrected profile reaches every edition at once.
 
 ## What to tell a signer before they consent
 - **What's published.** Anyone can read each approved example's gloss, handshape, location, movement and note. They also see how many people signed each variant, and its labels. Once three or more people have signed the very same form of a word, they see how many did, and that sign's own labels. Your name, participant code and profile aren't published.
 - **What staff see.** Researchers, editors and admins see your account's name, participant code, community and age group. They see every example of yours, even one that's never published, and that it's yours.
 - **What labels and counts can give away.** If a variant or a sign has three signers and the label "managua", all three are from Managua. Comparing a variant with its signs can say more. If the variant has a label that its one confirmed sign lacks, someone who signed another of its forms has that label, and that may be only you. If their counts are equal, whoever signed the other forms signed that one too. A label that comes or goes with your example, in a new edition or when you withdraw, shows your group. A count of one, or examples that vanish together, shows that they're by one person. Someone who knows you might then guess that it's you.
-- **How to withdraw.** Log in, and withdraw one example or everything. Or ask an editor to do it for you, which needs no password. A lost password can't be reset. Either way, what you withdraw leaves every edition at once, and can't be brought back.
+- **How to withdraw.** Log in, and withdraw one example or everything. Or ask an editor to do it for you, which needs no password. A lost password can't be reset, since whoever could reset it could consent in your place. Either way, what you withdraw leaves every edition at once, and can't be brought back.
 - **What a withdrawal can't reach.** It can't reach the operator's backups, or what a reader or a member of staff has already seen or saved. The server's own files take up to a day to erase. Your account and its name stay, unless you log in and delete them.
 
-## Running it
-
-    stet build
-    ADMIN_NAME=admin ADMIN_PASSWORD='a long password' tmp/main
-
-It listens on `HOST` and `PORT` (127.0.0.1:8080), and saves its data in the folder `DATA` (data/). When you deploy it, set `HOSTS` to its public names. Each page of `minimal-pairs` or `inventory` goes over all the observations, which took 0.1 to 0.5 s for 100,000.
-
-The memory limit (`STET_MEMORY`, or else the machine's) has to be `256M` or more. The server keeps part of it free, so that anyone can always log in and withdraw.
-- **Recording gets 507 once 60% is in use.** At `256M` that took about 200,000 short pending observations, 80,000 approved ones, or 30,000 with the longest texts. Approvals, corrections, releases, profiles and consents go on until 65%. To go further, raise the limit.
-- **Joining gets 507** once there's an account for each 128 KB of the limit.
-- **Readers take turns,** one at a time for each 128 MB. One who hasn't been answered in 25 s, or for whom there's no memory, gets 503.
-- **A withdrawal is answered as soon as it's saved,** and its examples are then erased in batches, which took under a second for 10,000. Reads and most other writes wait for that, even after a crash, so none finds it half done.
-
-`ADMIN_NAME` adds an admin only the first time that it's given that name, so a restart doesn't restore one who was demoted. When an admin leaves, demote them and any account whose password they know, and look in `GET /roles` for those whom they appointed.
-
-This takes one sign from consent to publication, and withdraws it again:
-
-```sh
-api=http://127.0.0.1:8080
-field() { python3 -c "import json, sys; print(json.load(sys.stdin)['$1'])"; }
-staff="Authorization: Bearer $(curl -s $api/login --json '{"name": "admin", "password": "a long password"}' | field token)"
-ana="Authorization: Bearer $(curl -s $api/join --json '{"name": "ana", "password": "otra clave larga"}' | field token)"
-
-curl -s -X PUT $api/me/consent -H "$ana"
-signer=$(curl -s $api/me -H "$ana" | field id)
-curl -s -X PUT $api/signers/$signer -H "$staff" --json '{"code": "P01", "community": "Managua", "age_group": "1980s"}'
-seen=$(curl -s $api/signers/$signer/observations -H "$staff" \
-  --json '{"gloss": "agua", "form": {"handshape": "W", "location": "chin", "movement": "tap"}}')
-curl -s $api/variants/$(echo "$seen" | field variant)/review -H "$staff" \
-  --json "{\"review\": \"approved\", \"observations\": [\"$(echo "$seen" | field id)\"]}"
-curl -s $api/editions -H "$staff" --json '{"title": "First edition"}'
-
-curl -s "$api/editions/1/entries?handshape=w"                            # agua, as an isolated example
-curl -s "$api/editions/1/pairs?handshape=b&location=chin&movement=tap"   # agua differs in handshape
-curl -s "$api/editions/1/inventory"                                      # empty, until three people sign one form
-curl -s -X DELETE $api/me/consent -H "$ana"
-curl -s "$api/editions/1/entries"                                        # nothing is left
-```
-
 ## Limits
-- A signer may have 10,000 observations, and a gloss 2,000. One more gets 409.
+- A signer has a quota of 10,000 observations, and a gloss has one of 2,000. One more gets 409.
 - Restoring a backup brings back the examples and consent that were withdrawn after it was made. The operator has to repeat those withdrawals.
 - If a note or a gloss names someone, only removing the example takes that out of a released edition. Rejecting or correcting it doesn't, so an editor has to look before approving it.
-- One person with three accounts and three participant codes counts as three signers. The service only sees that no two accounts share a code.
+- One person with three accounts and three participant codes counts as three signers.
 - Anyone may join under any free name, even someone else's email address, and a name that looks like someone else's can be given a role. So an admin should first ask that person which name they joined with.
 - Strangers can use up the accounts, and the operator then has to raise the memory limit. An admin can't remove anyone's account.
 
+## Running it
+The server listens on `HOST` and `PORT` (127.0.0.1:8080), and saves its data in the folder `DATA` (data/). When you deploy it, set `HOSTS` to its public names.
+
+`ADMIN_NAME` adds an admin only the first time that it's given that name, so a restart doesn't restore one who was demoted. When an admin leaves, demote them and any account whose password they know, and look in `GET /roles` for those whom they appointed.
+
+The memory limit (`STET_MEMORY`, or else the machine's) has to be `256M` or more. The server keeps part of it free, so that anyone can always log in and withdraw.
+- **Recording gets 507 once 60% is in use.** At `256M` that took about 200,000 short pending observations, 80,000 approved ones, or 30,000 with the longest texts. Approvals, corrections, releases, profiles and consents go on until 65%. To go further, raise the limit.
+- **Joining gets 507** once there's an account for each 128 KB of the limit, which is 2,048 at `256M`.
+- **Readers take turns,** one at a time for each 128 MB. One who hasn't been answered in 25 s, or for whom there's no memory, gets 503.
+- **A withdrawal is answered as soon as it's saved,** and its examples are then erased in batches, which took under a second for 10,000. Reads and most other writes wait for that, even after a crash, so none finds it half done.
+
 ## Routes
-Each role includes those above it. A *form* is `{handshape, location, movement}`, and `?` marks an optional field.
+Each role may also use the routes above its own, and `?` marks an optional field.
 
 | Who | Route | Takes | Does |
 |-|-|-|-|
@@ -97,33 +130,35 @@ Each role includes those above it. A *form* is `{handshape, location, movement}`
 | Admin | `GET /roles` | | Lists every researcher, editor and admin as `{name, role}` |
 | | `PUT /roles` | `{name, role}` | Makes someone a `contributor`, `researcher`, `editor` or `admin`. They may be another admin, but not yourself |
 
-A list is `{items, next}`. Apart from `similar`, it takes `limit` (50, up to 200), and `from`, which is the last page's `next`, percent-encoded. Go on until `next` is null, since a search's page may be short or empty before then. A query name that a list doesn't take gets 400, and is named in the message. An error is `{error, message}`.
+An error is `{error, message}`. To retry a write safely, staff send an `idempotency-key` header. A contributor's key is ignored, so a repeat of their request is done again.
 
-To retry a write safely, staff send an `idempotency-key` header. A contributor's key is ignored, so a repeat of their request is done again.
+### Lists
+A list is `{items, next}`. Apart from `similar`, it takes `limit` (50, up to 200), and `from`, which is the last page's `next`, percent-encoded. Go on until `next` is null, since a search's page may be short or empty before then. A query name that a list doesn't take gets 400, and is named in the message.
 
-A corrected gloss shows at once to staff and signers, and goes into the next edition. Editions that are already out keep their spelling. A correction gets 409 `gloss_full` if the new gloss would then have over 2,000 observations.
-
-It gets 409 `sign_exists` if a variant of the new gloss, other than `join`, has one of its forms. The message gives the id of each. Send it again with that id as `join`, after merging them if there are several. The joined variant keeps its id, and needn't share a form. An unknown `join` gets 404, the variant's own id gets 400, and one of another gloss gets 409 `different_gloss`.
+An entry is `{gloss, established, isolated}`, and each variant in those two lists is `{id, signers, communities, age_groups, forms, examples}`. `forms` has its confirmed signs, as `{form, signers, communities, age_groups}`. The first has the most signers, and is the variant's headline. Even an established variant may have none.
 
 A minimal pair is `{differs_in, a, b, communities, age_groups}`, where `a` and `b` are `{gloss, variant, form, signers}` and `a` has the earlier gloss. Its labels are those that both signs have. Pairs go by `a`'s gloss and form, and then `b`'s. The filters `gloss`, `handshape`, `location` and `movement` must all fit the same one of the two signs, and `community` and `age_group` must be labels of the pair.
 
 An item of the inventory is `{kind, value, signs, pairs}`. The kinds are `handshape`, `location`, `movement`, `community` and `age_group`, in that order, and then it goes by value. `signs` counts the confirmed signs with that value. `pairs` counts the minimal pairs that filtering by it gives, with `differs_in` set to its kind if that's a feature.
 
-## What's proved
-The proofs trust the server library's sign-in, store and JSON. A person here is an account, and an admin counts as an editor.
+### Correcting a gloss
+A corrected gloss shows at once to staff and signers, and goes into the next edition. Editions that are already out keep their spelling, and are searched by it. A correction gets 409 `gloss_full` if it would take the new gloss over its quota.
 
-They say what a request can never do, and not that it succeeds. Any request, even a withdrawal, could still be refused, panic or run out of memory. That a valid one is accepted, and does just what it asks, is only tested.
+It gets 409 `sign_exists` if a variant of the new gloss, other than `join`, has one of its forms. The message gives the id of each. Send it again with that id as `join`, after merging them if there are several. The joined variant keeps its id, and needn't share a form. An unknown `join` gets 404, the variant's own id gets 400, and one of another gloss gets 409 `different_gloss`.
+
+## What's proved
+The proofs trust the server library's sign-in, store and JSON. A person here is an account, and an admin counts as an editor. The proofs say what a request can never do, and not that it succeeds. Any request, even a withdrawal, could still be refused, panic or run out of memory.
 
 **Each change.** These hold for every route, and are also checked as each change is saved (src/state_rules.stet).
 - Only you can give your consent. Only you or an editor can begin to withdraw it, or remove one of your examples before then.
-- No profile or observation of yours is added without your consent. A withdrawal that has begun ends only when your consent is gone, and none of them is left by then. That it does end is only tested.
+- No profile or observation of yours is added without your consent. A withdrawal that has begun ends only when your consent is gone, and none of them is left by then.
 - Withdrawing your consent changes nobody else's consent, profile or observations.
 - Only an editor approves an observation, moves one to another variant, changes its gloss or releases an edition.
 - A new observation joins a variant only if that already has the very same sign.
 - Correcting a gloss adds, removes and approves no observation, and moves one only to a variant that's already there.
 - Only removing an observation changes the gloss, variant or approval that it has in a released edition.
 
-**Editors' steps.**
+**Editors' steps.** These are proved of the code that does each job.
 - The step that moves observations, in a merge or a split, leaves each one's review as it was.
 - An editor's withdrawal is for the signer that its path names.
 - The step that corrects a gloss (src/glosses.stet) gives it to all of the variant's observations, or else refuses and changes nothing. Each keeps its id, signer, form, note, time and review. They all move to the variant that the request named in `join`, or stay if it named none, and no other observation is touched.
@@ -135,9 +170,9 @@ They say what a request can never do, and not that it succeeds. Any request, eve
 - Each edition has all of a sign's examples in one variant.
 - Every observation's signer has a profile, and consents.
 - A new edition has each observation as the editors last left it.
-- A released edition keeps its threshold and gains no example. Each example that's still held keeps its gloss, form, note and variant there. Labels aren't fixed in that way: they go by today's profiles, so correcting a profile can change them.
+- A released edition keeps its threshold and gains no example. Each example that's still held keeps its gloss, form, note and variant there. Its labels aren't fixed in that way.
 
-**What readers get.** The routes for entries, pairs, minimal pairs and the inventory send just what the search found, in the edition that the path names. The rules below are proved of the search (src/dictionary.stet, src/search.stet, src/minimal_pairs.stet and src/inventory.stet). That a route hands it the filters, `limit` and cursor that the reader sent is only tested. "Enough" means that edition's `min_signers` or more. That no withdrawal is half done is checked on every search.
+**What readers get.** The routes for entries, pairs, minimal pairs and the inventory send just what the search found, in the edition that the path names. The rules below are proved of the search (src/dictionary.stet, src/search.stet, src/minimal_pairs.stet and src/inventory.stet). Every search also checks, as it runs, that no withdrawal is half done.
 - Each variant has exactly those of its examples that are still held and were approved for that edition. Its `signers` is the number of different people who signed them.
 - A variant is established exactly when it has enough signers, and has a label exactly when enough of them have that label.
 - The same goes for a confirmed sign, its `signers` and its labels, counting only the people with a published example of that very form.
@@ -147,33 +182,54 @@ They say what a request can never do, and not that it succeeds. Any request, eve
 - Each sign that `pairs` returns has a published example, and differs from the form asked about in just the feature that it names. Its `is_established` is true exactly when its variant is established.
 - Each minimal pair is two confirmed signs with different glosses, which differ in just the feature that it names. It fits the filters, and has each sign's own count and just the labels that both have.
 - Following the cursors lists each minimal pair exactly once, in order and no more than `limit` to a page, even if others are withdrawn meanwhile.
-- Each value in the inventory is one that a confirmed sign has, and a page has no more than `limit`. Its counts, and that it misses nothing, are only tested.
+- Each value in the inventory is one that a confirmed sign has, and a page has no more than `limit` of them.
 
 **What's hidden from readers** (src/privacy.stet). An entry depends only on the edition's threshold, its published examples and their variants, and the count of signers and the labels of each variant and each confirmed sign. So nothing else about who signed, their profiles or what's unpublished can show in it, even in its order. The same holds for the list of confirmed signs, which is all that the minimal pairs and the inventory are worked out from.
 
 That doesn't prove that a signer can't be identified:
 - The counts and labels give some things away, as the list for signers says above.
-- An example's note and id count as published. Only an editor can see that a note names nobody. That ids don't show the order of recording is only tested, and the proof assumes that no two are the same.
-- It doesn't cover `pairs`, how entries are split into pages, refusals or timing.
+- An example's note and id count as published. The proof assumes that no two ids are the same.
+- The proof doesn't cover `pairs`, how entries are split into pages, refusals or timing.
 
 ## What's only tested
-- That a route reads its query correctly and refuses a name that it doesn't take, that a search of entries without a gloss, or of `pairs`, misses nothing, and that their pages and the inventory's come in order and repeat nothing. That a minimal pair's labels are in order. A plain model (src/model.tests) checks every edition's entries, searches, pages, pairs, minimal pairs and inventory over generated steps, with three glosses and thresholds of 3 to 5.
-- That no route's reply, cursor or refusal tells a reader or another contributor who signed an example, or that signer's profile. src/privacy.tests compares servers that differ only in that. Timing isn't hidden (see NOTES.md).
-- Who may read what, and that a valid request is accepted and does just what it asks. So it's proved that an editor made each approval, merge or correction, and, apart from a correction's variant and `join`, only tested that it's the one that they asked for.
-- That a search doesn't go over the store again for each gloss. It may go over it once, which took 0.08 s for 100,000 examples that the edition lacked.
-- That a page of minimal pairs or of the inventory takes under a second. test/large_edition.stet runs the built server with 100,000 examples, 2,000 confirmed signs and two million pairs.
-- That no two accounts share a participant code, which the store checks at each change.
-- That a withdrawal, by the signer or by an editor, survives crashes and races, and is erased from the server's files within a day. That an editor's is refused unless it has the signer's exact name.
-- That a correction is whole after a crash or a race, and that a signer can still withdraw after many. test/corrections.stet respells all 10,000 of a signer's examples after each of ten editions. By hand, it still worked after 95 such rounds.
-- That any variant can be given any gloss with room for it, by merging and joining the variants that a refusal names.
-- That there's always room to log in and withdraw, and that a reader gets 200 or 503. test/room_to_withdraw.stet and test/crowd.stet fill the built server at `256M`, and then have every signer withdraw. src/idempotency.tests checks that no request makes the store grow when a contributor repeats it.
-- That a demotion applies at once and survives a restart, that admins who demote each other at once leave an admin, and that `GET /roles` lists all the staff and nobody else.
-- That the last admin can't delete their account, even in a race. That's also checked as each change is saved.
-- The spelling of terms, the merge suggestions and the quotas. test/quotas.stet runs the built server at those quotas.
+Tests check each of these, and nothing proves them.
 
-The scripts in slow/ try larger stores, readers and floods of requests. Each takes about a minute, so `stet test` leaves them out. To run one:
+**Requests.**
+- Each role can read only what the routes give it.
+- A valid request is accepted, and does just what it asks. So an approval, a merge or a correction is the one that its editor asked for. Of that, only a correction's variant and `join` are proved.
+- Terms are put in one spelling, merges are suggested correctly, and the quotas hold. test/quotas.stet runs the built server at those quotas.
+- No two accounts share a participant code. The store also checks that at each change.
 
-    stet build && stet build slow/readers.stet -o tmp/script
-    tmp=$PWD/tmp; (cd "$(mktemp -d)" && PROGRAM=$tmp/main PORT=8099 URL=http://127.0.0.1:8099 $tmp/script 2>log || tail log)
+**Searches.** A plain model (src/model.tests) checks every edition's lists over generated steps, with three glosses and thresholds of 3 to 5.
+- A route hands the search the filters, `limit` and cursor that the reader sent, and refuses a name that it doesn't take.
+- A search of entries without a gloss, of `pairs` or of the inventory misses nothing, and its pages come in order and repeat nothing. The inventory's counts are right, and a minimal pair's labels are in order.
+- A search doesn't go over the store again for each gloss. It may go over it once, which took 0.08 s for 100,000 examples that the edition lacked.
+- A page of minimal pairs or of the inventory takes under a second, though it goes over all the observations. test/large_edition.stet runs the built server with 100,000 examples, 2,000 confirmed signs and two million pairs.
 
-NOTES.md has the rules that must always hold, and the smaller ones.
+**Privacy.**
+- No route's reply, cursor or refusal tells a reader or another contributor who signed an example, or that signer's profile. src/privacy.tests compares servers that differ only in that.
+- Ids don't show the order of recording.
+
+**Withdrawals.**
+- A withdrawal that has begun does end. It survives crashes and races, whether the signer or an editor made it, and is erased from the server's files within a day.
+- An editor's withdrawal is refused unless it has the signer's exact name.
+- There's always room to log in and withdraw, and a reader gets 200 or 503. test/room_to_withdraw.stet and test/crowd.stet fill the built server at `256M`, and then have every signer withdraw. src/idempotency.tests checks that no request makes the store grow when a contributor repeats it.
+
+**Corrections.**
+- A correction is whole after a crash or a race, and a signer can still withdraw after many. test/corrections.stet respells all 10,000 of a signer's examples after each of ten editions.
+- Any variant can be given any gloss with room for it, by merging and joining the variants that a refusal names.
+
+**Roles.**
+- A demotion applies at once and survives a restart, and admins who demote each other at once leave an admin.
+- `GET /roles` lists all the staff and nobody else.
+- The last admin can't delete their account, even in a race. That's also checked as each change is saved.
+
+## Working on it
+`stet prove --thorough` checks the proofs, and `stet test --thorough --scripts` runs the tests. The scripts in slow/ try larger stores, readers and floods of requests. Each takes a minute or more, so `stet test` leaves them out. This runs one:
+
+```sh
+stet build && stet build slow/readers.stet -o tmp/script
+tmp=$PWD/tmp; (cd "$(mktemp -d)" && PROGRAM=$tmp/main PORT=8099 URL=http://127.0.0.1:8099 $tmp/script 2>log || tail log)
+```
+
+NOTES.md has the rules that must always hold, and the smaller ones. AGENTS.md says where a change goes.
