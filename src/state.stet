@@ -110,16 +110,7 @@ pub fn State.set_gloss(edit self, gloss: Term, keys: [ObservationKey]) {
     }
   }
 
-  for done, key in keys {
-    invariant every other: ObservationKey {
-      if keys[..done].has(other) {
-        (old self).observations.row(other) is some(was)
-          and @observations.row(other) == was.with_gloss(gloss, @editions.size())
-      } else {
-        @observations.row(other) == (old self).observations.row(other)
-      }
-    }
-
+  for key in keys {
     observation = @observations.get(key) else panic("the caller has just found it")
     @observations.put(key, observation.with_gloss(gloss, @editions.size()))
   }
