@@ -225,7 +225,7 @@ Tests check each of these, and nothing proves them.
 - The last admin can't delete their account, even in a race. That's also checked as each change is saved.
 
 ## Working on it
-`stet prove --thorough` checks the proofs, and `stet test --thorough --scripts` runs the tests. The scripts in slow/ try larger stores, readers and floods of requests. Each takes a minute or more, so `stet test` leaves them out. This runs one:
+`stet prove --thorough` checks the proofs, and `stet test --thorough --scripts` runs the tests. The scripts in slow/ try larger stores, readers and floods of requests. Each takes a minute or two, so `stet test` leaves them out. This runs one:
 
 ```sh
 stet build && stet build slow/readers.stet -o tmp/script
